@@ -1,0 +1,2 @@
+# drafter
+A library for C that works the gates of a weighing crate, to sort sheep into pens.

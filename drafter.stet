@@ -1,0 +1,1 @@
+// Directs the gates of a weighing crate that sorts sheep into three pens.
