@@ -1,0 +1,83 @@
+// Turns the scale's stream of readings into a load and a steady weight.
+
+must only panic explicitly
+
+import ./tuning { Grams, Tuning }
+
+// A load is unclear if it's too heavy for an empty crate and too light for an animal, or if it's
+// well below zero.
+pub type Load = empty | unclear | animal
+
+pub fn load_of(weight: Grams, tuning: Tuning) -> Load {
+  claim (result is :empty) == (Int(weight).abs() <= tuning.empty_weight)
+
+  if Int(weight).abs() <= tuning.empty_weight {
+    :empty
+  } else if weight >= tuning.close_weight {
+    :animal
+  } else {
+    :unclear
+  }
+}
+
+// Two readings can agree by chance, even while an animal is jumping.
+const min_steady_readings = 3
+
+// The latest readings that all lie within the steady band.
+type Run {
+  since: Duration,
+  low: Grams,
+  high: Grams,
+  readings_needed: Size = min_steady_readings - 1,
+}
+
+// Times are measured between readings, so a scale that stops sending never seems to hold a load.
+pub type Scale {
+  last_heard: Duration,
+  pub readonly load: Load = :unclear,
+  load_since: Duration,
+  run: Run? = none,
+}
+
+pub fn Scale.new(now: Duration) -> Scale { Scale { last_heard: now, load_since: now } }
+
+pub fn Scale.add(edit self, now: Duration, weight: Grams, tuning: Tuning) {
+  claim @load == load_of(weight, tuning)
+
+  load = load_of(weight, tuning)
+  if load != @load { (@load, @load_since) = (load, now) }
+  @last_heard = now
+
+  if @run is some(run) {
+    (low, high) = (min(run.low, weight), max(run.high, weight))
+    if Int(high) - low <= tuning.steady_band {
+      @run = Run { since: run.since, low, high, readings_needed: max(run.readings_needed - 1, 0) }
+      return
+    }
+  }
+
+  @run = Run { since: now, low: weight, high: weight }
+}
+
+// Leaves the readings so far out of the next steady weight.
+pub fn Scale.start_weighing(edit self) { @run = none }
+
+// Returns the middle of the latest readings, if they've been steady for long enough.
+pub fn Scale.steady_weight(self, tuning: Tuning) -> Grams? {
+  run = try @run
+  if run.readings_needed > 0 or @last_heard - run.since < tuning.settle_time { return none }
+
+  i32((Int(run.low) + run.high) / 2)
+}
+
+pub fn Scale.is_empty(self, tuning: Tuning) -> Bool {
+  @load is :empty and @last_heard - @load_since >= tuning.clear_time
+}
+
+pub fn Scale.has_animal(self, tuning: Tuning) -> Bool {
+  @load is :animal and @last_heard - @load_since >= tuning.close_time
+}
+
+pub fn Scale.is_silent(self, now: Duration, tuning: Tuning) -> Bool {
+  now - @last_heard > tuning.max_silence
+}

@@ -1,0 +1,56 @@
+const usual = Tuning {}
+
+// Returns a scale that was given these readings, `gap` apart.
+fn after(weights: [Grams], gap: Duration = 100ms) -> Scale {
+  var scale = Scale.new(0s)
+  for at, weight in weights { scale.add(gap * at, weight, usual) }
+  scale
+}
+
+fn repeated(count: Size, weight: Grams) -> List<Grams> { List.filled(count, weight) }
+
+test "a load is empty only near zero" {
+  expect load_of(each(-3_000, 0, 3_000), usual) == :empty
+  expect load_of(each(-2_147_483_648, -3_001, 3_001, 9_999), usual) == :unclear
+  expect load_of(each(10_000, 2_147_483_647), usual) == :animal
+}
+
+test "a weight is steady once it has stayed in the band for the settling time" {
+  expect after(repeated(6, 40_000)).steady_weight(usual) is none
+  expect after(repeated(6, 40_000) + repeated(1, 41_000)).steady_weight(usual) == 40_500
+  expect after(repeated(6, 40_000) + repeated(1, 41_001)).steady_weight(usual) is none
+}
+
+test "a creeping weight is never steady" {
+  expect after(List.filled_by(40, at => i32(30_000 + at * 300))).steady_weight(usual) is none
+}
+
+test "two readings aren't enough, however far apart" {
+  expect after(repeated(2, 40_000), 900ms).steady_weight(usual) is none
+  expect after(repeated(3, 40_000), 900ms).steady_weight(usual) == 40_000
+}
+
+test "a new weighing uses only new readings" {
+  var scale = after(repeated(9, 40_000))
+  scale.start_weighing()
+  scale.add(900ms, 40_000, usual)
+  expect scale.steady_weight(usual) is none
+}
+
+test "a load has to last before it's believed" {
+  expect not after(repeated(2, 40_000)).has_animal(usual)
+  expect after(repeated(3, 40_000)).has_animal(usual)
+  expect after(repeated(9, 0)).is_empty(usual)
+  expect not after(repeated(9, 0) + repeated(1, 5_000) + repeated(8, 0)).is_empty(usual)
+}
+
+test "a scale is silent after a long gap" {
+  expect not after([0]).is_silent(1s, usual)
+  expect after([0]).is_silent(1001ms, usual)
+}
+
+test "a steady weight is within half the band of the latest readings" (weights: List<Grams>) {
+  if after(weights, 300ms).steady_weight(usual) is some(steady) {
+    expect weights.last_items(3).all(weight => (Int(weight) - steady).abs() <= 500)
+  }
+}
