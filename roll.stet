@@ -1,0 +1,56 @@
+// The list of the animals in the mob, and what the farmer wants done with each.
+
+must only panic explicitly
+
+import ./tags { Tag }
+import ./tuning { Grams }
+
+// `keep` comes first so that a record which C leaves zeroed isn't for sale. `withhold` is for an
+// animal that's within a medicine's withholding period.
+pub type Mark = keep | withhold | for_sale
+
+pub data Animal {
+  tag: Tag,
+  mark: Mark,
+  // A recent weight, if there is one. It helps to expose a wrong tag or a second animal.
+  last_weight: Grams? = none,
+}
+
+pub type Roll { animals: Map<Tag, Animal> }
+
+pub data DuplicateTag { tag: Tag }
+
+// A tag that's listed twice is refused, since one entry could hide the other's mark.
+pub fn Roll.new(animals: [Animal]) -> Roll fails DuplicateTag {
+  claim if succeeds {
+    every animal in animals { result.find(animal.tag) == animal }
+  }
+
+  claim if succeeds {
+    every tag: Tag {
+      if result.find(tag) is some(found) { found.tag == tag and animals.has(found) }
+    }
+  }
+
+  var by_tag = Map<Tag, Animal>()
+  for animal in animals {
+    if by_tag.has(animal.tag) { fail DuplicateTag { tag: animal.tag } }
+    by_tag[animal.tag] = animal
+  }
+
+  Roll { animals: by_tag }
+}
+
+pub fn Roll.find(self, tag: Tag) -> Animal? { @animals.get(tag) }
+
+test "each animal is found by its tag" {
+  ewe_lamb = Animal { tag: 1, mark: :keep }
+  wether = Animal { tag: 2, mark: :for_sale, last_weight: 40_000 }
+  roll = Roll.new([ewe_lamb, wether])
+  expect roll.find(1) == ewe_lamb and roll.find(2) == wether and roll.find(3) is none
+}
+
+test "a tag can't be listed twice" {
+  animals = [Animal { tag: 1, mark: :withhold }, Animal { tag: 1, mark: :for_sale }]
+  expect Roll.new(animals) fails DuplicateTag { tag: 1 }
+}
