@@ -9,8 +9,6 @@ pub data Truck {
   // The lightest and the heaviest lamb that the buyer accepts.
   min_weight: Grams,
   max_weight: Grams,
-  // The farmer's guess at the cutoff, which stands until some of the mob has been weighed.
-  opening_cutoff: Grams,
 }
 
-pub fn Truck.is_valid(self) -> Bool { 0 < @min_weight <= @opening_cutoff <= @max_weight }
+pub fn Truck.is_valid(self) -> Bool { 0 < @min_weight <= @max_weight }

@@ -1,6 +1,6 @@
 import ./tags { Candidate }
 
-const lorry = Truck { places: 10, min_weight: 35_000, max_weight: 55_000, opening_cutoff: 40_000 }
+const lorry = Truck { places: 10, min_weight: 35_000, max_weight: 55_000 }
 
 fn clearly(tag: Tag) -> Heard { :one(Candidate { tag, clear_reads_needed: 0 }) }
 

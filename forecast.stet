@@ -1,0 +1,63 @@
+// Learns the mob's weights, and sets the cutoff that should just fill the truck.
+
+must only panic explicitly
+
+import ./truck { Truck }
+import ./tuning { Grams }
+import ./verdict { Verdict }
+
+// An empty place costs a whole lamb, while a low cutoff costs a kilogram or two. So the forecast
+// allows for this many standard deviations of bad luck before it turns a suitable lamb away.
+const caution = 3.0
+
+pub type Forecast {
+  // How many animals the roll has for sale.
+  pub readonly expected: Size,
+  // How many of those have left. It includes all that went to the check pen, whoever they were, so
+  // that no place is held for a lamb that has already gone by without being recognized.
+  pub readonly seen: Size = 0,
+  // The weights of those that the buyer would have taken, lightest first.
+  suitable: List<Grams> = [],
+}
+
+pub fn Forecast.new(expected: Size) -> Forecast { Forecast { expected } }
+
+// Takes account of `head` animals that left the crate with this verdict.
+pub fn Forecast.learn(edit self, verdict: Verdict, head: u32) {
+  if verdict.reason is :marked_keep | :marked_withhold { return }
+  @seen = Size.of(@seen + head) else panic("fewer than 2^56 animals pass through a crate")
+
+  if verdict.reason is :selected | :below_cutoff | :truck_full and verdict.weight is some(weight) {
+    @suitable.insert(@suitable.partition_point(other => other <= weight), weight)
+  }
+}
+
+// Returns the lightest weight to sell next, or none if the truck is full.
+pub fn Forecast.cutoff(self, truck: Truck, places_left: u32) -> Grams? {
+  claim (result is none) == (places_left == 0)
+
+  // No suitable lamb is turned away while there's room for all that are still to come.
+  claim if places_left > 0 and @expected - @seen <= places_left { result == truck.min_weight }
+
+  if places_left == 0 { return none }
+
+  // This includes the next animal, which is the one that the cutoff is for.
+  to_come = @expected - @seen
+  if to_come <= places_left { return truck.min_weight }
+  if @fewest_suitable(to_come - 1) < F64(places_left) { return truck.min_weight }
+
+  // There's room for some share of the animals to come. Find the weight that the same share of the
+  // animals so far would have reached, with the rank rounded to the nearest.
+  rank = (i128(@seen + 1) * places_left + to_come / 2) / to_come
+
+  // Too few have been seen to say what such a small share weighs, and there's time to wait.
+  if rank == 0 { return truck.max_weight }
+  if rank > @suitable.size { truck.min_weight } else { @suitable[@suitable.size - Int(rank)] }
+}
+
+// Returns how many of the next `head` animals can be counted on to suit the buyer.
+fn Forecast.fewest_suitable(self, head: Size) -> F64 {
+  share = F64(@suitable.size + 1) / F64(@seen + 1)
+  mean = F64(head) * share
+  mean - caution * (mean * (1.0 - share)).sqrt()
+}

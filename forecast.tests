@@ -1,0 +1,87 @@
+import random
+import ./verdict { Reason }
+
+const lorry = Truck { places: 100, min_weight: 34_000, max_weight: 60_000 }
+
+fn leaving(reason: Reason, weight: Grams?) -> Verdict {
+  Verdict { pen: reason.pen, reason, tag: none, weight }
+}
+
+// Returns a forecast that has seen twenty lambs, of 35 to 54 kg.
+fn after_twenty(expected: Size) -> Forecast {
+  var forecast = Forecast.new(expected)
+  for at in 0..20 {
+    forecast.learn(leaving(:below_cutoff, i32(35_000 + at * 7 % 20 * 1_000)), 1)
+  }
+
+  forecast
+}
+
+// Returns the weights that are sold when a mob arrives in this order.
+fn sell(mob: [Grams], places: u32) -> List<Grams> {
+  var forecast = Forecast.new(mob.size), sold = List<Grams>()
+  for weight in mob {
+    reason: Reason = match forecast.cutoff(lorry, u32(places - sold.size)) {
+      _ if weight < lorry.min_weight => :too_light
+      none => :truck_full
+      some(cutoff) => if weight >= cutoff { :selected } else { :below_cutoff }
+    }
+
+    if reason is :selected { sold.push(weight) }
+    forecast.learn(leaving(reason, weight), 1)
+  }
+
+  sold
+}
+
+fn random_mob(seed: Int, head: Size, mean: Int) -> List<Grams> {
+  var rng = random.new(seed), mob = List<Grams>()
+  for _ in 0..head {
+    mob.push(i32(mean + (4_000.0 * rng.normal()).to_int_clamped(-14_000, 14_000)))
+  }
+
+  mob
+}
+
+fn total(weights: [Grams]) -> Int { weights.sum(weight => Int(weight)) }
+
+test "a few places aren't given to the first lambs that come" {
+  expect Forecast.new(500).cutoff(lorry, 100) == 60_000
+}
+
+test "the cutoff falls as places outnumber lambs, and rises as they run out" {
+  forecast = after_twenty(120)
+  expect forecast.cutoff(lorry, 100) == 34_000
+  expect forecast.cutoff(lorry, 50) == 44_000
+  expect forecast.cutoff(lorry, 25) == 50_000
+  expect forecast.cutoff(lorry, 5) == 54_000
+  expect forecast.cutoff(lorry, 0) is none
+}
+
+test "marked animals don't move the cutoff" {
+  var forecast = after_twenty(120)
+  forecast.learn(leaving(each(Reason.marked_keep, Reason.marked_withhold), 59_000), 1)
+  expect forecast == after_twenty(120)
+}
+
+test "no place is held for lambs that went to the check pen" {
+  var forecast = after_twenty(31)
+  forecast.learn(leaving(:two_tags, none), 10)
+  expect forecast.cutoff(lorry, 1) == 34_000
+}
+
+test "the load is within 1.5% of the best that hindsight could choose" {
+  (mean, places) = (each(36_000, 40_000, 46_000), each(u32(40), u32(120), u32(250)))
+  for seed in 0..20 {
+    mob = random_mob(seed, 600, mean)
+    sold = sell(mob, places)
+    expect sold.size == places
+    expect total(sold) * 1000 >= total(mob.sorted().last_items(places)) * 985
+  }
+}
+
+test "a mob of suitable lambs fills the truck in any order" (extras: List<u8>, places: u8) {
+  mob = extras.map(extra => 34_000 + i32(extra) * 100)
+  expect sell(each(mob, mob.sorted(), mob.sorted().reversed()), places).size
+    == min(places, mob.size)
+}
