@@ -1,0 +1,201 @@
+// Takes one animal at a time through the crate: admit it, shut it in, weigh it, let it out, and
+// confirm where it went.
+
+must only panic explicitly
+
+import ./forecast { Forecast }
+import ./roll { Roll }
+import ./scale { Scale, load_of }
+import ./tags { Heard, Tag, TagRead }
+import ./truck { Truck }
+import ./tuning { Grams, Tuning }
+import ./verdict { Evidence, Pen, Verdict, judge }
+
+// Where the gates should be. There's no way to ask for two open gates.
+pub type Gates = shut | entry_open | exit_open(Pen)
+
+// The gates' limit switches. The exit is shut only if the ways to all three pens are.
+pub data Switches { is_entry_shut: Bool, is_exit_shut: Bool }
+
+// Something that happened in the yard.
+pub type Event =
+  // Time has passed, with nothing to report.
+  | tick
+  // One reading of the scale.
+  | weight(Grams)
+  | tag_read(TagRead)
+  // Send these at every poll, and not only when they change.
+  | switches(Switches)
+  // One animal went through the beam at this pen's mouth.
+  | passed(Pen)
+
+// How many animals have been confirmed into each pen.
+pub data Counts { check: Int = 0, paddock: Int = 0, sale: Int = 0 }
+
+// A confirmed exit, which added `head` animals to the count of the verdict's pen.
+pub data Exit { verdict: Verdict, weighings: u8, head: u8 }
+
+// An exit that has been ordered and isn't confirmed yet.
+pub data Release { verdict: Verdict, weighings: u8, passes: u8 = 0 }
+
+pub type Phase =
+  // Waiting to see both gates shut, and whether the crate is empty.
+  | securing
+  | admitting
+  | closing_entry
+  // The number counts this animal's weighings, from 1.
+  | weighing(u8)
+  | releasing(Release)
+  | closing_exit(Release)
+
+// The fields that never change while the mob is sorted.
+pub data Plan { roll: Roll, truck: Truck, tuning: Tuning }
+
+pub data Crate {
+  phase: Phase = :securing,
+  phase_began: Duration,
+  now: Duration,
+  // A gate is known to be shut only if its switch has said so since it was last ordered open.
+  known: Switches = Switches { is_entry_shut: false, is_exit_shut: false },
+  scale: Scale,
+  heard: Heard = :nothing,
+  forecast: Forecast,
+  counts: Counts = Counts {},
+}
+
+pub fn Crate.new(now: Duration, for_sale: Size) -> Crate {
+  Crate { phase_began: now, now, scale: Scale.new(now), forecast: Forecast.new(for_sale) }
+}
+
+pub fn Crate.gates(self) -> Gates {
+  match @phase {
+    :admitting => :entry_open
+    :releasing(release) => :exit_open(release.verdict.pen)
+    :securing | :closing_entry | :weighing(_) | :closing_exit(_) => :shut
+  }
+}
+
+pub fn Crate.release(self) -> Release? {
+  match @phase {
+    :releasing(release) | :closing_exit(release) => release
+    :securing | :admitting | :closing_entry | :weighing(_) => none
+  }
+}
+
+pub fn Crate.cutoff(self, truck: Truck) -> Grams? {
+  places_left = u32.of(truck.places - @counts.sale) else panic("the truck isn't oversold")
+  @forecast.cutoff(truck, places_left)
+}
+
+// Returns the exit that this event confirmed, if it did.
+pub fn Crate.handle(edit self, now: Duration, event: Event, plan: Plan) -> Exit? {
+  @now = now
+  match event {
+    :tick => {}
+    :weight(weight) => @scale.add(now, weight, plan.tuning)
+    :tag_read(read) => @hear(read, plan.tuning)
+    :switches(switches) => @note_switches(switches)
+    :passed(pen) => @note_pass(pen)
+  }
+
+  @advance(plan)
+}
+
+fn Crate.hear(edit self, read: TagRead, tuning: Tuning) {
+  // While the entry is open, animals put their heads in and back out again.
+  if @phase is :admitting { return }
+  @heard = @heard.after(read, @known.is_entry_shut, tuning)
+}
+
+fn Crate.note_switches(edit self, switches: Switches) {
+  // A gate that has been ordered open may not have left its switch yet.
+  @known = Switches {
+    is_entry_shut: switches.is_entry_shut and @gates() is not :entry_open,
+    is_exit_shut: switches.is_exit_shut and @gates() is not :exit_open(_),
+  }
+}
+
+// No crate holds more than this, so a beam that reports more is faulty or is seeing other animals.
+const max_head = 4
+
+pub fn Release.expects(self, pen: Pen) -> Bool {
+  pen == @verdict.pen and @passes < if pen is :sale { 1 } else { max_head }
+}
+
+fn Crate.note_pass(edit self, pen: Pen) {
+  if edit @phase is :releasing(release) | :closing_exit(release) and release.expects(pen) {
+    release.passes += 1
+  }
+}
+
+// Moves on to the next phase, if this one is over.
+fn Crate.advance(edit self, plan: Plan) -> Exit? {
+  is_enclosed = @known.is_entry_shut and @known.is_exit_shut
+  is_empty = @scale.is_empty(plan.tuning)
+  has_animal = @scale.has_animal(plan.tuning)
+
+  match @phase {
+    :securing if is_enclosed and is_empty => @open_entry()
+    // Nobody saw how this animal got in, or how many there are.
+    :securing if is_enclosed and has_animal =>
+      @open_exit(Verdict { pen: :check, reason: :found_in_crate, tag: none, weight: none }, 0)
+    :admitting if has_animal => @begin(:closing_entry)
+    :closing_entry if is_enclosed => @start_weighing(1)
+    :weighing(number) => @weigh(number, plan)
+    :releasing(release) if release.passes > 0 and is_empty => @begin(:closing_exit(release))
+    // An animal can still turn back until the exit is shut, so it isn't counted before then.
+    :closing_exit(release) if is_enclosed and is_empty => return @count(release, release.passes)
+    else => {}
+  }
+
+  none
+}
+
+fn Crate.weigh(edit self, number: u8, plan: Plan) {
+  weight = @scale.steady_weight(plan.tuning)
+  is_out_of_time = @now - @phase_began >= plan.tuning.weigh_time
+  if weight is none and not is_out_of_time { return }
+
+  // The animal backed out before the entry shut.
+  if weight is some(steady) and load_of(steady, plan.tuning) is :empty { return @open_entry() }
+
+  evidence = Evidence { heard: @heard, weight }
+  verdict = judge(evidence, plan.roll, plan.truck, @cutoff(plan.truck), plan.tuning)
+  if verdict.reason.is_worth_reweighing {
+    // A tag often reads once the animal moves its head, so the reader gets the whole time.
+    if verdict.tag is none and not is_out_of_time { return }
+    if number < plan.tuning.max_weighings { return @start_weighing(number + 1) }
+  }
+
+  @open_exit(verdict, number)
+}
+
+fn Crate.begin(edit self, phase: Phase) { (@phase, @phase_began) = (phase, @now) }
+
+fn Crate.open_entry(edit self) {
+  @known.is_entry_shut = false
+  @heard = :nothing
+  @begin(:admitting)
+}
+
+fn Crate.start_weighing(edit self, number: u8) {
+  @scale.start_weighing()
+  @begin(:weighing(number))
+}
+
+fn Crate.open_exit(edit self, verdict: Verdict, weighings: u8) {
+  @known.is_exit_shut = false
+  @begin(:releasing(Release { verdict, weighings }))
+}
+
+fn Crate.count(edit self, release: Release, head: u8) -> Exit {
+  match release.verdict.pen {
+    :check => @counts.check += head
+    :paddock => @counts.paddock += head
+    :sale => @counts.sale += head
+  }
+
+  @forecast.learn(release.verdict, head)
+  @begin(:securing)
+  Exit { verdict: release.verdict, weighings: release.weighings, head }
+}

@@ -1,0 +1,83 @@
+// A director on a test bench, where the test plays each sensor by hand.
+
+import /crate { Event, Exit, Gates, Switches }
+import /drafter { Answer, Director }
+import /roll { Animal }
+import /tags { Tag, TagRead }
+import /truck { Truck }
+import /tuning { Grams, Tuning }
+import /verdict { Pen }
+
+pub const mob: List<Animal> = [
+  Animal { tag: 1, mark: :for_sale },
+  Animal { tag: 2, mark: :for_sale, last_weight: 40_000 },
+  Animal { tag: 3, mark: :keep },
+  Animal { tag: 4, mark: :withhold },
+  Animal { tag: 5, mark: :for_sale },
+]
+
+pub data Bench {
+  director: Director,
+  now: Duration = 0s,
+  answer: Answer? = none,
+  exits: List<Exit> = [],
+}
+
+// Returns a director that has had no events.
+pub fn Bench.new(places: u32 = 3) -> Bench {
+  truck = Truck { places, min_weight: 35_000, max_weight: 55_000 }
+  Bench { director: Director.new(mob, truck, Tuning {}, 0s) }
+}
+
+// Returns a director whose entry is open.
+pub fn Bench.ready(places: u32 = 3) -> Bench {
+  var bench = Bench.new(places)
+  bench.report(true, true)
+  bench.hold(0, 1s)
+  bench
+}
+
+pub fn Bench.gates(self) -> Gates { @answer?.gates else :shut }
+
+pub fn Bench.send(edit self, event: Event) {
+  answer = @director.handle(@now, event)
+  if answer.exit is some(exit) { @exits.push(exit) }
+  @answer = answer
+}
+
+pub fn Bench.report(edit self, is_entry_shut: Bool, is_exit_shut: Bool) {
+  @send(:switches(Switches { is_entry_shut, is_exit_shut }))
+}
+
+// Has the scale send this weight ten times a second.
+pub fn Bench.hold(edit self, weight: Grams, time: Duration) {
+  for _ in 0..time / 100ms {
+    @now += 100ms
+    @send(:weight(weight))
+  }
+}
+
+pub fn Bench.read_twice(edit self, tag: Tag, strength: u8 = 80) {
+  for _ in 0..2 { @send(:tag_read(TagRead { tag, strength })) }
+}
+
+// Walks an animal in, and shuts the entry behind it.
+pub fn Bench.shut_in(edit self, weight: Grams) {
+  @hold(weight, 300ms)
+  @report(true, true)
+}
+
+// Takes an animal as far as an open exit.
+pub fn Bench.weigh(edit self, tag: Tag, weight: Grams) {
+  @shut_in(weight)
+  @read_twice(tag)
+  @hold(weight, 700ms)
+}
+
+// Walks the animal out to a pen, and goes on until the entry is open again.
+pub fn Bench.leave(edit self, pen: Pen) {
+  @send(:passed(pen))
+  @hold(0, 900ms)
+  @report(true, true)
+  @send(:tick)
+}

@@ -1,0 +1,142 @@
+import ./bench { Bench, mob }
+import /crate { Counts, Exit }
+import /drafter { Director }
+import /truck { Truck }
+import /tuning { Tuning }
+import /verdict { Verdict }
+
+test "a bad plan is refused" {
+  truck = Truck { places: 1, min_weight: 35_000, max_weight: 55_000 }
+  expect Director.new(mob, Truck { ..truck, max_weight: 34_999 }, Tuning {}, 0s) fails :bad_truck
+  expect Director.new(mob, truck, Tuning { max_weighings: 0 }, 0s) fails :bad_tuning
+  expect Director.new(mob + mob, truck, Tuning {}, 0s) fails :duplicate_tag(1)
+}
+
+test "the entry opens only once both gates are seen shut" {
+  var bench = Bench.new()
+  bench.hold(0, 2s)
+  bench.report(true, false)
+  expect bench.gates() == :shut
+  bench.report(true, true)
+  expect bench.gates() == :entry_open
+}
+
+test "a lamb is shut in, weighed, released and counted" {
+  var bench = Bench.ready()
+  bench.hold(42_000, 200ms)
+  expect bench.gates() == :entry_open
+  bench.hold(42_000, 100ms)
+  expect bench.gates() == :shut
+
+  bench.report(true, true)
+  bench.read_twice(1)
+  bench.hold(42_000, 600ms)
+  expect bench.gates() == :shut
+  bench.hold(42_000, 100ms)
+  expect bench.gates() == :exit_open(:sale)
+
+  bench.send(:passed(:sale))
+  bench.hold(0, 900ms)
+  expect bench.gates() == :shut and bench.director.counts() == Counts {}
+
+  bench.report(true, true)
+  verdict = Verdict { pen: :sale, reason: :selected, tag: 1, weight: 42_000 }
+  expect bench.exits == [Exit { verdict, weighings: 1, head: 1 }]
+  expect bench.director.counts() == Counts { sale: 1 }
+  bench.send(:tick)
+  expect bench.gates() == :entry_open
+}
+
+test "a switch that hadn't yet moved isn't taken for a shut entry" {
+  var bench = Bench.ready()
+  bench.report(true, true)
+  bench.hold(42_000, 300ms)
+  bench.read_twice(1)
+  bench.hold(42_000, 5s)
+  expect bench.gates() == :shut
+}
+
+test "the entry opens again if the lamb backs out" {
+  var bench = Bench.ready()
+  bench.shut_in(20_000)
+  bench.read_twice(3)
+  bench.hold(0, 700ms)
+  expect bench.gates() == :entry_open
+  bench.weigh(1, 42_000)
+  expect bench.gates() == :exit_open(:sale)
+}
+
+test "a restless lamb is reweighed" {
+  var bench = Bench.ready()
+  bench.shut_in(42_000)
+  bench.read_twice(1)
+  for at in 0..40 {
+    bench.hold(if at % 2 == 0 { 38_000 } else { 46_000 }, 100ms)
+  }
+
+  bench.hold(42_000, 700ms)
+  bench.leave(:sale)
+  expect bench.exits.map(exit => (exit.verdict.weight, exit.weighings)) == [(42_000, 2)]
+}
+
+test "a weight that doesn't fit the tag is taken again" {
+  var bench = Bench.ready()
+  bench.weigh(2, 52_000)
+  expect bench.gates() == :shut
+  bench.hold(41_000, 700ms)
+  expect bench.gates() == :exit_open(:sale)
+}
+
+test "a lamb with only the tag of the one behind goes to the check pen after three weighings" {
+  var bench = Bench.ready()
+  bench.shut_in(42_000)
+  bench.read_twice(1, 30)
+  bench.hold(42_000, 8900ms)
+  expect bench.gates() == :shut
+  bench.hold(42_000, 100ms)
+  bench.leave(:check)
+  expect bench.exits.map(exit => (exit.verdict.reason, exit.weighings)) == [(:tag_from_behind, 3)]
+}
+
+test "two lambs go to the check pen, and both are counted" {
+  var bench = Bench.ready()
+  bench.weigh(1, 80_000)
+  expect bench.gates() == :exit_open(:check)
+  bench.send(:passed(:check))
+  bench.leave(:check)
+  expect bench.director.counts() == Counts { check: 2 }
+}
+
+test "two small lambs are given away by their tags" {
+  var bench = Bench.ready()
+  bench.shut_in(44_000)
+  bench.read_twice(1)
+  bench.read_twice(4)
+  bench.hold(44_000, 700ms)
+  expect bench.gates() == :exit_open(:check)
+}
+
+test "neither a beam nor an empty scale confirms an exit alone" {
+  var bench = Bench.ready()
+  bench.weigh(1, 42_000)
+  if each(true, false) { bench.hold(0, 5s) } else { bench.send(:passed(:sale)) }
+  bench.report(true, true)
+  expect bench.gates() == :exit_open(:sale) and bench.director.counts() == Counts {}
+}
+
+test "nothing more is sold once the truck is full" {
+  var bench = Bench.ready(places: 1)
+  bench.weigh(1, 55_000)
+  bench.leave(:sale)
+  expect bench.director.cutoff() is none
+  bench.weigh(5, 55_000)
+  expect bench.gates() == :exit_open(:paddock)
+}
+
+test "an animal that's in the crate at the start goes to the check pen" {
+  var bench = Bench.new()
+  bench.report(true, true)
+  bench.read_twice(1)
+  bench.hold(42_000, 300ms)
+  expect bench.gates() == :exit_open(:check)
+}
