@@ -3,6 +3,7 @@
 
 must only panic explicitly
 
+import ./alarm { Alarm }
 import ./forecast { Forecast }
 import ./roll { Roll }
 import ./scale { Scale, load_of }
@@ -28,6 +29,14 @@ pub type Event =
   | switches(Switches)
   // One animal went through the beam at this pen's mouth.
   | passed(Pen)
+  // The shepherd wants the gates shut.
+  | stop
+  // The shepherd has dealt with the alarm. This is ignored while an exit is pending.
+  | resume
+  // The shepherd has dealt with the alarm, and the pending exit's animal is in its pen.
+  | confirm_exit
+  // The shepherd has dealt with the alarm, and the pending exit's animal isn't in its pen.
+  | cancel_exit
 
 // How many animals have been confirmed into each pen.
 pub data Counts { check: Int = 0, paddock: Int = 0, sale: Int = 0 }
@@ -47,6 +56,8 @@ pub type Phase =
   | weighing(u8)
   | releasing(Release)
   | closing_exit(Release)
+  // The release is one that the alarm interrupted.
+  | halted(Alarm, Release?)
 
 // The fields that never change while the mob is sorted.
 pub data Plan { roll: Roll, truck: Truck, tuning: Tuning }
@@ -61,6 +72,7 @@ pub data Crate {
   heard: Heard = :nothing,
   forecast: Forecast,
   counts: Counts = Counts {},
+  sold: Set<Tag> = Set(),
 }
 
 pub fn Crate.new(now: Duration, for_sale: Size) -> Crate {
@@ -71,15 +83,20 @@ pub fn Crate.gates(self) -> Gates {
   match @phase {
     :admitting => :entry_open
     :releasing(release) => :exit_open(release.verdict.pen)
-    :securing | :closing_entry | :weighing(_) | :closing_exit(_) => :shut
+    :securing | :closing_entry | :weighing(_) | :closing_exit(_) | :halted(_, _) => :shut
   }
 }
 
 pub fn Crate.release(self) -> Release? {
   match @phase {
     :releasing(release) | :closing_exit(release) => release
+    :halted(_, release) => release
     :securing | :admitting | :closing_entry | :weighing(_) => none
   }
+}
+
+pub fn Crate.alarm(self) -> Alarm? {
+  if @phase is :halted(alarm, _) { alarm } else { none }
 }
 
 pub fn Crate.cutoff(self, truck: Truck) -> Grams? {
@@ -89,13 +106,24 @@ pub fn Crate.cutoff(self, truck: Truck) -> Grams? {
 
 // Returns the exit that this event confirmed, if it did.
 pub fn Crate.handle(edit self, now: Duration, event: Event, plan: Plan) -> Exit? {
+  if now < @now { @halt(:clock_went_back) }
   @now = now
+  if @scale.is_silent(now, plan.tuning) { @halt(:scale_silent) }
+
   match event {
     :tick => {}
     :weight(weight) => @scale.add(now, weight, plan.tuning)
     :tag_read(read) => @hear(read, plan.tuning)
     :switches(switches) => @note_switches(switches)
     :passed(pen) => @note_pass(pen)
+    :stop => @halt(:stopped)
+    // These count only during an alarm, so a bumped button can't lose track of a lamb.
+    :resume => if @alarm() is not none and @release() is none { @restart() }
+    :cancel_exit => if @alarm() is not none and @release() is not none { @restart() }
+    :confirm_exit => if @alarm() is not none and @release() is some(release) {
+      @restart()
+      return @count(release, max(release.passes, 1))
+    }
   }
 
   @advance(plan)
@@ -105,14 +133,20 @@ fn Crate.hear(edit self, read: TagRead, tuning: Tuning) {
   // While the entry is open, animals put their heads in and back out again.
   if @phase is :admitting { return }
   @heard = @heard.after(read, @known.is_entry_shut, tuning)
+  if @gates() is :exit_open(:sale) and @heard is :several { @halt(:second_tag) }
 }
 
 fn Crate.note_switches(edit self, switches: Switches) {
+  is_entry_forced = @known.is_entry_shut and not switches.is_entry_shut
+  is_exit_forced = @known.is_exit_shut and not switches.is_exit_shut
+
   // A gate that has been ordered open may not have left its switch yet.
   @known = Switches {
     is_entry_shut: switches.is_entry_shut and @gates() is not :entry_open,
     is_exit_shut: switches.is_exit_shut and @gates() is not :exit_open(_),
   }
+
+  if is_entry_forced or is_exit_forced { @halt(:gate_forced) }
 }
 
 // No crate holds more than this, so a beam that reports more is faulty or is seeing other animals.
@@ -123,8 +157,11 @@ pub fn Release.expects(self, pen: Pen) -> Bool {
 }
 
 fn Crate.note_pass(edit self, pen: Pen) {
-  if edit @phase is :releasing(release) | :closing_exit(release) and release.expects(pen) {
+  if edit @phase is :releasing(release) | :closing_exit(release) | :halted(_, some(release))
+      and release.expects(pen) {
     release.passes += 1
+  } else {
+    @halt(if pen is :sale { :stray_in_sale_pen } else { :stray_in_other_pen })
   }
 }
 
@@ -145,6 +182,7 @@ fn Crate.advance(edit self, plan: Plan) -> Exit? {
     :releasing(release) if release.passes > 0 and is_empty => @begin(:closing_exit(release))
     // An animal can still turn back until the exit is shut, so it isn't counted before then.
     :closing_exit(release) if is_enclosed and is_empty => return @count(release, release.passes)
+    :closing_exit(_) if has_animal => @halt(:animal_came_back)
     else => {}
   }
 
@@ -159,6 +197,9 @@ fn Crate.weigh(edit self, number: u8, plan: Plan) {
   // The animal backed out before the entry shut.
   if weight is some(steady) and load_of(steady, plan.tuning) is :empty { return @open_entry() }
 
+  // If this animal is the tag's owner, then another was sold under its name.
+  if @heard.identity() is some(tag) and @sold.has(tag) { return @halt(:sold_tag_in_crate) }
+
   evidence = Evidence { heard: @heard, weight }
   verdict = judge(evidence, plan.roll, plan.truck, @cutoff(plan.truck), plan.tuning)
   if verdict.reason.is_worth_reweighing {
@@ -171,6 +212,17 @@ fn Crate.weigh(edit self, number: u8, plan: Plan) {
 }
 
 fn Crate.begin(edit self, phase: Phase) { (@phase, @phase_began) = (phase, @now) }
+
+fn Crate.halt(edit self, alarm: Alarm) {
+  shown = if @phase is :halted(earlier, _) { earlier.or_worse(alarm) } else { alarm }
+  @begin(:halted(shown, @release()))
+}
+
+// The shepherd may have moved animals about, so the scale has to show its load afresh.
+fn Crate.restart(edit self) {
+  @scale = Scale.new(@now)
+  @begin(:securing)
+}
 
 fn Crate.open_entry(edit self) {
   @known.is_entry_shut = false
@@ -195,6 +247,7 @@ fn Crate.count(edit self, release: Release, head: u8) -> Exit {
     :sale => @counts.sale += head
   }
 
+  if release.verdict is Verdict { pen: :sale, tag: some(tag), .. } { @sold.add(tag) }
   @forecast.learn(release.verdict, head)
   @begin(:securing)
   Exit { verdict: release.verdict, weighings: release.weighings, head }

@@ -3,11 +3,13 @@
 
 must only panic explicitly
 
+import ./alarm { Alarm }
 import ./crate { Counts, Crate, Event, Exit, Gates, Plan }
 import ./roll { Animal, Roll }
 import ./tags { Tag }
 import ./truck { Truck }
 import ./tuning { Grams, Tuning }
+import ./verdict { Verdict }
 
 // Why a director couldn't be made.
 pub type BadPlan = bad_truck | bad_tuning | duplicate_tag(Tag)
@@ -15,6 +17,8 @@ pub type BadPlan = bad_truck | bad_tuning | duplicate_tag(Tag)
 // What to do after an event.
 pub data Answer {
   gates: Gates,
+  // Why the shepherd is needed, for as long as that lasts.
+  alarm: Alarm?,
   // The exit that this event confirmed. Each is reported once.
   exit: Exit?,
 }
@@ -39,8 +43,12 @@ export fn Director.new(roll: [Animal], truck: Truck, tuning: Tuning, now: Durati
 // Call this with each event, in the order that they happened.
 export fn Director.handle(edit self, now: Duration, event: Event) -> Answer {
   exit = @crate.handle(now, event, @plan)
-  Answer { gates: @crate.gates(), exit }
+  Answer { gates: @crate.gates(), alarm: @crate.alarm(), exit }
 }
+
+// Returns the exit that has been ordered and not yet confirmed. If there's one during an alarm, ask
+// the shepherd whether the animal is in its pen, and send `confirm_exit` or `cancel_exit`.
+export fn Director.pending(self) -> Verdict? { @crate.release()?.verdict }
 
 export fn Director.counts(self) -> Counts { @crate.counts }
 

@@ -1,5 +1,6 @@
 // A director on a test bench, where the test plays each sensor by hand.
 
+import /alarm { Alarm }
 import /crate { Event, Exit, Gates, Switches }
 import /drafter { Answer, Director }
 import /roll { Animal }
@@ -38,6 +39,8 @@ pub fn Bench.ready(places: u32 = 3) -> Bench {
 }
 
 pub fn Bench.gates(self) -> Gates { @answer?.gates else :shut }
+
+pub fn Bench.alarm(self) -> Alarm? { @answer?.alarm }
 
 pub fn Bench.send(edit self, event: Event) {
   answer = @director.handle(@now, event)

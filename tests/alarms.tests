@@ -1,0 +1,134 @@
+import ./bench { Bench }
+import /alarm { Alarm }
+import /crate { Counts, Event }
+import /verdict { Pen }
+
+// Returns a bench whose exit is open to the sale pen, for lamb 1.
+fn selling(places: u32 = 3) -> Bench {
+  var bench = Bench.ready(places)
+  bench.weigh(1, 55_000)
+  expect bench.gates() == :exit_open(:sale)
+  bench
+}
+
+fn Bench.is_halted_by(self, alarm: Alarm) -> Bool { @gates() == :shut and @alarm() == alarm }
+
+test "the stop button shuts the gates until the shepherd resumes" {
+  var bench = Bench.ready()
+  bench.send(:stop)
+  bench.report(true, true)
+  bench.hold(0, 1m)
+  expect bench.is_halted_by(:stopped)
+  bench.send(:resume)
+  bench.hold(0, 1s)
+  expect bench.gates() == :entry_open and bench.alarm() is none
+}
+
+test "a gate that opens by itself shuts the other" {
+  var bench = each(selling(), Bench.ready())
+  bench.report(false, false)
+  expect bench.is_halted_by(:gate_forced)
+}
+
+test "a silent scale halts the crate" {
+  var bench = Bench.ready()
+  bench.now += 1001ms
+  bench.send(:tick)
+  expect bench.is_halted_by(:scale_silent)
+}
+
+test "a clock that goes back halts the crate, which can go on from the new time" {
+  var bench = Bench.ready()
+  bench.now -= 1h
+  bench.report(true, true)
+  expect bench.is_halted_by(:clock_went_back)
+  bench.send(:resume)
+  bench.hold(0, 1s)
+  expect bench.gates() == :entry_open
+}
+
+test "a beam with no release counts nothing" {
+  (pen, alarm) = each((Pen.sale, Alarm.stray_in_sale_pen), (Pen.check, Alarm.stray_in_other_pen))
+  var bench = Bench.ready()
+  bench.send(:passed(pen))
+  expect bench.is_halted_by(alarm) and bench.director.counts() == Counts {}
+}
+
+test "a lamb that reaches the wrong pen isn't counted" {
+  var bench = selling()
+  bench.leave(:paddock)
+  expect bench.is_halted_by(:stray_in_other_pen) and bench.director.counts() == Counts {}
+}
+
+test "a second animal can't share a sale place" {
+  var bench = selling(places: 1)
+  bench.send(:passed(:sale))
+  bench.send(:passed(:sale))
+  expect bench.is_halted_by(:stray_in_sale_pen)
+  bench.send(:confirm_exit)
+  expect bench.director.counts() == Counts { sale: 1 }
+}
+
+test "a chattering beam halts the crate" {
+  var bench = Bench.ready()
+  bench.weigh(3, 42_000)
+  for _ in 0..5 { bench.send(:passed(:paddock)) }
+  expect bench.is_halted_by(:stray_in_other_pen)
+}
+
+test "a stray in the sale pen shows over an earlier alarm" {
+  var bench = Bench.ready()
+  bench.send(:stop)
+  bench.send(:passed(:check))
+  expect bench.is_halted_by(:stopped)
+  bench.send(:passed(:sale))
+  expect bench.is_halted_by(:stray_in_sale_pen)
+}
+
+test "the sale gate shuts if another tag turns up in the crate" {
+  var bench = selling()
+  bench.read_twice(4, 39)
+  expect bench.gates() == :exit_open(:sale)
+  bench.read_twice(4, 40)
+  expect bench.is_halted_by(:second_tag)
+}
+
+test "a lamb that turns back as the exit shuts isn't counted, or sold again" {
+  var bench = selling()
+  bench.send(:passed(:sale))
+  bench.hold(0, 900ms)
+  bench.hold(55_000, 300ms)
+  bench.report(true, true)
+  expect bench.is_halted_by(:animal_came_back)
+  bench.send(:cancel_exit)
+  bench.hold(55_000, 300ms)
+  expect bench.gates() == :exit_open(:check) and bench.director.counts() == Counts {}
+}
+
+test "a tag that was sold and turns up again halts the crate" {
+  var bench = selling()
+  bench.leave(:sale)
+  bench.weigh(1, 42_000)
+  expect bench.is_halted_by(:sold_tag_in_crate)
+  bench.send(:resume)
+  bench.hold(42_000, 300ms)
+  expect bench.gates() == :exit_open(:check)
+}
+
+test "after an alarm, the shepherd has to say where a released lamb went" {
+  var bench = selling(places: 1)
+  bench.send(:stop)
+  bench.send(:resume)
+  expect bench.is_halted_by(:stopped) and bench.director.pending()?.tag == 1
+
+  (reply, sale) = each((Event.confirm_exit, 1), (Event.cancel_exit, 0))
+  for _ in 0..2 { bench.send(reply) }
+  expect bench.alarm() is none and bench.director.pending() is none
+  expect bench.director.counts() == Counts { sale }
+}
+
+test "the shepherd's replies do nothing without an alarm" {
+  var bench = selling()
+  bench.send(each(Event.resume, Event.confirm_exit, Event.cancel_exit))
+  expect bench.gates() == :exit_open(:sale) and bench.director.counts() == Counts {}
+}
