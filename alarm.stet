@@ -2,8 +2,13 @@
 
 must only panic explicitly
 
-// Each of these shuts the gates, until the shepherd answers it.
+// The first four say that something is overdue. They leave the gates alone, and end by themselves
+// if it happens after all. The rest halt the crate with its gates shut, until the shepherd answers.
 pub table Alarm      | advice: Str {
+  gate_jammed        | "a gate won't shut"
+  animal_not_leaving | "the animal won't leave the crate"
+  exit_not_seen      | "the crate is empty, but no animal was seen to reach its pen"
+  scale_not_clear    | "the scale reads neither empty nor an animal: clean it, or zero it"
   stopped            | "the stop button was pressed"
   gate_forced        | "a gate opened by itself"
   scale_silent       | "the scale has stopped sending"

@@ -95,9 +95,22 @@ pub fn Crate.release(self) -> Release? {
   }
 }
 
-pub fn Crate.alarm(self) -> Alarm? {
-  if @phase is :halted(alarm, _) { alarm } else { none }
+pub fn Crate.alarm(self, tuning: Tuning) -> Alarm? {
+  match @phase {
+    :halted(alarm, _) => alarm
+    _ if @now - @phase_began < tuning.patience => none
+    // The race may be empty for any length of time, and weighings have their own limit.
+    :admitting | :weighing(_) => none
+    :releasing(_) => if @scale.load is :empty { :exit_not_seen } else { :animal_not_leaving }
+    :securing | :closing_entry | :closing_exit(_) => if @is_enclosed() {
+      :scale_not_clear
+    } else {
+      :gate_jammed
+    }
+  }
 }
+
+fn Crate.is_enclosed(self) -> Bool { @known.is_entry_shut and @known.is_exit_shut }
 
 pub fn Crate.cutoff(self, truck: Truck) -> Grams? {
   places_left = u32.of(truck.places - @counts.sale) else panic("the truck isn't oversold")
@@ -106,6 +119,9 @@ pub fn Crate.cutoff(self, truck: Truck) -> Grams? {
 
 // Returns the exit that this event confirmed, if it did.
 pub fn Crate.handle(edit self, now: Duration, event: Event, plan: Plan) -> Exit? {
+  // A reply counts only if an alarm has been shown, so a bumped button can't lose track of a lamb.
+  was_alarmed = @alarm(plan.tuning) is not none
+
   if now < @now { @halt(:clock_went_back) }
   @now = now
   if @scale.is_silent(now, plan.tuning) { @halt(:scale_silent) }
@@ -117,10 +133,9 @@ pub fn Crate.handle(edit self, now: Duration, event: Event, plan: Plan) -> Exit?
     :switches(switches) => @note_switches(switches)
     :passed(pen) => @note_pass(pen)
     :stop => @halt(:stopped)
-    // These count only during an alarm, so a bumped button can't lose track of a lamb.
-    :resume => if @alarm() is not none and @release() is none { @restart() }
-    :cancel_exit => if @alarm() is not none and @release() is not none { @restart() }
-    :confirm_exit => if @alarm() is not none and @release() is some(release) {
+    :resume => if was_alarmed and @release() is none { @restart() }
+    :cancel_exit => if was_alarmed and @release() is not none { @restart() }
+    :confirm_exit => if was_alarmed and @release() is some(release) {
       @restart()
       return @count(release, max(release.passes, 1))
     }
@@ -167,7 +182,7 @@ fn Crate.note_pass(edit self, pen: Pen) {
 
 // Moves on to the next phase, if this one is over.
 fn Crate.advance(edit self, plan: Plan) -> Exit? {
-  is_enclosed = @known.is_entry_shut and @known.is_exit_shut
+  is_enclosed = @is_enclosed()
   is_empty = @scale.is_empty(plan.tuning)
   has_animal = @scale.has_animal(plan.tuning)
 

@@ -43,7 +43,7 @@ export fn Director.new(roll: [Animal], truck: Truck, tuning: Tuning, now: Durati
 // Call this with each event, in the order that they happened.
 export fn Director.handle(edit self, now: Duration, event: Event) -> Answer {
   exit = @crate.handle(now, event, @plan)
-  Answer { gates: @crate.gates(), alarm: @crate.alarm(), exit }
+  Answer { gates: @crate.gates(), alarm: @crate.alarm(@plan.tuning), exit }
 }
 
 // Returns the exit that has been ordered and not yet confirmed. If there's one during an alarm, ask

@@ -132,3 +132,49 @@ test "the shepherd's replies do nothing without an alarm" {
   bench.send(each(Event.resume, Event.confirm_exit, Event.cancel_exit))
   expect bench.gates() == :exit_open(:sale) and bench.director.counts() == Counts {}
 }
+
+test "a reply can't answer an alarm that hasn't been shown yet" {
+  var bench = selling()
+  bench.now += 2s
+  bench.send(:cancel_exit)
+  expect bench.is_halted_by(:scale_silent) and bench.director.pending() is not none
+}
+
+test "an idle crate raises no alarm" {
+  var bench = Bench.ready()
+  bench.hold(0, 1m)
+  expect bench.gates() == :entry_open and bench.alarm() is none
+}
+
+test "a jammed entry is reported until it shuts" {
+  var bench = Bench.ready()
+  bench.hold(42_000, 10200ms)
+  expect bench.alarm() is none
+  bench.hold(42_000, 100ms)
+  expect bench.gates() == :shut and bench.alarm() == :gate_jammed
+  bench.report(true, true)
+  expect bench.alarm() is none
+}
+
+test "the exit stays open for a lamb that balks" {
+  var bench = selling()
+  bench.hold(55_000, 10s)
+  expect bench.gates() == :exit_open(:sale) and bench.alarm() == :animal_not_leaving
+  bench.leave(:sale)
+  expect bench.alarm() is none and bench.director.counts() == Counts { sale: 1 }
+}
+
+test "a missed beam holds the last place until the shepherd confirms it" {
+  var bench = selling(places: 1)
+  bench.hold(0, 1m)
+  expect bench.alarm() == :exit_not_seen and bench.director.counts() == Counts {}
+  bench.send(:confirm_exit)
+  expect bench.gates() == :shut and bench.director.cutoff() is none
+}
+
+test "a dirty scale keeps the entry shut" {
+  var bench = Bench.new()
+  bench.report(true, true)
+  bench.hold(each(5_000, -5_000), 10s)
+  expect bench.gates() == :shut and bench.alarm() == :scale_not_clear
+}
