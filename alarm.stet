@@ -24,3 +24,6 @@ pub table Alarm      | advice: Str {
 pub fn Alarm.or_worse(self, later: Alarm) -> Alarm {
   if later is :stray_in_sale_pen { later } else { self }
 }
+
+// Returns a line to show the shepherd.
+export fn Alarm.message(self) -> Str { @advice }

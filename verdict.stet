@@ -112,3 +112,9 @@ fn grade(animal: Animal, weight: Grams, truck: Truck, cutoff: Grams?) -> Reason 
     }
   }
 }
+
+// Returns the pen's name, for a log or a screen.
+export fn Pen.label(self) -> Str { @name }
+
+// Returns the reason's name, for a log or a screen.
+export fn Reason.label(self) -> Str { @name }

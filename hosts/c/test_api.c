@@ -1,0 +1,94 @@
+// Tests the parts of the C interface that a smooth day in the simulated yard doesn't reach.
+
+#undef NDEBUG
+#include "drafter.h"
+#include <assert.h>
+#include <string.h>
+
+static const drafter_Truck truck = {.places = 1, .min_weight = 34000, .max_weight = 55000};
+static const drafter_Event both_shut = {.kind = drafter_Event_switches,
+                                        .switches = {.is_entry_shut = true, .is_exit_shut = true}};
+
+static drafter_Director director;
+static drafter_Duration now;
+
+static drafter_DirectorOrBadPlan make(const drafter_Animal *roll, size_t size, drafter_Truck lorry) {
+  drafter_Tuning tuning = drafter_default_tuning();
+  return drafter_Director_new((drafter_AnimalSlice){.data = roll, .size = size}, &lorry, &tuning, now);
+}
+
+static drafter_Answer send(drafter_Event event) { return drafter_Director_handle(&director, now, &event); }
+
+static drafter_Answer hold(int32_t weight, int readings) {
+  drafter_Answer answer = {0};
+  while (readings-- > 0) {
+    now += 100000;
+    answer = send((drafter_Event){.kind = drafter_Event_weight, .weight = weight});
+  }
+  return answer;
+}
+
+// Makes a director for one animal, and takes that as far as an open exit.
+static drafter_Pen draft(drafter_Animal animal) {
+  drafter_DirectorOrBadPlan made = make(&animal, 1, truck);
+  assert(made.kind == drafter_DirectorOrBadPlan_ok);
+  director = made.ok;
+
+  send(both_shut);
+  assert(hold(0, 10).gates.kind == drafter_Gates_entry_open);
+  assert(hold(42000, 3).gates.kind == drafter_Gates_shut);
+  send(both_shut);
+  drafter_Event read = {.kind = drafter_Event_tag_read, .tag_read = {.tag = animal.tag, .strength = 80}};
+  send(read);
+  send(read);
+
+  drafter_Gates gates = hold(42000, 7).gates;
+  assert(gates.kind == drafter_Gates_exit_open);
+  return gates.exit_open;
+}
+
+static void bad_plans_are_refused(void) {
+  drafter_Animal twins[] = {{.tag = 7}, {.tag = 7}};
+  drafter_DirectorOrBadPlan made = make(twins, 2, truck);
+  assert(made.kind == drafter_DirectorOrBadPlan_failed);
+  assert(made.failed.kind == drafter_BadPlan_duplicate_tag && made.failed.duplicate_tag == 7);
+
+  made = make(twins, 1, (drafter_Truck){0});
+  assert(made.kind == drafter_DirectorOrBadPlan_failed && made.failed.kind == drafter_BadPlan_bad_truck);
+}
+
+static void an_animal_whose_mark_was_left_out_is_kept(void) {
+  assert(draft((drafter_Animal){.tag = 7}) == drafter_Pen_paddock);
+  drafter_drop_Director(&director);
+}
+
+static void the_shepherd_confirms_an_exit_that_the_beam_missed(void) {
+  assert(draft((drafter_Animal){.tag = UINT64_MAX, .mark = drafter_Mark_for_sale}) == drafter_Pen_sale);
+  drafter_Answer answer = hold(0, 100);
+  assert(answer.alarm.is_some && answer.alarm.value == drafter_Alarm_exit_not_seen);
+  assert(memcmp(drafter_Alarm_message(answer.alarm.value).data, "the crate is empty", 18) == 0);
+  assert(drafter_Director_pending(&director).value.tag.value == UINT64_MAX);
+  assert(drafter_Director_counts(&director).sale == 0);
+
+  answer = send((drafter_Event){.kind = drafter_Event_confirm_exit});
+  assert(answer.exit.is_some && answer.exit.value.head == 1 && !answer.alarm.is_some);
+  assert(drafter_Director_counts(&director).sale == 1);
+  assert(!drafter_Director_cutoff(&director).is_some);
+  drafter_drop_Director(&director);
+}
+
+static void a_wild_reading_does_not_stop_the_program(void) {
+  draft((drafter_Animal){.tag = 7});
+  hold(INT32_MIN, 10);
+  hold(INT32_MAX, 10);
+  now = -now;
+  assert(hold(0, 1).alarm.value == drafter_Alarm_clock_went_back);
+  drafter_drop_Director(&director);
+}
+
+int main(void) {
+  bad_plans_are_refused();
+  an_animal_whose_mark_was_left_out_is_kept();
+  the_shepherd_confirms_an_exit_that_the_beam_missed();
+  a_wild_reading_does_not_stop_the_program();
+}
