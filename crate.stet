@@ -121,10 +121,8 @@ pub fn Crate.cutoff(self, truck: Truck) -> Grams? {
 pub fn Crate.handle(edit self, now: Duration, event: Event, plan: Plan) -> Exit? {
   // A reply counts only if an alarm has been shown, so a bumped button can't lose track of a lamb.
   was_alarmed = @alarm(plan.tuning) is not none
-
-  if now < @now { @halt(:clock_went_back) }
+  fault = @timing_fault(now, plan.tuning)
   @now = now
-  if @scale.is_silent(now, plan.tuning) { @halt(:scale_silent) }
 
   match event {
     :tick => {}
@@ -133,15 +131,19 @@ pub fn Crate.handle(edit self, now: Duration, event: Event, plan: Plan) -> Exit?
     :switches(switches) => @note_switches(switches)
     :passed(pen) => @note_pass(pen)
     :stop => @halt(:stopped)
-    :resume => if was_alarmed and @release() is none { @restart() }
-    :cancel_exit => if was_alarmed and @release() is not none { @restart() }
-    :confirm_exit => if was_alarmed and @release() is some(release) {
-      @restart()
-      return @count(release, max(release.passes, 1))
-    }
+    :resume => if was_alarmed and @release() is none { return @restart(none) }
+    :cancel_exit => if was_alarmed and @release() is not none { return @restart(none) }
+    :confirm_exit => if was_alarmed and @release() is some(release) { return @restart(release) }
   }
 
+  // This comes after the event, which happened while the gates still had their earlier order.
+  if fault is some(alarm) { @halt(alarm) }
   @advance(plan)
+}
+
+fn Crate.timing_fault(self, now: Duration, tuning: Tuning) -> Alarm? {
+  if now < @now { return :clock_went_back }
+  if @scale.is_silent(now, tuning) { :scale_silent } else { none }
 }
 
 fn Crate.hear(edit self, read: TagRead, tuning: Tuning) {
@@ -233,10 +235,14 @@ fn Crate.halt(edit self, alarm: Alarm) {
   @begin(:halted(shown, @release()))
 }
 
-// The shepherd may have moved animals about, so the scale has to show its load afresh.
-fn Crate.restart(edit self) {
+// Starts again on the shepherd's word, and counts the release that they confirmed, if any.
+fn Crate.restart(edit self, confirmed: Release?) -> Exit? {
+  // The shepherd may have moved animals about, so the scale has to show its load afresh.
   @scale = Scale.new(@now)
   @begin(:securing)
+
+  release = try confirmed
+  @count(release, max(release.passes, 1))
 }
 
 fn Crate.open_entry(edit self) {

@@ -40,8 +40,9 @@ test "a silent scale halts the crate" {
 test "a clock that goes back halts the crate, which can go on from the new time" {
   var bench = Bench.ready()
   bench.now -= 1h
-  bench.report(true, true)
+  bench.send(:tick)
   expect bench.is_halted_by(:clock_went_back)
+  bench.report(true, true)
   bench.send(:resume)
   bench.hold(0, 1s)
   expect bench.gates() == :entry_open
@@ -177,4 +178,13 @@ test "a dirty scale keeps the entry shut" {
   bench.report(true, true)
   bench.hold(each(5_000, -5_000), 10s)
   expect bench.gates() == :shut and bench.alarm() == :scale_not_clear
+}
+
+test "a switch report that arrives with a fault doesn't show that an open gate has shut" {
+  var bench = Bench.ready()
+  bench.now += 2s
+  bench.report(true, true)
+  bench.send(:resume)
+  bench.hold(42_000, 1s)
+  expect bench.gates() == :shut
 }
