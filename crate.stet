@@ -39,7 +39,17 @@ pub type Event =
   | cancel_exit
 
 // How many animals have been confirmed into each pen.
-pub data Counts { check: Int = 0, paddock: Int = 0, sale: Int = 0 }
+pub data Counts { check: Size = 0, paddock: Size = 0, sale: Size = 0 }
+
+fn Counts.add(edit self, pen: Pen, head: u8) {
+  edit count = match pen {
+    :check => @check
+    :paddock => @paddock
+    :sale => @sale
+  }
+
+  count = Size.of(count + head) else panic("fewer than 2^56 animals pass through a crate")
+}
 
 // A confirmed exit, which added `head` animals to the count of the verdict's pen.
 pub data Exit { verdict: Verdict, weighings: u8, head: u8 }
@@ -119,6 +129,8 @@ pub fn Crate.cutoff(self, truck: Truck) -> Grams? {
 
 // Returns the exit that this event confirmed, if it did.
 pub fn Crate.handle(edit self, now: Duration, event: Event, plan: Plan) -> Exit? {
+  proved require plan.tuning.is_valid()
+
   // A reply counts only if an alarm has been shown, so a bumped button can't lose track of a lamb.
   was_alarmed = @alarm(plan.tuning) is not none
   fault = @timing_fault(now, plan.tuning)
@@ -184,6 +196,8 @@ fn Crate.note_pass(edit self, pen: Pen) {
 
 // Moves on to the next phase, if this one is over.
 fn Crate.advance(edit self, plan: Plan) -> Exit? {
+  proved require plan.tuning.is_valid()
+
   is_enclosed = @is_enclosed()
   is_empty = @scale.is_empty(plan.tuning)
   has_animal = @scale.has_animal(plan.tuning)
@@ -207,6 +221,8 @@ fn Crate.advance(edit self, plan: Plan) -> Exit? {
 }
 
 fn Crate.weigh(edit self, number: u8, plan: Plan) {
+  proved require plan.tuning.is_valid()
+
   weight = @scale.steady_weight(plan.tuning)
   is_out_of_time = @now - @phase_began >= plan.tuning.weigh_time
   if weight is none and not is_out_of_time { return }
@@ -262,11 +278,7 @@ fn Crate.open_exit(edit self, verdict: Verdict, weighings: u8) {
 }
 
 fn Crate.count(edit self, release: Release, head: u8) -> Exit {
-  match release.verdict.pen {
-    :check => @counts.check += head
-    :paddock => @counts.paddock += head
-    :sale => @counts.sale += head
-  }
+  @counts.add(release.verdict.pen, head)
 
   if release.verdict is Verdict { pen: :sale, tag: some(tag), .. } { @sold.add(tag) }
   @forecast.learn(release.verdict, head)

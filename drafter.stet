@@ -9,7 +9,8 @@ import ./roll { Animal, Roll }
 import ./tags { Tag }
 import ./truck { Truck }
 import ./tuning { Grams, Tuning }
-import ./verdict { Verdict }
+import ./verdict { Pen, Verdict }
+import ./witness { Witness }
 
 // Why a director couldn't be made.
 pub type BadPlan = bad_truck | bad_tuning | duplicate_tag(Tag)
@@ -24,12 +25,100 @@ pub data Answer {
 }
 
 // Sorts one mob for one truck.
-pub type Director { plan: Plan, crate: Crate }
+pub type Director { plan: Plan, crate: Crate, witness: ProofOnly<Witness> }
+  claim @plan.tuning.is_valid()
+  claim every method { identical(@plan, old @plan) }
+  claim agrees_with_witness(@crate, @witness, @plan.tuning)
+
+  // **Marks.** Only an animal that the roll has for sale is sent to the sale pen, and only once.
+  claim if @crate.release() is some(release) and release.verdict.pen is :sale {
+    release.verdict.tag is some(tag)
+      and not @crate.sold.has(tag)
+      and @plan.roll.find(tag) is some(animal)
+      and animal.mark is :for_sale
+  }
+
+  // **Weights.** It was weighed, and is within the buyer's limits.
+  claim if @crate.release() is some(release) and release.verdict.pen is :sale {
+    release.verdict.weight is some(weight)
+      and @plan.truck.min_weight <= weight <= @plan.truck.max_weight
+  }
+
+  // **Identity.** For as long as the sale gate is open, that animal's tag has been read clearly
+  // twice in the shut crate, and no other tag has been read that could be in there.
+  claim if @witness.gates is :exit_open(:sale) {
+    @crate.release() is some(release)
+      and release.verdict.tag is some(tag)
+      and @crate.heard.identity() == tag
+      and @witness.clear_reads(tag, @plan.tuning) >= 2
+      and @witness.heard_only(tag, @plan.tuning)
+  }
+
+  // **Interlock.** A gate is ordered open only while the other's switch says that it's shut.
+  claim if @witness.gates is :entry_open { @witness.is_exit_shut and not @witness.is_entry_shut }
+  claim if @witness.gates is :exit_open(_) { @witness.is_entry_shut and not @witness.is_exit_shut }
+  claim if @crate.phase is :weighing(_) { @witness.is_entry_shut and @witness.is_exit_shut }
+
+  // **Counts.** The exit is only shut in the usual way once a beam has been broken.
+  claim if @crate.phase is :closing_exit(release) { release.passes >= 1 }
+
+  // **Places.** A lamb that's on its way to the sale pen has a place of its own.
+  claim @crate.counts.sale <= @plan.truck.places
+  claim if @crate.release() is some(release) and release.verdict.pen is :sale {
+    @crate.counts.sale < @plan.truck.places and release.passes <= 1
+  }
+
+// The crate never believes more than the events have shown.
+spec fn agrees_with_witness(crate: Crate, witness: Witness, tuning: Tuning) -> Bool {
+  gates_agree = crate.gates() == witness.gates
+    and crate.known.is_entry_shut == witness.is_entry_shut
+    and crate.known.is_exit_shut == witness.is_exit_shut
+  load_agrees = crate.scale.load is not :empty or witness.saw_empty_scale(tuning)
+  passes_agree = crate.release() is not some(release)
+    or release.passes <= witness.passes_into(release.verdict.pen)
+  tags_agree = match crate.heard {
+    :nothing => witness.heard_only(none, tuning)
+    :only_faint => witness.gates is not :entry_open and witness.heard_only(none, tuning)
+    :one(candidate) => witness.gates is not :entry_open
+      and witness.heard_only(candidate.tag, tuning)
+      and witness.clear_reads(candidate.tag, tuning) + candidate.clear_reads_needed >= 2
+    :several => witness.gates is not :entry_open
+  }
+
+  gates_agree and load_agrees and passes_agree and tags_agree
+}
+
+spec fn count_in(counts: Counts, pen: Pen) -> Int {
+  match pen {
+    :check => counts.check
+    :paddock => counts.paddock
+    :sale => counts.sale
+  }
+}
 
 // `roll` lists the animals in the mob, and is copied. `now` is the time on a clock that never goes
 // back. The gates should be shut until an answer says otherwise.
 export fn Director.new(roll: [Animal], truck: Truck, tuning: Tuning, now: Duration) -> Director
     fails BadPlan {
+  claim if succeeds {
+    result.plan.truck == truck
+      and result.plan.tuning == tuning
+      and result.counts() == Counts {}
+      and result.pending() is none
+      and identical(result.witness, Witness {})
+  }
+
+  // **Marks.** The director's roll is the one that it was given.
+  claim if succeeds {
+    every animal in roll { result.plan.roll.find(animal.tag) == animal }
+  }
+
+  claim if succeeds {
+    every tag: Tag {
+      if result.plan.roll.find(tag) is some(found) { found.tag == tag and roll.has(found) }
+    }
+  }
+
   if not truck.is_valid() { fail :bad_truck }
   if not tuning.is_valid() { fail :bad_tuning }
   by_tag = Roll.new(roll) catch duplicate { fail BadPlan.duplicate_tag(duplicate.tag) }
@@ -37,12 +126,51 @@ export fn Director.new(roll: [Animal], truck: Truck, tuning: Tuning, now: Durati
   Director {
     plan: Plan { roll: by_tag, truck, tuning },
     crate: Crate.new(now, roll.count(animal => animal.mark is :for_sale)),
+    witness: proof_only(Witness {}),
   }
 }
 
 // Call this with each event, in the order that they happened.
 export fn Director.handle(edit self, now: Duration, event: Event) -> Answer {
+  claim identical(@witness, (old @witness).after(event, result.gates))
+  claim if result.gates is :exit_open(pen) { @pending()?.pen == pen }
+
+  // **Counts.** They change only by the exit that the answer reports.
+  claim every pen: Pen {
+    count_in(@counts(), pen)
+      == count_in(old @counts(), pen)
+        + if result.exit is some(exit) and exit.verdict.pen == pen { Int(exit.head) } else { 0 }
+  }
+
+  // That exit is the pending one, and either the sensors or the shepherd confirmed it.
+  spec was_alarmed = old @crate.alarm(@plan.tuning) is not none
+  claim if result.exit is some(exit) {
+    old @pending() == exit.verdict
+      and @pending() is none
+      and exit.head >= 1
+      and ((event is :confirm_exit and was_alarmed)
+        or (exit.head <= @witness.passes_into(exit.verdict.pen)
+          and @witness.is_exit_shut
+          and @witness.saw_empty_scale(@plan.tuning)))
+  }
+
+  // **Places.** A released animal is pending until it's counted, or the shepherd cancels its exit.
+  // Until then no gate opens again.
+  claim if old @pending() is some(verdict) {
+    (result.gates is :shut or result.gates == old @witness.gates)
+      and (@pending() == verdict
+        or result.exit is not none
+        or (event is :cancel_exit and was_alarmed))
+  }
+
+  // **Marks.** Each sale is of one animal, whose tag is remembered.
+  claim @crate.sold.has_all(old @crate.sold)
+  claim if result.exit is some(exit) and exit.verdict.pen is :sale {
+    exit.head == 1 and exit.verdict.tag is some(tag) and @crate.sold.has(tag)
+  }
+
   exit = @crate.handle(now, event, @plan)
+  @witness = proof_only(@witness.after(event, @crate.gates()))
   Answer { gates: @crate.gates(), alarm: @crate.alarm(@plan.tuning), exit }
 }
 

@@ -1,0 +1,75 @@
+// What somebody who watched the events and the gate orders would know. The director's claims are
+// stated in these terms, so they don't rest on its own bookkeeping. None of this is built.
+
+import ./crate { Event, Gates }
+import ./tags { Tag, TagRead }
+import ./tuning { Grams, Tuning }
+import ./verdict { Pen }
+
+pub data Hearing { read: TagRead, was_entry_shut: Bool }
+
+pub spec data Witness {
+  gates: Gates = :shut,
+  // Whether the gate's latest switch report said shut, with no order to open then or since.
+  is_entry_shut: Bool = false,
+  is_exit_shut: Bool = false,
+  last_reading: Grams? = none,
+  // Every read since the entry was last ordered shut.
+  hearings: List<Hearing> = [],
+  // Every beam that was broken since the exit was last ordered open.
+  passes: List<Pen> = [],
+}
+
+// Returns what's known after this event was answered with these gates.
+pub spec fn Witness.after(self, event: Event, gates: Gates) -> Witness {
+  was_admitting = @gates is :entry_open
+  was_releasing = @gates is :exit_open(_)
+  is_admitting = gates is :entry_open
+  is_releasing = gates is :exit_open(_)
+
+  Witness {
+    gates,
+    is_entry_shut: not was_admitting
+      and not is_admitting
+      and if event is :switches(report) { report.is_entry_shut } else { @is_entry_shut },
+    is_exit_shut: not was_releasing
+      and not is_releasing
+      and if event is :switches(report) { report.is_exit_shut } else { @is_exit_shut },
+    last_reading: if event is :weight(reading) { reading } else { @last_reading },
+    hearings: if was_admitting or is_admitting {
+      []
+    } else if event is :tag_read(read) {
+      @hearings + [Hearing { read, was_entry_shut: @is_entry_shut }]
+    } else {
+      @hearings
+    },
+    passes: if is_releasing and not was_releasing {
+      []
+    } else if event is :passed(pen) {
+      @passes + [pen]
+    } else {
+      @passes
+    },
+  }
+}
+
+// Whether every other tag was too faint to be in the crate.
+pub spec fn Witness.heard_only(self, tag: Tag?, tuning: Tuning) -> Bool {
+  every hearing in @hearings {
+    hearing.read.strength < tuning.faint_below or hearing.read.tag == tag
+  }
+}
+
+pub spec fn Witness.clear_reads(self, tag: Tag, tuning: Tuning) -> Int {
+  @hearings.count(
+    hearing => hearing.was_entry_shut
+      and hearing.read.tag == tag
+      and hearing.read.strength >= tuning.clear_from
+  )
+}
+
+pub spec fn Witness.passes_into(self, pen: Pen) -> Int { @passes.count(each => each == pen) }
+
+pub spec fn Witness.saw_empty_scale(self, tuning: Tuning) -> Bool {
+  @last_reading is some(reading) and -tuning.empty_weight <= reading <= tuning.empty_weight
+}
