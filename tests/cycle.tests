@@ -3,7 +3,7 @@ import /crate { Counts, Exit }
 import /drafter { Director }
 import /truck { Truck }
 import /tuning { Tuning }
-import /verdict { Verdict }
+import /verdict { Pen, Verdict }
 
 test "a bad plan is refused" {
   truck = Truck { places: 1, min_weight: 35_000, max_weight: 55_000 }
@@ -139,4 +139,13 @@ test "an animal that's in the crate at the start goes to the check pen" {
   bench.read_twice(1)
   bench.hold(42_000, 300ms)
   expect bench.gates() == :exit_open(:check)
+}
+
+test "a lamb from the paddock can be run through again, to take a place that nobody came for" {
+  var bench = Bench.ready(places: 1)
+  for pen in [Pen.paddock, Pen.paddock, Pen.sale] {
+    bench.weigh(1, if bench.exits.is_empty() { 45_000 } else { 44_000 })
+    expect bench.gates() == :exit_open(pen)
+    bench.leave(pen)
+  }
 }

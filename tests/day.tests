@@ -1,0 +1,126 @@
+// Whole mobs, and long runs of senseless events. The proofs say what never happens, so these tests
+// are mostly about getting the job done.
+
+import random
+import ./bench { Bench }
+import /crate { Counts, Event, Switches }
+import /drafter { Director }
+import /roll { Animal, Mark }
+import /tags { Tag, TagRead }
+import /truck { Truck }
+import /tuning { Grams, Tuning }
+import /verdict { Pen }
+
+// What goes wrong as an animal passes through.
+type Mishap = nothing | lost_tag | tag_from_behind | brings_a_friend | missed_beam | stopped
+
+data Lamb { tag: Tag, mark: Mark, weight: Grams, mishap: Mishap }
+
+const buyer = Truck { places: 100, min_weight: 34_000, max_weight: 48_000 }
+
+fn random_mob(seed: Int) -> List<Lamb> {
+  var rng = random.new(seed), lambs = List<Lamb>()
+  for tag in 0..400 {
+    lambs.push(Lamb {
+      tag: u64(tag),
+      mark: if rng.chance(0.7) { :for_sale } else { Mark.all[rng.below(2)] },
+      weight: i32(28_000 + rng.below(8_000) + rng.below(8_000) + rng.below(8_000)),
+      mishap: if rng.chance(0.8) { :nothing } else { Mishap.all[rng.below(Mishap.all.size)] },
+    })
+  }
+
+  lambs
+}
+
+fn Lamb.could_be_sold(self) -> Bool {
+  @mark is :for_sale
+    and 34_000 <= @weight <= 48_000
+    and @mishap is :nothing | :missed_beam | :stopped
+}
+
+// Plays one lamb through the crate, with `behind` read faintly, and returns the pen that it
+// reached.
+fn Bench.draft(edit self, lamb: Lamb, behind: Tag) -> Pen {
+  expect @gates() == :entry_open
+
+  // The friend is a small lamb with no tag, so only the last weight can give the pair away.
+  load = lamb.weight + if lamb.mishap is :brings_a_friend { 15_000 } else { 0 }
+  @shut_in(load)
+  @read_twice(behind, if lamb.mishap is :tag_from_behind { 70 } else { 30 })
+  if lamb.mishap is not :lost_tag { @read_twice(lamb.tag) }
+  for _ in 0..90 {
+    if @gates() is :shut { @hold(load, 100ms) }
+  }
+
+  :exit_open(pen) = @gates() else panic("the lamb wasn't released in three weighings")
+
+  match lamb.mishap {
+    :missed_beam => @hold(0, 10s)
+    :stopped => @send(:stop)
+    :brings_a_friend => {
+      @send(:passed(pen))
+      @leave(pen)
+    }
+    :nothing | :lost_tag | :tag_from_behind => @leave(pen)
+  }
+
+  if lamb.mishap is :missed_beam | :stopped {
+    @send(:confirm_exit)
+    @report(true, true)
+    @hold(0, 1s)
+  }
+
+  pen
+}
+
+test "a day of mishaps still fills the truck, within 1.5% of the best load" {
+  lambs = random_mob(each(0..10))
+  roll =
+    lambs.map(lamb => Animal { tag: lamb.tag, mark: lamb.mark, last_weight: lamb.weight - 2_000 })
+  var bench = Bench { director: Director.new(roll, buyer, Tuning {}, 0s) }
+  bench.report(true, true)
+  bench.hold(0, 1s)
+
+  var pens = Map<Pen, Int>(), load = 0
+  for lamb in lambs {
+    pen = bench.draft(lamb, lamb.tag + 1)
+    pens.get_or_insert(pen, 0) += if lamb.mishap is :brings_a_friend { 2 } else { 1 }
+    expect (pen is :check) == (lamb.mishap is :lost_tag | :tag_from_behind | :brings_a_friend)
+    if pen is :sale {
+      expect lamb.could_be_sold()
+      load += lamb.weight
+    }
+  }
+
+  expect bench.director.counts()
+    == Counts { check: pens[:check], paddock: pens[:paddock], sale: 100 }
+  weights = lambs.filter(lamb => lamb.could_be_sold()).map(lamb => Int(lamb.weight))
+  expect load * 1000 >= weights.sorted().last_items(100).sum() * 985
+}
+
+// Raw events seldom get an animal as far as the exit, so the other steps are larger.
+type Step = raw(Event) | jump(i16) | weigh(Bool) | leave(Pen) | wait
+
+test "the shepherd can get the crate working again after anything" (steps: List<Step>) {
+  var bench = Bench.ready(places: 100)
+  for step in steps {
+    match step {
+      :raw(event) => bench.send(event)
+      :jump(ms) => bench.now += Int(ms) * 1ms
+      :weigh(is_marked) => bench.weigh(if is_marked { 3 } else { 1 }, 42_000)
+      :leave(pen) => bench.leave(pen)
+      :wait => bench.hold(0, 11s)
+    }
+  }
+
+  bench.send(:stop)
+  bench.report(true, true)
+  bench.send(if bench.director.pending() is none { :resume } else { :cancel_exit })
+  bench.hold(0, 1s)
+  expect bench.gates() == :entry_open
+
+  sold = bench.director.counts().sale
+  bench.weigh(2, 42_000)
+  bench.leave(:sale)
+  expect bench.director.counts().sale == sold + 1 and bench.gates() == :entry_open
+}
