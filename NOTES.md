@@ -17,3 +17,24 @@
 5. No more lambs are sold than the truck has places.
 6. The truck is filled with the heaviest suitable lambs, as nearly as can be done without seeing
    the rest of the mob first.
+
+## Other rules
+- The roll lists just the mob in the race, and can't change while it's sorted. The cutoff counts on
+  every lamb that's for sale turning up, in no order of weight. If many are missing, or the last of
+  the mob is much poorer than the first, places can be left over.
+- An animal from the paddock or the check pen can be run through again, to fill such places. The
+  counts are of exits, so it's then counted again.
+- While the places are few and hardly any lambs have been seen, the cutoff is the buyer's top weight.
+  When there's a risk of an empty place, it's the buyer's bottom weight.
+- A missing or unclear tag, an unsteady weight, or a weight far from the animal's last is tried
+  again, up to `max_weighings` times. Two tags, or the weight of two animals, is never tried again.
+- Doubt comes before a mark, so a ewe that's over `max_single_weight` goes to the check pen.
+- If an animal backs out before the entry shuts, the entry opens again.
+- An animal that's found in the crate at the start, or after the shepherd's reply, goes to the check
+  pen unweighed.
+- One release counts up to four animals into the paddock or the check pen, and just one into the
+  sale pen. Any other beam halts the crate and counts nothing, so the shepherd takes that animal out.
+- `confirm_exit` counts the animals that the beam saw, or one if it saw none.
+- The shepherd's replies are ignored unless the previous answer had an alarm.
+- Nothing is saved. After a restart, make a director with the places that are left, and a roll of the
+  animals that haven't been sorted.

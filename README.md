@@ -1,2 +1,66 @@
 # drafter
-A library for C that works the gates of a weighing crate, to sort sheep into pens.
+A library for C that works the gates of a weighing crate. It sorts sheep into three pens, and shifts
+the sale cutoff as it goes, to fill a truck with the heaviest suitable lambs.
+
+| Pen | Who goes there |
+|-|-|
+| sale | A lamb that's for sale, certainly identified, within the buyer's weights and up to the cutoff |
+| paddock | One that's marked to keep or withhold, or that the truck doesn't want |
+| check | Two in the crate, a missing or doubtful tag, or no believable weight |
+
+## Build it, and watch it sort a mob
+```sh
+stet release drafter.stet --lib c -o out
+cc -O2 -iquote out hosts/c/yard.c hosts/c/simulated_hardware.c out/libdrafter.a -pthread -o out/yard
+out/yard 24 6
+```
+That sorts 24 simulated lambs for a truck with 6 places, and prints lines like these:
+```text
+   1009  46.1 kg  1 to sale     selected         cutoff 44.1 kg
+   1010  37.2 kg  1 to paddock  below_cutoff     cutoff 42.5 kg
+   1012  44.5 kg  1 to paddock  marked_withhold  cutoff 42.5 kg
+   1024  77.6 kg  2 to check    weight_of_two    no places left
+sale 6, paddock 16, check 2
+```
+
+## Call it from your yard
+Start from [hosts/c/yard.c](hosts/c/yard.c), and put your own hardware behind
+[hardware.h](hosts/c/hardware.h). out/drafter.h describes each type and function. Weights are in
+grams, and times in microseconds.
+
+1. Call `drafter_Director_new` with the mob's roll, the truck and a tuning. Begin with
+   `drafter_default_tuning()`, and set `faint_below` and `clear_from` for your tag reader.
+2. Pass each event to `drafter_Director_handle`, and set the gates as its answer says. Send every
+   scale reading and tag read, both limit switches at every poll, and one `passed` for each animal
+   that goes through a pen's beam. Debounce the switches and the beams. If the sensors go quiet,
+   send `tick`, since the library has no clock of its own.
+3. When an answer has an alarm, show `drafter_Alarm_message`. Once the shepherd has dealt with it,
+   send `resume`. But if `drafter_Director_pending` has an animal, ask whether it's in its pen, and
+   send `confirm_exit` or `cancel_exit`. An alarm that something is overdue also ends by itself.
+4. Free the director with `drafter_drop_Director`. Use it from one thread at a time.
+
+No reading can stop the program. A value that's no case of its enum, or a time beyond ±2^60, aborts
+it. [NOTES.md](NOTES.md) has the finer rules.
+
+## What's proved
+These hold for every sequence of events. The claims are in [drafter.stet](drafter.stet).
+- The sale gate is only ordered open for a tag that the roll has for sale, that hasn't been sold
+  already, and that was weighed within the buyer's limits.
+- For as long as it's ordered open, that tag has been read clearly twice with the entry shut, and
+  every other tag since the entry was ordered shut has been faint.
+- The entry or the exit is ordered open only while the other's latest switch report says that it's
+  shut, with no order to open it then or since.
+- A count changes only when a pending exit is confirmed. That takes a beam at the right pen for each
+  animal, an empty scale and a shut exit, or else the shepherd's word during an alarm.
+- The sale count never passes the truck's places. The sale gate opens only with a place free, and no
+  gate opens again until that lamb is counted or the shepherd cancels its exit.
+
+**Only tested:** that animals keep moving and alarms are raised, finding a steady weight, reweighing,
+noticing a pair by its weight, the C caller, and how good the cutoff is. On mobs of 400 to 600 in
+random order, the tests' trucks are all full, and within 1.5% of the best load in hindsight.
+
+**What the sensors can hide:** the proofs are about orders and events, and not about sheep. A second
+lamb gets past if its tag is never read, and the pair's weight suits the first. It then raises an
+alarm at the sale pen's beam. So does any stray. An untagged lamb can be sold as the one behind if
+that one's tag reads clearly and their weights are alike. That raises an alarm when the tag's owner
+is identified in the crate. Giving each animal's `last_weight` makes both much less likely.
