@@ -57,10 +57,11 @@ These hold for every sequence of events. The claims are in [drafter.stet](drafte
 
 **Only tested:** that animals keep moving and alarms are raised, finding a steady weight, reweighing,
 noticing a pair by its weight, the C caller, and how good the cutoff is. On mobs of 400 to 600 in
-random order, the tests' trucks are all full, and within 1.5% of the best load in hindsight.
+random order, the tests' trucks of 40 to 250 places are all full, and within 1.5% of the best load in
+hindsight. A truck with only a few places can be further off.
 
 **What the sensors can hide:** the proofs are about orders and events, and not about sheep. A second
 lamb gets past if its tag is never read, and the pair's weight suits the first. It then raises an
-alarm at the sale pen's beam. So does any stray. An untagged lamb can be sold as the one behind if
+alarm, if the sale pen's beam tells the two apart. An untagged lamb can be sold as the one behind if
 that one's tag reads clearly and their weights are alike. That raises an alarm when the tag's owner
-is identified in the crate. Giving each animal's `last_weight` makes both much less likely.
+is identified in the crate. Giving each animal's `last_weight` makes both less likely.
