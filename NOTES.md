@@ -34,6 +34,10 @@
   pen unweighed.
 - One release counts up to four animals into the paddock or the check pen, and just one into the
   sale pen. Any other beam halts the crate and counts nothing, so the shepherd takes that animal out.
+- Another tag halts the crate at any time from a lamb's release for sale until it's counted. The
+  shepherd then checks the sale pen, and can still confirm that the right lamb went.
+- A halt shows its first alarm, unless a later one is about the sale pen. A stray in the sale pen
+  shows over all the others.
 - `confirm_exit` counts the animals that the beam saw, or one if it saw none.
 - The shepherd's replies are ignored unless the previous answer had an alarm.
 - Nothing is saved. After a restart, make a director with the places that are left, and a roll of the

@@ -20,9 +20,16 @@ pub table Alarm      | advice: Str {
   sold_tag_in_crate  | "this lamb's tag has been sold already: check the sale pen for a stranger"
 }
 
+// An animal that's known to be wrongly in the sale pen comes first, and then one that may be.
+table urgency(alarm: Alarm) -> Int {
+  :stray_in_sale_pen => 2
+  :second_tag        => 1
+  else               => 0
+}
+
 // A halt keeps its first alarm, but nothing may hide an animal that shouldn't be on the truck.
 pub fn Alarm.or_worse(self, later: Alarm) -> Alarm {
-  if later is :stray_in_sale_pen { later } else { self }
+  if urgency(later) > urgency(self) { later } else { self }
 }
 
 // Returns a line to show the shepherd.

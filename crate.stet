@@ -105,6 +105,9 @@ pub fn Crate.release(self) -> Release? {
   }
 }
 
+// The wrong animal can get out until the exit has really shut, so a sale lasts until it's counted.
+fn Crate.is_selling(self) -> Bool { @release() is some(release) and release.verdict.pen is :sale }
+
 pub fn Crate.alarm(self, tuning: Tuning) -> Alarm? {
   match @phase {
     :halted(alarm, _) => alarm
@@ -162,7 +165,7 @@ fn Crate.hear(edit self, read: TagRead, tuning: Tuning) {
   // While the entry is open, animals put their heads in and back out again.
   if @phase is :admitting { return }
   @heard = @heard.after(read, @known.is_entry_shut, tuning)
-  if @gates() is :exit_open(:sale) and @heard is :several { @halt(:second_tag) }
+  if @is_selling() and @heard is :several { @halt(:second_tag) }
 }
 
 fn Crate.note_switches(edit self, switches: Switches) {

@@ -54,6 +54,14 @@ pub type Director { plan: Plan, crate: Crate, witness: ProofOnly<Witness> }
       and @witness.heard_only(tag, @plan.tuning)
   }
 
+  // That goes on until the lamb is counted, or else the shepherd is being warned.
+  claim if @crate.release() is some(release) and release.verdict.pen is :sale {
+    @witness.warns_of_sale_pen()
+      or (release.verdict.tag is some(tag)
+        and @crate.heard.identity() == tag
+        and @witness.heard_only(tag, @plan.tuning))
+  }
+
   // **Interlock.** A gate is ordered open only while the other's switch says that it's shut.
   claim if @witness.gates is :entry_open { @witness.is_exit_shut and not @witness.is_entry_shut }
   claim if @witness.gates is :exit_open(_) { @witness.is_entry_shut and not @witness.is_exit_shut }
@@ -70,8 +78,8 @@ pub type Director { plan: Plan, crate: Crate, witness: ProofOnly<Witness> }
 
 // The crate never believes more than the events have shown.
 spec fn agrees_with_witness(crate: Crate, witness: Witness, tuning: Tuning) -> Bool {
-  gates_agree = crate.gates() == witness.gates
-    and crate.known.is_entry_shut == witness.is_entry_shut
+  answer_agrees = crate.gates() == witness.gates and crate.alarm(tuning) == witness.alarm
+  gates_agree = crate.known.is_entry_shut == witness.is_entry_shut
     and crate.known.is_exit_shut == witness.is_exit_shut
   load_agrees = crate.scale.load is not :empty or witness.saw_empty_scale(tuning)
   passes_agree = crate.release() is not some(release)
@@ -85,7 +93,7 @@ spec fn agrees_with_witness(crate: Crate, witness: Witness, tuning: Tuning) -> B
     :several => witness.gates is not :entry_open
   }
 
-  gates_agree and load_agrees and passes_agree and tags_agree
+  answer_agrees and gates_agree and load_agrees and passes_agree and tags_agree
 }
 
 spec fn count_in(counts: Counts, pen: Pen) -> Int {
@@ -132,7 +140,7 @@ export fn Director.new(roll: [Animal], truck: Truck, tuning: Tuning, now: Durati
 
 // Call this with each event, in the order that they happened.
 export fn Director.handle(edit self, now: Duration, event: Event) -> Answer {
-  claim identical(@witness, (old @witness).after(event, result.gates))
+  claim identical(@witness, (old @witness).after(event, result.gates, result.alarm))
   claim if result.gates is :exit_open(pen) { @pending()?.pen == pen }
 
   // **Counts.** They change only by the exit that the answer reports.
@@ -143,7 +151,7 @@ export fn Director.handle(edit self, now: Duration, event: Event) -> Answer {
   }
 
   // That exit is the pending one, and either the sensors or the shepherd confirmed it.
-  spec was_alarmed = old @crate.alarm(@plan.tuning) is not none
+  spec was_alarmed = old @witness.alarm is not none
   claim if result.exit is some(exit) {
     old @pending() == exit.verdict
       and @pending() is none
@@ -169,9 +177,16 @@ export fn Director.handle(edit self, now: Duration, event: Event) -> Answer {
     exit.head == 1 and exit.verdict.tag is some(tag) and @crate.sold.has(tag)
   }
 
+  // **Identity.** A lamb that's in doubt is counted as sold only by a shepherd who was warned.
+  claim if result.exit is some(exit) and exit.verdict.pen is :sale {
+    @witness.heard_only(exit.verdict.tag, @plan.tuning)
+      or (event is :confirm_exit and (old @witness).warns_of_sale_pen())
+  }
+
   exit = @crate.handle(now, event, @plan)
-  @witness = proof_only(@witness.after(event, @crate.gates()))
-  Answer { gates: @crate.gates(), alarm: @crate.alarm(@plan.tuning), exit }
+  answer = Answer { gates: @crate.gates(), alarm: @crate.alarm(@plan.tuning), exit }
+  @witness = proof_only(@witness.after(event, answer.gates, answer.alarm))
+  answer
 }
 
 // Returns the exit that has been ordered and not yet confirmed. If there's one during an alarm, ask

@@ -1,6 +1,7 @@
-// What somebody who watched the events and the gate orders would know. The director's claims are
+// What somebody who watched the events and the answers would know. The director's claims are
 // stated in these terms, so they don't rest on its own bookkeeping. None of this is built.
 
+import ./alarm { Alarm }
 import ./crate { Event, Gates }
 import ./tags { Tag, TagRead }
 import ./tuning { Grams, Tuning }
@@ -9,7 +10,9 @@ import ./verdict { Pen }
 pub data Hearing { read: TagRead, was_entry_shut: Bool }
 
 pub spec data Witness {
+  // The latest answer.
   gates: Gates = :shut,
+  alarm: Alarm? = none,
   // Whether the gate's latest switch report said shut, with no order to open then or since.
   is_entry_shut: Bool = false,
   is_exit_shut: Bool = false,
@@ -20,8 +23,8 @@ pub spec data Witness {
   passes: List<Pen> = [],
 }
 
-// Returns what's known after this event was answered with these gates.
-pub spec fn Witness.after(self, event: Event, gates: Gates) -> Witness {
+// Returns what's known after this event was answered with these gates and this alarm.
+pub spec fn Witness.after(self, event: Event, gates: Gates, alarm: Alarm?) -> Witness {
   was_admitting = @gates is :entry_open
   was_releasing = @gates is :exit_open(_)
   is_admitting = gates is :entry_open
@@ -29,6 +32,7 @@ pub spec fn Witness.after(self, event: Event, gates: Gates) -> Witness {
 
   Witness {
     gates,
+    alarm,
     is_entry_shut: not was_admitting
       and not is_admitting
       and if event is :switches(report) { report.is_entry_shut } else { @is_entry_shut },
@@ -51,6 +55,11 @@ pub spec fn Witness.after(self, event: Event, gates: Gates) -> Witness {
       @passes
     },
   }
+}
+
+// Whether the gates are ordered shut, with an alarm that sends the shepherd to the sale pen.
+pub spec fn Witness.warns_of_sale_pen(self) -> Bool {
+  @gates is :shut and @alarm is some(alarm) and alarm is :second_tag | :stray_in_sale_pen
 }
 
 // Whether every other tag was too faint to be in the crate.

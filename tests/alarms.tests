@@ -1,6 +1,7 @@
 import ./bench { Bench }
 import /alarm { Alarm }
 import /crate { Counts, Event }
+import /tags { TagRead }
 import /verdict { Pen }
 
 // Returns a bench whose exit is open to the sale pen, for lamb 1.
@@ -92,6 +93,51 @@ test "the sale gate shuts if another tag turns up in the crate" {
   expect bench.gates() == :exit_open(:sale)
   bench.read_twice(4, 40)
   expect bench.is_halted_by(:second_tag)
+}
+
+test "another tag shows over the stop button, until the lamb is counted" {
+  var bench = selling()
+  bench.send(:stop)
+  bench.read_twice(1, 90)
+  bench.read_twice(4, 39)
+  expect bench.is_halted_by(:stopped)
+  bench.send(:tag_read(TagRead { tag: 4, strength: 90 }))
+  bench.send(:passed(:sale))
+  bench.send(:stop)
+  expect bench.is_halted_by(:second_tag) and bench.director.counts() == Counts {}
+
+  (reply, sale) = each((Event.confirm_exit, 1), (Event.cancel_exit, 0))
+  bench.send(reply)
+  expect bench.alarm() is none and bench.director.counts() == Counts { sale }
+}
+
+test "another tag as the sale exit shuts keeps the lamb from being counted" {
+  var bench = selling()
+  bench.send(:passed(:sale))
+  bench.hold(0, 900ms)
+  expect bench.gates() == :shut and bench.alarm() is none
+  bench.send(:tag_read(TagRead { tag: 4, strength: 90 }))
+  bench.report(true, true)
+  expect bench.is_halted_by(:second_tag) and bench.director.counts() == Counts {}
+}
+
+test "a stray in the sale pen shows over another tag, whichever came first" {
+  var bench = selling()
+  bench.send(:passed(:sale))
+  events = [Event.passed(:sale), Event.tag_read(TagRead { tag: 4, strength: 90 })]
+  for event in each(events[..], events.reversed()[..]) { bench.send(event) }
+  expect bench.is_halted_by(:stray_in_sale_pen)
+}
+
+test "another tag raises no alarm once the lamb is counted, or if it isn't being sold" {
+  var bench = selling()
+  bench.send(:passed(:sale))
+  bench.hold(0, 900ms)
+  bench.report(true, true)
+  bench.read_twice(4, 90)
+  bench.weigh(3, 42_000)
+  bench.read_twice(4, 90)
+  expect bench.gates() == :exit_open(:paddock) and bench.alarm() is none
 }
 
 test "a lamb that turns back as the exit shuts isn't counted, or sold again" {
