@@ -8,6 +8,10 @@
   wanted) and *check* (somebody has to look at it). Kept and withheld animals share the paddock.
 - **What confirms an exit?** It's taken to be a beam across the pen's mouth, together with an empty
   scale and a shut exit. If those fail, the shepherd says where the animal went.
+- **When is a heavy reading two animals?** One lamb that jumps can read as two for a moment. So it's
+  taken to be a pair once the scale has been over `max_single_weight` for `settle_time` in all since
+  the entry was ordered shut, steady or not. Only the time between two such readings in a row
+  counts. A heavy lamb that keeps jumping may go to the check pen, which is the safer mistake.
 
 ## Rules that always hold
 1. An animal marked to keep or withhold never goes to the sale pen.
@@ -29,13 +33,15 @@
 - A missing or unclear tag, an unsteady weight, or a weight far from the animal's last is tried
   again, up to `max_weighings` times. Two tags, or the weight of two animals, is never tried again.
 - Doubt comes before a mark, so a ewe that's over `max_single_weight` goes to the check pen.
-- If an animal backs out before the entry shuts, the entry opens again.
+- If an animal backs out before the entry shuts, the entry opens again, and the tags and weights
+  so far are forgotten.
 - An animal that's found in the crate at the start, or after the shepherd's reply, goes to the check
   pen unweighed.
 - One release counts up to four animals into the paddock or the check pen, and just one into the
   sale pen. Any other beam halts the crate and counts nothing, so the shepherd takes that animal out.
-- Another tag halts the crate at any time from a lamb's release for sale until it's counted. The
-  shepherd then checks the sale pen, and can still confirm that the right lamb went.
+- Another tag, or the weight of two animals, halts the crate at any time from a lamb's release for
+  sale until it's counted. The shepherd then checks the sale pen, and can still confirm that the
+  right lamb went.
 - A halt shows its first alarm, unless a later one is about the sale pen. A stray in the sale pen
   shows over all the others.
 - `confirm_exit` counts the animals that the beam saw, or one if it saw none.

@@ -18,13 +18,14 @@ pub table Alarm      | advice: Str {
   stray_in_sale_pen  | "an animal went into the sale pen that wasn't sent there: take it out"
   second_tag         | "another tag was read as a lamb left for the sale pen: check who went"
   sold_tag_in_crate  | "this lamb's tag has been sold already: check the sale pen for a stranger"
+  second_weight      | "the scale showed two animals as a lamb left for the sale pen: check who went"
 }
 
 // An animal that's known to be wrongly in the sale pen comes first, and then one that may be.
 table urgency(alarm: Alarm) -> Int {
-  :stray_in_sale_pen => 2
-  :second_tag        => 1
-  else               => 0
+  :stray_in_sale_pen            => 2
+  :second_tag or :second_weight => 1
+  else                          => 0
 }
 
 // A halt keeps its first alarm, but nothing may hide an animal that shouldn't be on the truck.

@@ -141,7 +141,7 @@ pub fn Crate.handle(edit self, now: Duration, event: Event, plan: Plan) -> Exit?
 
   match event {
     :tick => {}
-    :weight(weight) => @scale.add(now, weight, plan.tuning)
+    :weight(weight) => @note_weight(weight, plan.tuning)
     :tag_read(read) => @hear(read, plan.tuning)
     :switches(switches) => @note_switches(switches)
     :passed(pen) => @note_pass(pen)
@@ -159,6 +159,11 @@ pub fn Crate.handle(edit self, now: Duration, event: Event, plan: Plan) -> Exit?
 fn Crate.timing_fault(self, now: Duration, tuning: Tuning) -> Alarm? {
   if now < @now { return :clock_went_back }
   if @scale.is_silent(now, tuning) { :scale_silent } else { none }
+}
+
+fn Crate.note_weight(edit self, weight: Grams, tuning: Tuning) {
+  @scale.add(@now, weight, tuning)
+  if @is_selling() and @scale.has_held_two(tuning) { @halt(:second_weight) }
 }
 
 fn Crate.hear(edit self, read: TagRead, tuning: Tuning) {
@@ -210,7 +215,7 @@ fn Crate.advance(edit self, plan: Plan) -> Exit? {
     // Nobody saw how this animal got in, or how many there are.
     :securing if is_enclosed and has_animal =>
       @open_exit(Verdict { pen: :check, reason: :found_in_crate, tag: none, weight: none }, 0)
-    :admitting if has_animal => @begin(:closing_entry)
+    :admitting if has_animal => @close_entry()
     :closing_entry if is_enclosed => @start_weighing(1)
     :weighing(number) => @weigh(number, plan)
     :releasing(release) if release.passes > 0 and is_empty => @begin(:closing_exit(release))
@@ -236,7 +241,7 @@ fn Crate.weigh(edit self, number: u8, plan: Plan) {
   // If this animal is the tag's owner, then another was sold under its name.
   if @heard.identity() is some(tag) and @sold.has(tag) { return @halt(:sold_tag_in_crate) }
 
-  evidence = Evidence { heard: @heard, weight }
+  evidence = Evidence { heard: @heard, weight, has_held_two: @scale.has_held_two(plan.tuning) }
   verdict = judge(evidence, plan.roll, plan.truck, @cutoff(plan.truck), plan.tuning)
   if verdict.reason.is_worth_reweighing {
     // A tag often reads once the animal moves its head, so the reader gets the whole time.
@@ -268,6 +273,11 @@ fn Crate.open_entry(edit self) {
   @known.is_entry_shut = false
   @heard = :nothing
   @begin(:admitting)
+}
+
+fn Crate.close_entry(edit self) {
+  @scale.start_animal()
+  @begin(:closing_entry)
 }
 
 fn Crate.start_weighing(edit self, number: u8) {

@@ -37,12 +37,22 @@ pub type Scale {
   pub readonly load: Load = :unclear,
   load_since: Duration,
   run: Run? = none,
+  // Whether the latest reading was too heavy for one animal, and how long that's been so in all.
+  is_overloaded: Bool = false,
+  time_overloaded: Duration = 0s,
 }
 
 pub fn Scale.new(now: Duration) -> Scale { Scale { last_heard: now, load_since: now } }
 
 pub fn Scale.add(edit self, now: Duration, weight: Grams, tuning: Tuning) {
   claim @load == load_of(weight, tuning)
+
+  is_overloaded = weight > tuning.max_single_weight
+  if is_overloaded and @is_overloaded and now > @last_heard {
+    @time_overloaded += now - @last_heard
+  }
+
+  @is_overloaded = is_overloaded
 
   load = load_of(weight, tuning)
   if load != @load { (@load, @load_since) = (load, now) }
@@ -58,6 +68,12 @@ pub fn Scale.add(edit self, now: Duration, weight: Grams, tuning: Tuning) {
 
   @run = Run { since: now, low: weight, high: weight }
 }
+
+// Forgets the animals that were on the scale before this one.
+pub fn Scale.start_animal(edit self) { (@is_overloaded, @time_overloaded) = (false, 0s) }
+
+// One lamb that jumps can read as two for a moment. A pair needn't be steady, or stay on the scale.
+pub fn Scale.has_held_two(self, tuning: Tuning) -> Bool { @time_overloaded >= tuning.settle_time }
 
 // Leaves the readings so far out of the next steady weight.
 pub fn Scale.start_weighing(edit self) { @run = none }

@@ -44,6 +44,36 @@ test "a load has to last before it's believed" {
   expect not after(repeated(9, 0) + repeated(1, 5_000) + repeated(8, 0)).is_empty(usual)
 }
 
+test "the weight of two has to last for the settling time, steady or not" {
+  expect not after(repeated(6, 65_001)).has_held_two(usual)
+  expect after(repeated(7, 65_001)).has_held_two(usual)
+  expect not after(repeated(50, 65_000)).has_held_two(usual)
+  expect after([70_000, 90_000, 70_000], 300ms).has_held_two(usual)
+}
+
+test "spells at the weight of two add up, but single jolts don't" {
+  spell = repeated(4, 70_000) + repeated(20, 45_000)
+  expect not after(spell).has_held_two(usual)
+  expect after(spell + spell).has_held_two(usual)
+  expect not after(List.filled_by(90, at => if at % 2 == 0 { 45_000 } else { 90_000 }))
+    .has_held_two(usual)
+}
+
+test "the weight of two outlasts a weighing, but not the animal" {
+  var scale = after(repeated(7, 80_000))
+  scale.start_weighing()
+  expect scale.has_held_two(usual)
+  scale.start_animal()
+  scale.add(1500ms, 80_000, usual)
+  expect not scale.has_held_two(usual)
+}
+
+test "a clock that goes back doesn't undo the weight of two" {
+  var scale = after(repeated(7, 80_000))
+  scale.add(0s, 80_000, usual)
+  expect scale.has_held_two(usual)
+}
+
 test "a scale is silent after a long gap" {
   expect not after([0]).is_silent(1s, usual)
   expect after([0]).is_silent(1001ms, usual)

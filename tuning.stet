@@ -11,7 +11,7 @@ pub data Tuning {
   empty_weight: Grams = 3_000,
   // An animal is on the scale while it reads at least this.
   close_weight: Grams = 10_000,
-  // Anything heavier is taken to be two animals.
+  // Anything heavier is taken to be two animals, once it has lasted for `settle_time` in all.
   max_single_weight: Grams = 65_000,
   // Readings are steady while the highest and the lowest are no further apart than this.
   steady_band: Grams = 1_000,

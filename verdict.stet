@@ -40,7 +40,7 @@ pub data Verdict {
 }
 
 // What the director knows about the crate's load when a weighing ends.
-pub data Evidence { heard: Heard, weight: Grams? }
+pub data Evidence { heard: Heard, weight: Grams?, has_held_two: Bool }
 
 // `cutoff` is none when the truck is full.
 pub fn judge(
@@ -55,7 +55,8 @@ pub fn judge(
 
   // A lamb is sold exactly when everything about it is in order.
   claim (result.pen is :sale)
-    == (result.tag is some(tag)
+    == (not evidence.has_held_two
+      and result.tag is some(tag)
       and roll.find(tag) is some(animal)
       and animal.mark is :for_sale
       and result.weight is some(weight)
@@ -78,6 +79,7 @@ type Identity = doubtful(Reason) | certain(Animal, Grams)
 fn identify(evidence: Evidence, roll: Roll, tuning: Tuning) -> Identity {
   // This comes first so that it isn't reweighed, since a pair can lean on the walls and pass as
   // one.
+  if evidence.has_held_two { return :doubtful(:weight_of_two) }
   if evidence.weight is some(total) and total > tuning.max_single_weight {
     return :doubtful(:weight_of_two)
   }

@@ -4,14 +4,19 @@ const lorry = Truck { places: 10, min_weight: 35_000, max_weight: 55_000 }
 
 fn clearly(tag: Tag) -> Heard { :one(Candidate { tag, clear_reads_needed: 0 }) }
 
-fn outcome(heard: Heard, weight: Grams?, cutoff: Grams? = 40_000) -> (Pen, Reason) {
+fn outcome(
+  heard: Heard,
+  weight: Grams?,
+  cutoff: Grams? = 40_000,
+  has_held_two: Bool = false,
+) -> (Pen, Reason) {
   roll = Roll.new([
     Animal { tag: 1, mark: :for_sale },
     Animal { tag: 2, mark: :keep },
     Animal { tag: 3, mark: :withhold },
     Animal { tag: 4, mark: :for_sale, last_weight: 42_000 },
   ])
-  verdict = judge(Evidence { heard, weight }, roll, lorry, cutoff, Tuning {})
+  verdict = judge(Evidence { heard, weight, has_held_two }, roll, lorry, cutoff, Tuning {})
   (verdict.pen, verdict.reason)
 }
 
@@ -42,6 +47,12 @@ test "an animal of uncertain identity goes to the check pen" {
 
 test "the weight of two animals counts, whatever was read" {
   expect outcome(each(clearly(1), Heard.nothing), 65_001) == (:check, :weight_of_two)
+}
+
+test "an earlier weight of two animals counts, whatever the scale says now" {
+  expect outcome(each(clearly(1), Heard.nothing), 50_000, has_held_two: true)
+    == (:check, :weight_of_two)
+  expect outcome(clearly(1), none, has_held_two: true) == (:check, :weight_of_two)
 }
 
 test "an animal with no believable weight goes to the check pen" {

@@ -140,6 +140,34 @@ test "another tag raises no alarm once the lamb is counted, or if it isn't being
   expect bench.gates() == :exit_open(:paddock) and bench.alarm() is none
 }
 
+test "the sale gate shuts if the scale shows two animals" {
+  var bench = selling()
+  bench.hold(88_000, 600ms)
+  expect bench.gates() == :exit_open(:sale) and bench.alarm() is none
+  bench.hold(88_000, 100ms)
+  expect bench.is_halted_by(:second_weight)
+
+  bench.leave(:sale)
+  expect bench.is_halted_by(:second_weight) and bench.director.counts() == Counts {}
+}
+
+test "the weight of two shows over an earlier alarm, until the lamb is counted" {
+  var bench = selling()
+  if each(true, false) { bench.send(:stop) } else { bench.send(:passed(:sale)) }
+  bench.hold(0, 900ms)
+  bench.jump(80_000, 83_000, 700ms)
+  expect bench.is_halted_by(:second_weight)
+  bench.send(:confirm_exit)
+  expect bench.alarm() is none and bench.director.counts() == Counts { sale: 1 }
+}
+
+test "the weight of two raises no alarm on the way to another pen" {
+  var bench = Bench.ready()
+  bench.weigh(3, 42_000)
+  bench.hold(88_000, 3s)
+  expect bench.gates() == :exit_open(:paddock) and bench.alarm() is none
+}
+
 test "a lamb that turns back as the exit shuts isn't counted, or sold again" {
   var bench = selling()
   bench.send(:passed(:sale))

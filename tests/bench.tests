@@ -60,6 +60,13 @@ pub fn Bench.hold(edit self, weight: Grams, time: Duration) {
   }
 }
 
+// Has the scale send these two weights by turns.
+pub fn Bench.jump(edit self, low: Grams, high: Grams, time: Duration) {
+  for at in 0..time / 100ms {
+    @hold(if at % 2 == 0 { low } else { high }, 100ms)
+  }
+}
+
 pub fn Bench.read_twice(edit self, tag: Tag, strength: u8 = 80) {
   for _ in 0..2 { @send(:tag_read(TagRead { tag, strength })) }
 }

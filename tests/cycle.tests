@@ -70,10 +70,7 @@ test "a restless lamb is reweighed" {
   var bench = Bench.ready()
   bench.shut_in(42_000)
   bench.read_twice(1)
-  for at in 0..40 {
-    bench.hold(if at % 2 == 0 { 38_000 } else { 46_000 }, 100ms)
-  }
-
+  bench.jump(38_000, 46_000, 4s)
   bench.hold(42_000, 700ms)
   bench.leave(:sale)
   expect bench.exits.map(exit => (exit.verdict.weight, exit.weighings)) == [(42_000, 2)]
@@ -105,6 +102,49 @@ test "two lambs go to the check pen, and both are counted" {
   bench.send(:passed(:check))
   bench.leave(:check)
   expect bench.director.counts() == Counts { check: 2 }
+}
+
+test "a restless pair that settles at the weight of one isn't sold, but the next lamb is" {
+  var bench = Bench.ready()
+  bench.shut_in(80_000)
+  bench.read_twice(1)
+  bench.jump(80_000, 83_000, each(2s, 4s))
+  bench.hold(45_000, 700ms)
+  expect bench.gates() == :exit_open(:check)
+  bench.leave(:check)
+  expect bench.exits.map(exit => (exit.verdict.reason, exit.weighings)) == [(:weight_of_two, 1)]
+
+  bench.weigh(5, 45_000)
+  expect bench.gates() == :exit_open(:sale)
+}
+
+test "a pair's weight counts from when the entry is ordered shut" {
+  var bench = Bench.ready()
+  bench.hold(80_000, 1s)
+  bench.report(true, true)
+  bench.read_twice(1)
+  bench.hold(45_000, 700ms)
+  expect bench.gates() == :exit_open(:check)
+}
+
+test "a pair that backs out isn't held against the next lamb" {
+  var bench = Bench.ready()
+  bench.hold(80_000, 1s)
+  bench.report(true, true)
+  bench.hold(0, 700ms)
+  bench.weigh(1, 45_000)
+  expect bench.gates() == :exit_open(:sale)
+}
+
+test "a lamb that jolts the scale in the crate and on its way out is still sold" {
+  var bench = Bench.ready()
+  bench.shut_in(90_000)
+  bench.read_twice(1)
+  bench.jump(90_000, 10_000, 2s)
+  bench.hold(45_000, 700ms)
+  bench.hold(90_000, 600ms)
+  bench.leave(:sale)
+  expect bench.director.counts() == Counts { sale: 1 }
 }
 
 test "two small lambs are given away by their tags" {
