@@ -6,11 +6,12 @@ must only panic explicitly
 import ./alarm { Alarm }
 import ./crate { Counts, Crate, Event, Exit, Gates, Plan }
 import ./roll { Animal, Roll }
+import ./scale { Scale }
 import ./tags { Tag }
 import ./truck { Truck }
 import ./tuning { Grams, Tuning }
 import ./verdict { Pen, Verdict }
-import ./witness { Witness }
+import ./witness { Reading, Witness, micros_above }
 
 // Why a director couldn't be made.
 pub type BadPlan = bad_truck | bad_tuning | duplicate_tag(Tag)
@@ -29,6 +30,9 @@ pub type Director { plan: Plan, crate: Crate, witness: ProofOnly<Witness> }
   claim @plan.tuning.is_valid()
   claim every method { identical(@plan, old @plan) }
   claim agrees_with_witness(@crate, @witness, @plan.tuning)
+  claim if could_sell(@crate) {
+    overload_agrees(@crate.scale, @witness.readings, @plan.tuning)
+  }
 
   // **Marks.** Only an animal that the roll has for sale is sent to the sale pen, and only once.
   claim if @crate.release() is some(release) and release.verdict.pen is :sale {
@@ -54,12 +58,14 @@ pub type Director { plan: Plan, crate: Crate, witness: ProofOnly<Witness> }
       and @witness.heard_only(tag, @plan.tuning)
   }
 
-  // That goes on until the lamb is counted, or else the shepherd is being warned.
+  // That goes on until the lamb is counted, and so does this: the scale has never shown two
+  // animals. Or else the gates are shut, and the shepherd is being warned.
   claim if @crate.release() is some(release) and release.verdict.pen is :sale {
     @witness.warns_of_sale_pen()
       or (release.verdict.tag is some(tag)
         and @crate.heard.identity() == tag
-        and @witness.heard_only(tag, @plan.tuning))
+        and @witness.heard_only(tag, @plan.tuning)
+        and not @witness.saw_two(@plan.tuning))
   }
 
   // **Interlock.** A gate is ordered open only while the other's switch says that it's shut.
@@ -94,6 +100,25 @@ spec fn agrees_with_witness(crate: Crate, witness: Witness, tuning: Tuning) -> B
   }
 
   answer_agrees and gates_agree and load_agrees and passes_agree and tags_agree
+}
+
+// Whether the animal that was last shut in may yet be counted as sold.
+spec fn could_sell(crate: Crate) -> Bool {
+  crate.phase is :closing_entry | :weighing(_)
+    or (crate.release() is some(release) and release.verdict.pen is :sale)
+}
+
+// The scale has missed none of the time that it was too heavy for one animal.
+spec fn overload_agrees(scale: Scale, readings: [Reading], tuning: Tuning) -> Bool {
+  scale.time_overloaded >= 0s
+    and scale.time_overloaded.micros()
+      >= min(micros_above(readings, tuning.max_single_weight), tuning.settle_time.micros())
+    and if readings.last() is some(last) {
+      scale.last_heard == last.at
+        and scale.is_overloaded == (last.weight > tuning.max_single_weight)
+    } else {
+      true
+    }
 }
 
 spec fn count_in(counts: Counts, pen: Pen) -> Int {
@@ -140,7 +165,7 @@ export fn Director.new(roll: [Animal], truck: Truck, tuning: Tuning, now: Durati
 
 // Call this with each event, in the order that they happened.
 export fn Director.handle(edit self, now: Duration, event: Event) -> Answer {
-  claim identical(@witness, (old @witness).after(event, result.gates, result.alarm))
+  claim identical(@witness, (old @witness).after(now, event, result.gates, result.alarm))
   claim if result.gates is :exit_open(pen) { @pending()?.pen == pen }
 
   // **Counts.** They change only by the exit that the answer reports.
@@ -179,13 +204,13 @@ export fn Director.handle(edit self, now: Duration, event: Event) -> Answer {
 
   // **Identity.** A lamb that's in doubt is counted as sold only by a shepherd who was warned.
   claim if result.exit is some(exit) and exit.verdict.pen is :sale {
-    @witness.heard_only(exit.verdict.tag, @plan.tuning)
+    (@witness.heard_only(exit.verdict.tag, @plan.tuning) and not @witness.saw_two(@plan.tuning))
       or (event is :confirm_exit and (old @witness).warns_of_sale_pen())
   }
 
   exit = @crate.handle(now, event, @plan)
   answer = Answer { gates: @crate.gates(), alarm: @crate.alarm(@plan.tuning), exit }
-  @witness = proof_only(@witness.after(event, answer.gates, answer.alarm))
+  @witness = proof_only(@witness.after(now, event, answer.gates, answer.alarm))
   answer
 }
 

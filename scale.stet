@@ -33,13 +33,13 @@ type Run {
 
 // Times are measured between readings, so a scale that stops sending never seems to hold a load.
 pub type Scale {
-  last_heard: Duration,
+  pub readonly last_heard: Duration,
   pub readonly load: Load = :unclear,
   load_since: Duration,
   run: Run? = none,
   // Whether the latest reading was too heavy for one animal, and how long that's been so in all.
-  is_overloaded: Bool = false,
-  time_overloaded: Duration = 0s,
+  pub readonly is_overloaded: Bool = false,
+  pub readonly time_overloaded: Duration = 0s,
 }
 
 pub fn Scale.new(now: Duration) -> Scale { Scale { last_heard: now, load_since: now } }

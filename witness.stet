@@ -9,6 +9,8 @@ import ./verdict { Pen }
 
 pub data Hearing { read: TagRead, was_entry_shut: Bool }
 
+pub data Reading { at: Duration, weight: Grams }
+
 pub spec data Witness {
   // The latest answer.
   gates: Gates = :shut,
@@ -17,14 +19,21 @@ pub spec data Witness {
   is_entry_shut: Bool = false,
   is_exit_shut: Bool = false,
   last_reading: Grams? = none,
-  // Every read since the entry was last ordered shut.
+  // Every reading of the scale, and every read of a tag, since the entry was last ordered shut.
+  readings: List<Reading> = [],
   hearings: List<Hearing> = [],
   // Every beam that was broken since the exit was last ordered open.
   passes: List<Pen> = [],
 }
 
 // Returns what's known after this event was answered with these gates and this alarm.
-pub spec fn Witness.after(self, event: Event, gates: Gates, alarm: Alarm?) -> Witness {
+pub spec fn Witness.after(
+  self,
+  now: Duration,
+  event: Event,
+  gates: Gates,
+  alarm: Alarm?,
+) -> Witness {
   was_admitting = @gates is :entry_open
   was_releasing = @gates is :exit_open(_)
   is_admitting = gates is :entry_open
@@ -40,6 +49,13 @@ pub spec fn Witness.after(self, event: Event, gates: Gates, alarm: Alarm?) -> Wi
       and not is_releasing
       and if event is :switches(report) { report.is_exit_shut } else { @is_exit_shut },
     last_reading: if event is :weight(reading) { reading } else { @last_reading },
+    readings: if was_admitting or is_admitting {
+      []
+    } else if event is :weight(weight) {
+      @readings + [Reading { at: now, weight }]
+    } else {
+      @readings
+    },
     hearings: if was_admitting or is_admitting {
       []
     } else if event is :tag_read(read) {
@@ -59,7 +75,9 @@ pub spec fn Witness.after(self, event: Event, gates: Gates, alarm: Alarm?) -> Wi
 
 // Whether the gates are ordered shut, with an alarm that sends the shepherd to the sale pen.
 pub spec fn Witness.warns_of_sale_pen(self) -> Bool {
-  @gates is :shut and @alarm is some(alarm) and alarm is :second_tag | :stray_in_sale_pen
+  @gates is :shut
+    and @alarm is some(alarm)
+    and alarm is :second_tag | :second_weight | :stray_in_sale_pen
 }
 
 // Whether every other tag was too faint to be in the crate.
@@ -75,6 +93,20 @@ pub spec fn Witness.clear_reads(self, tag: Tag, tuning: Tuning) -> Int {
       and hearing.read.tag == tag
       and hearing.read.strength >= tuning.clear_from
   )
+}
+
+// Whether the scale has been too heavy for one animal for the settling time, in all.
+pub spec fn Witness.saw_two(self, tuning: Tuning) -> Bool {
+  micros_above(@readings, tuning.max_single_weight) >= tuning.settle_time.micros()
+}
+
+// Adds up the time from each reading to the next, where both were above the limit.
+pub spec fn micros_above(readings: [Reading], limit: Grams) -> Int {
+  if readings.size < 2 { return 0 }
+  (before, last) = (readings[readings.size - 2], readings[readings.size - 1])
+  gap = max(last.at.micros() - before.at.micros(), 0)
+  micros_above(readings[..readings.size - 1], limit)
+    + if before.weight > limit and last.weight > limit { gap } else { 0 }
 }
 
 pub spec fn Witness.passes_into(self, pen: Pen) -> Int { @passes.count(each => each == pen) }
