@@ -33,6 +33,9 @@ pub type Director { plan: Plan, crate: Crate, witness: ProofOnly<Witness> }
   claim if could_sell(@crate) {
     overload_agrees(@crate.scale, @witness.readings, @plan.tuning)
   }
+  claim if @crate.phase is :weighing(_) {
+    run_agrees(@crate.scale, @witness.readings, @plan.tuning)
+  }
 
   // **Marks.** Only an animal that the roll has for sale is sent to the sale pen, and only once.
   claim if @crate.release() is some(release) and release.verdict.pen is :sale {
@@ -121,6 +124,18 @@ spec fn overload_agrees(scale: Scale, readings: [Reading], tuning: Tuning) -> Bo
     }
 }
 
+// The scale's run is made of the latest readings.
+spec fn run_agrees(scale: Scale, readings: [Reading], tuning: Tuning) -> Bool {
+  run = scale.run else return true
+  Int(run.high) - run.low <= tuning.steady_band and any first in 0..readings.size {
+    readings[first].at == run.since
+      and readings.size - first + run.readings_needed >= 3
+      and every at in first..readings.size {
+        readings[at].were_gates_shut and run.low <= readings[at].weight <= run.high
+      }
+  }
+}
+
 spec fn count_in(counts: Counts, pen: Pen) -> Int {
   match pen {
     :check => counts.check
@@ -167,6 +182,12 @@ export fn Director.new(roll: [Animal], truck: Truck, tuning: Tuning, now: Durati
 export fn Director.handle(edit self, now: Duration, event: Event) -> Answer {
   claim identical(@witness, (old @witness).after(now, event, result.gates, result.alarm))
   claim if result.gates is :exit_open(pen) { @pending()?.pen == pen }
+
+  // **Weights.** An animal is released with a weight that the scale has just shown, or with none.
+  spec was_pending = old @pending() is not none
+  claim if not was_pending and @pending() is some(verdict) and verdict.weight is some(weight) {
+    @witness.saw_steady(weight, @plan.tuning)
+  }
 
   // **Counts.** They change only by the exit that the answer reports.
   claim every pen: Pen {

@@ -24,7 +24,7 @@ pub fn load_of(weight: Grams, tuning: Tuning) -> Load {
 const min_steady_readings = 3
 
 // The latest readings that all lie within the steady band.
-type Run {
+pub data Run {
   since: Duration,
   low: Grams,
   high: Grams,
@@ -36,7 +36,7 @@ pub type Scale {
   pub readonly last_heard: Duration,
   pub readonly load: Load = :unclear,
   load_since: Duration,
-  run: Run? = none,
+  pub readonly run: Run? = none,
   // Whether the latest reading was too heavy for one animal, and how long that's been so in all.
   pub readonly is_overloaded: Bool = false,
   pub readonly time_overloaded: Duration = 0s,

@@ -9,7 +9,7 @@ import ./verdict { Pen }
 
 pub data Hearing { read: TagRead, was_entry_shut: Bool }
 
-pub data Reading { at: Duration, weight: Grams }
+pub data Reading { at: Duration, weight: Grams, were_gates_shut: Bool }
 
 pub spec data Witness {
   // The latest answer.
@@ -52,7 +52,7 @@ pub spec fn Witness.after(
     readings: if was_admitting or is_admitting {
       []
     } else if event is :weight(weight) {
-      @readings + [Reading { at: now, weight }]
+      @readings + [Reading { at: now, weight, were_gates_shut: @is_entry_shut and @is_exit_shut }]
     } else {
       @readings
     },
@@ -93,6 +93,18 @@ pub spec fn Witness.clear_reads(self, tag: Tag, tuning: Tuning) -> Int {
       and hearing.read.tag == tag
       and hearing.read.strength >= tuning.clear_from
   )
+}
+
+// Whether the latest readings, three or more over the settling time, were all taken in the shut
+// crate and are within half the steady band of this weight, rounded up.
+pub spec fn Witness.saw_steady(self, weight: Grams, tuning: Tuning) -> Bool {
+  any first in 0..@readings.size - 2 {
+    @readings[@readings.size - 1].at - @readings[first].at >= tuning.settle_time
+      and every at in first..@readings.size {
+        @readings[at].were_gates_shut
+          and 2 * (Int(@readings[at].weight) - weight).abs() <= tuning.steady_band + 1
+      }
+  }
 }
 
 // Whether the scale has been too heavy for one animal for the settling time, in all.
