@@ -45,10 +45,14 @@ pub type Director { plan: Plan, crate: Crate, witness: ProofOnly<Witness> }
       and animal.mark is :for_sale
   }
 
-  // **Weights.** It was weighed, and is within the buyer's limits.
+  // **Weights.** It was weighed, is within the buyer's limits, and is near any last weight.
   claim if @crate.release() is some(release) and release.verdict.pen is :sale {
     release.verdict.weight is some(weight)
       and @plan.truck.min_weight <= weight <= @plan.truck.max_weight
+      and @plan.tuning.close_weight <= weight <= @plan.tuning.max_single_weight
+      and release.verdict.tag is some(tag)
+      and @plan.roll.find(tag) is some(animal)
+      and (Int(weight) - (animal.last_weight else weight)).abs() <= @plan.tuning.max_weight_change
   }
 
   // **Identity.** For as long as the sale gate is open, that animal's tag has been read clearly
@@ -189,6 +193,19 @@ export fn Director.handle(edit self, now: Duration, event: Event) -> Answer {
     @witness.saw_steady(weight, @plan.tuning)
   }
 
+  // **Cutoff.** A lamb is sold only at the cutoff that the caller could see, or above it. And only
+  // an animal that's marked, or that the truck doesn't want, goes back to the paddock.
+  claim if not was_pending and @pending() is some(verdict) and verdict.pen is not :check {
+    verdict.tag is some(tag)
+      and @plan.roll.find(tag) is some(animal)
+      and verdict.weight is some(weight)
+      and (verdict.pen is :sale)
+        == (animal.mark is :for_sale
+          and @plan.truck.min_weight <= weight <= @plan.truck.max_weight
+          and old @cutoff() is some(lightest)
+          and weight >= lightest)
+  }
+
   // **Counts.** They change only by the exit that the answer reports.
   claim every pen: Pen {
     count_in(@counts(), pen)
@@ -242,4 +259,8 @@ export fn Director.pending(self) -> Verdict? { @crate.release()?.verdict }
 export fn Director.counts(self) -> Counts { @crate.counts }
 
 // Returns the lightest weight that would be sold now, or none if the truck is full.
-export fn Director.cutoff(self) -> Grams? { @crate.cutoff(@plan.truck) }
+export fn Director.cutoff(self) -> Grams? {
+  claim (result is none) == (@counts().sale == @plan.truck.places)
+
+  @crate.cutoff(@plan.truck)
+}
