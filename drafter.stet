@@ -5,7 +5,7 @@ must only panic explicitly
 
 import ./alarm { Alarm }
 import ./crate { Counts, Crate, Event, Exit, Gates, Plan }
-import ./roll { Animal, Roll }
+import ./roll { Animal, Roll, has_duplicate }
 import ./scale { Scale }
 import ./tags { Tag }
 import ./truck { Truck }
@@ -28,7 +28,6 @@ pub data Answer {
 // Sorts one mob for one truck.
 pub type Director { plan: Plan, crate: Crate, witness: ProofOnly<Witness> }
   claim @plan.tuning.is_valid()
-  claim every method { identical(@plan, old @plan) }
   claim agrees_with_witness(@crate, @witness, @plan.tuning)
   claim if could_sell(@crate) {
     overload_agrees(@crate.scale, @witness.readings, @plan.tuning)
@@ -37,12 +36,16 @@ pub type Director { plan: Plan, crate: Crate, witness: ProofOnly<Witness> }
     run_agrees(@crate.scale, @witness.readings, @plan.tuning)
   }
 
+  // **Plan.** The roll, the truck and the tuning are still the ones that it was made with.
+  claim @plan.truck == @witness.truck and @plan.tuning == @witness.tuning
+  claim every animal in @witness.roll { @plan.roll.find(animal.tag) == animal }
+  claim every tag: Tag {
+    if @plan.roll.find(tag) is some(found) { found.tag == tag and @witness.roll.has(found) }
+  }
+
   // **Marks.** Only an animal that the roll has for sale is sent to the sale pen, and only once.
   claim if @crate.release() is some(release) and release.verdict.pen is :sale {
-    release.verdict.tag is some(tag)
-      and not @crate.sold.has(tag)
-      and @plan.roll.find(tag) is some(animal)
-      and animal.mark is :for_sale
+    release.verdict.tag is some(tag) and not @crate.sold.has(tag) and @witness.is_for_sale(tag)
   }
 
   // **Weights.** It was weighed, is within the buyer's limits, and is near any last weight.
@@ -152,12 +155,15 @@ spec fn count_in(counts: Counts, pen: Pen) -> Int {
 // back. The gates should be shut until an answer says otherwise.
 export fn Director.new(roll: [Animal], truck: Truck, tuning: Tuning, now: Duration) -> Director
     fails BadPlan {
+  // A sound plan is always accepted.
+  claim succeeds == (truck.is_valid() and tuning.is_valid() and not has_duplicate(roll))
+
   claim if succeeds {
     result.plan.truck == truck
       and result.plan.tuning == tuning
       and result.counts() == Counts {}
       and result.pending() is none
-      and identical(result.witness, Witness {})
+      and identical(result.witness, Witness { roll, truck, tuning })
   }
 
   // **Marks.** The director's roll is the one that it was given.
@@ -178,13 +184,14 @@ export fn Director.new(roll: [Animal], truck: Truck, tuning: Tuning, now: Durati
   Director {
     plan: Plan { roll: by_tag, truck, tuning },
     crate: Crate.new(now, roll.count(animal => animal.mark is :for_sale)),
-    witness: proof_only(Witness {}),
+    witness: proof_only(Witness { roll, truck, tuning }),
   }
 }
 
 // Call this with each event, in the order that they happened.
 export fn Director.handle(edit self, now: Duration, event: Event) -> Answer {
   claim identical(@witness, (old @witness).after(now, event, result.gates, result.alarm))
+  claim identical(@plan, old @plan)
   claim if result.gates is :exit_open(pen) { @pending()?.pen == pen }
 
   // **Weights.** An animal is released with a weight that the scale has just shown, or with none.

@@ -20,8 +20,13 @@ pub type Roll { animals: Map<Tag, Animal> }
 
 pub data DuplicateTag { tag: Tag }
 
+pub spec fn has_duplicate(animals: [Animal]) -> Bool {
+  any at, animal in animals { animals[..at].any(earlier => earlier.tag == animal.tag) }
+}
+
 // A tag that's listed twice is refused, since one entry could hide the other's mark.
 pub fn Roll.new(animals: [Animal]) -> Roll fails DuplicateTag {
+  claim fails == has_duplicate(animals)
   claim if succeeds {
     every animal in animals { result.find(animal.tag) == animal }
   }
@@ -33,7 +38,11 @@ pub fn Roll.new(animals: [Animal]) -> Roll fails DuplicateTag {
   }
 
   var by_tag = Map<Tag, Animal>()
-  for animal in animals {
+  for at, animal in animals {
+    invariant every tag: Tag {
+      by_tag.has(tag) == animals[..at].any(earlier => earlier.tag == tag)
+    }
+
     if by_tag.has(animal.tag) { fail DuplicateTag { tag: animal.tag } }
     by_tag[animal.tag] = animal
   }

@@ -3,7 +3,9 @@
 
 import ./alarm { Alarm }
 import ./crate { Event, Gates }
+import ./roll { Animal }
 import ./tags { Tag, TagRead }
+import ./truck { Truck }
 import ./tuning { Grams, Tuning }
 import ./verdict { Pen }
 
@@ -12,6 +14,10 @@ pub data Hearing { read: TagRead, was_entry_shut: Bool }
 pub data Reading { at: Duration, weight: Grams, were_gates_shut: Bool }
 
 pub spec data Witness {
+  // What the director was made with. No event changes these.
+  roll: List<Animal>,
+  truck: Truck,
+  tuning: Tuning,
   // The latest answer.
   gates: Gates = :shut,
   alarm: Alarm? = none,
@@ -40,6 +46,9 @@ pub spec fn Witness.after(
   is_releasing = gates is :exit_open(_)
 
   Witness {
+    roll: @roll,
+    truck: @truck,
+    tuning: @tuning,
     gates,
     alarm,
     is_entry_shut: not was_admitting
@@ -71,6 +80,12 @@ pub spec fn Witness.after(
       @passes
     },
   }
+}
+
+// Whether the roll lists this tag, and nowhere marks it to keep or withhold.
+pub spec fn Witness.is_for_sale(self, tag: Tag) -> Bool {
+  @roll.any(animal => animal.tag == tag)
+    and every animal in @roll { animal.tag != tag or animal.mark is :for_sale }
 }
 
 // Whether the gates are ordered shut, with an alarm that sends the shepherd to the sale pen.
