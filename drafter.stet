@@ -83,6 +83,9 @@ pub type Director { plan: Plan, crate: Crate, witness: ProofOnly<Witness> }
   claim if @witness.gates is :exit_open(_) { @witness.is_entry_shut and not @witness.is_exit_shut }
   claim if @crate.phase is :weighing(_) { @witness.is_entry_shut and @witness.is_exit_shut }
 
+  // **Halts.** A halt never shows an alarm that says it will end by itself.
+  claim if @crate.phase is :halted(_, _) { @witness.is_halted() }
+
   // **Counts.** The exit is only shut in the usual way once a beam has been broken.
   claim if @crate.phase is :closing_exit(release) { release.passes >= 1 }
 
@@ -99,7 +102,8 @@ spec fn agrees_with_witness(crate: Crate, witness: Witness, tuning: Tuning) -> B
     and crate.known.is_exit_shut == witness.is_exit_shut
   load_agrees = crate.scale.load is not :empty or witness.saw_empty_scale(tuning)
   passes_agree = crate.release() is not some(release)
-    or release.passes <= witness.passes_into(release.verdict.pen)
+    or (release.passes == witness.head_into(release.verdict.pen)
+      and (crate.phase is :halted(_, _) or release.passes == witness.passes.size))
   tags_agree = match crate.heard {
     :nothing => witness.heard_only(none, tuning)
     :only_faint => witness.gates is not :entry_open and witness.heard_only(none, tuning)
@@ -220,14 +224,16 @@ export fn Director.handle(edit self, now: Duration, event: Event) -> Answer {
         + if result.exit is some(exit) and exit.verdict.pen == pen { Int(exit.head) } else { 0 }
   }
 
-  // That exit is the pending one, and either the sensors or the shepherd confirmed it.
+  // That exit is the pending one, and counts the animals that the beam saw, or else one. Either the
+  // shepherd confirmed it, or the sensors did and no other beam was broken.
   spec was_alarmed = old @witness.alarm is not none
   claim if result.exit is some(exit) {
     old @pending() == exit.verdict
       and @pending() is none
-      and exit.head >= 1
+      and exit.head == max(@witness.head_into(exit.verdict.pen), 1)
       and ((event is :confirm_exit and was_alarmed)
-        or (exit.head <= @witness.passes_into(exit.verdict.pen)
+        or (exit.head == @witness.passes_into(exit.verdict.pen)
+          and exit.head == @witness.passes.size
           and @witness.is_exit_shut
           and @witness.saw_empty_scale(@plan.tuning)))
   }
@@ -239,6 +245,20 @@ export fn Director.handle(edit self, now: Duration, event: Event) -> Answer {
       and (@pending() == verdict
         or result.exit is not none
         or (event is :cancel_exit and was_alarmed))
+  }
+
+  // **Places.** Any animal that enters the sale pen without a place of its own is reported at once.
+  spec had_place = old @pending()?.pen == :sale and (old @witness).passes_into(:sale) == 0
+  claim if event is :passed(:sale) and not had_place { result.alarm == :stray_in_sale_pen }
+
+  // **Halts.** The stop button halts the crate. Only the shepherd ends a halt, and until then no
+  // alarm about the sale pen gives way to a lesser one.
+  claim if event is :stop { @witness.is_halted() }
+  claim if event is not :resume | :confirm_exit | :cancel_exit and (old @witness).is_halted() {
+    @witness.is_halted()
+      and result.exit is none
+      and (@witness.warns_of_sale_pen() or not (old @witness).warns_of_sale_pen())
+      and (result.alarm == :stray_in_sale_pen or old @witness.alarm != :stray_in_sale_pen)
   }
 
   // **Marks.** Each sale is of one animal, whose tag is remembered.

@@ -88,6 +88,13 @@ pub spec fn Witness.is_for_sale(self, tag: Tag) -> Bool {
     and every animal in @roll { animal.tag != tag or animal.mark is :for_sale }
 }
 
+// Whether the gates are ordered shut, with an alarm that doesn't end by itself.
+pub spec fn Witness.is_halted(self) -> Bool {
+  @gates is :shut
+    and @alarm is some(alarm)
+    and alarm is not :gate_jammed | :animal_not_leaving | :exit_not_seen | :scale_not_clear
+}
+
 // Whether the gates are ordered shut, with an alarm that sends the shepherd to the sale pen.
 pub spec fn Witness.warns_of_sale_pen(self) -> Bool {
   @gates is :shut
@@ -137,6 +144,11 @@ pub spec fn micros_above(readings: [Reading], limit: Grams) -> Int {
 }
 
 pub spec fn Witness.passes_into(self, pen: Pen) -> Int { @passes.count(each => each == pen) }
+
+// Returns how many of those one release can account for.
+pub spec fn Witness.head_into(self, pen: Pen) -> Int {
+  min(@passes_into(pen), if pen is :sale { 1 } else { 4 })
+}
 
 pub spec fn Witness.saw_empty_scale(self, tuning: Tuning) -> Bool {
   @last_reading is some(reading) and -tuning.empty_weight <= reading <= tuning.empty_weight
