@@ -42,6 +42,7 @@
 - Another tag, or the weight of two animals, halts the crate at any time from a lamb's release for
   sale until it's counted. The shepherd then checks the sale pen, and can still confirm that the
   right lamb went.
+- A tag that was sold halts the crate as soon as it's identified there again.
 - A halt shows its first alarm, unless a later one is about the sale pen. A stray in the sale pen
   shows over all the others.
 - `confirm_exit` counts the animals that the beam saw, or one if it saw none.

@@ -23,9 +23,9 @@ pub table Alarm      | advice: Str {
 
 // An animal that's known to be wrongly in the sale pen comes first, and then one that may be.
 table urgency(alarm: Alarm) -> Int {
-  :stray_in_sale_pen            => 2
-  :second_tag or :second_weight => 1
-  else                          => 0
+  :stray_in_sale_pen => 2
+  :second_tag or :second_weight or :sold_tag_in_crate => 1
+  else               => 0
 }
 
 // A halt keeps its first alarm, but nothing may hide an animal that shouldn't be on the truck.

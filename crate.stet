@@ -169,8 +169,14 @@ fn Crate.note_weight(edit self, weight: Grams, tuning: Tuning) {
 fn Crate.hear(edit self, read: TagRead, tuning: Tuning) {
   // While the entry is open, animals put their heads in and back out again.
   if @phase is :admitting { return }
+  was_identified = @heard.identity() is not none
   @heard = @heard.after(read, @known.is_entry_shut, tuning)
   if @is_selling() and @heard is :several { @halt(:second_tag) }
+
+  // If this animal is the tag's owner, then another was sold under its name.
+  if not was_identified and @heard.identity() is some(tag) and @sold.has(tag) {
+    @halt(:sold_tag_in_crate)
+  }
 }
 
 fn Crate.note_switches(edit self, switches: Switches) {
@@ -237,9 +243,6 @@ fn Crate.weigh(edit self, number: u8, plan: Plan) {
 
   // The animal backed out before the entry shut.
   if weight is some(steady) and load_of(steady, plan.tuning) is :empty { return @open_entry() }
-
-  // If this animal is the tag's owner, then another was sold under its name.
-  if @heard.identity() is some(tag) and @sold.has(tag) { return @halt(:sold_tag_in_crate) }
 
   evidence = Evidence { heard: @heard, weight, has_held_two: @scale.has_held_two(plan.tuning) }
   verdict = judge(evidence, plan.roll, plan.truck, @cutoff(plan.truck), plan.tuning)

@@ -48,6 +48,11 @@ pub type Director { plan: Plan, crate: Crate, witness: ProofOnly<Witness> }
     release.verdict.tag is some(tag) and not @crate.sold.has(tag) and @witness.is_for_sale(tag)
   }
 
+  // An animal whose tag has been sold already doesn't get as far as a verdict.
+  claim if @crate.phase is :closing_entry | :weighing(_) and @crate.heard.identity() is some(tag) {
+    not @crate.sold.has(tag)
+  }
+
   // **Weights.** It was weighed, is within the buyer's limits, and is near any last weight.
   claim if @crate.release() is some(release) and release.verdict.pen is :sale {
     release.verdict.weight is some(weight)

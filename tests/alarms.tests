@@ -190,6 +190,38 @@ test "a tag that was sold and turns up again halts the crate" {
   expect bench.gates() == :exit_open(:check)
 }
 
+test "a sold tag is reported as soon as it's identified, so a stop can't hide it" {
+  var bench = selling()
+  bench.leave(:sale)
+  bench.shut_in(42_000)
+  bench.read_twice(1)
+  bench.send(:stop)
+  expect bench.is_halted_by(:sold_tag_in_crate)
+}
+
+test "a sold tag shows over an earlier alarm" {
+  var bench = selling()
+  bench.leave(:sale)
+  bench.shut_in(42_000)
+  bench.send(:stop)
+  bench.read_twice(1)
+  expect bench.is_halted_by(:sold_tag_in_crate)
+
+  bench.send(:resume)
+  bench.read_twice(1)
+  bench.hold(42_000, 300ms)
+  expect bench.gates() == :exit_open(:check)
+}
+
+test "a lamb's own tag raises no alarm just after it's sold" {
+  var bench = selling()
+  bench.send(:stop)
+  bench.send(:confirm_exit)
+  bench.report(true, true)
+  bench.read_twice(1)
+  expect bench.alarm() is none
+}
+
 test "after an alarm, the shepherd has to say where a released lamb went" {
   var bench = selling(places: 1)
   bench.send(:stop)
