@@ -58,6 +58,19 @@ test "the cutoff falls as places outnumber lambs, and rises as they run out" {
   expect forecast.cutoff(lorry, 0) is none
 }
 
+test "the cutoff drops to the bottom once bad luck could leave a place empty" {
+  // At a share of a half, 36 more lambs give 18 suitable ones, less three deviations of 3.
+  (to_come, places_left, cutoff) =
+    each((37, u32(9), 44_000), (37, u32(10), 34_000), (36, u32(9), 34_000))
+  var forecast = Forecast.new(19 + to_come)
+  for at in 0..9 {
+    forecast.learn(leaving(:below_cutoff, i32(40_000 + at * 1_000)), 1)
+  }
+
+  for _ in 0..10 { forecast.learn(leaving(:too_light, 30_000), 1) }
+  expect forecast.cutoff(lorry, places_left) == cutoff
+}
+
 test "marked animals don't move the cutoff" {
   var forecast = after_twenty(120)
   forecast.learn(leaving(each(Reason.marked_keep, Reason.marked_withhold), 59_000), 1)

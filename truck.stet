@@ -12,3 +12,7 @@ pub data Truck {
 }
 
 pub fn Truck.is_valid(self) -> Bool { 0 < @min_weight <= @max_weight }
+
+expect Truck { places: 0, min_weight: 1, max_weight: 1 }.is_valid()
+expect not Truck { places: 1, min_weight: 0, max_weight: 1 }.is_valid()
+expect not Truck { places: 1, min_weight: 2, max_weight: 1 }.is_valid()

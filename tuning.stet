@@ -57,3 +57,36 @@ expect not Tuning { empty_weight: 10_000 }.is_valid()
 expect not Tuning { faint_below: 61 }.is_valid()
 expect not Tuning { settle_time: 3s }.is_valid()
 expect not Tuning { max_weighings: 0 }.is_valid()
+
+test "a tuning can be at each of its limits, but not past one" {
+  edge = Tuning {
+    empty_weight: 0,
+    close_weight: 1,
+    max_single_weight: 1,
+    steady_band: 0,
+    max_weight_change: 0,
+    faint_below: 60,
+    clear_from: 60,
+    max_weighings: 1,
+    close_time: 0s,
+    settle_time: 1us,
+    weigh_time: 2us,
+    clear_time: 0s,
+    max_silence: 1us,
+    patience: 1us,
+  }
+
+  expect edge.is_valid()
+  expect not each(
+    Tuning { ..edge, empty_weight: -1 },
+    Tuning { ..edge, max_single_weight: 0 },
+    Tuning { ..edge, steady_band: -1 },
+    Tuning { ..edge, max_weight_change: -1 },
+    Tuning { ..edge, close_time: -1us },
+    Tuning { ..edge, close_time: 1us },
+    Tuning { ..edge, clear_time: -1us },
+    Tuning { ..edge, clear_time: 1us },
+    Tuning { ..edge, settle_time: 0s },
+    Tuning { ..edge, max_silence: 0s },
+  ).is_valid()
+}

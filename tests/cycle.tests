@@ -1,9 +1,10 @@
 import ./bench { Bench, mob }
 import /crate { Counts, Exit }
 import /drafter { Director }
+import /tags { Tag }
 import /truck { Truck }
-import /tuning { Tuning }
-import /verdict { Pen, Verdict }
+import /tuning { Grams, Tuning }
+import /verdict { Pen, Reason, Verdict }
 
 test "a bad plan is refused" {
   truck = Truck { places: 1, min_weight: 35_000, max_weight: 55_000 }
@@ -95,6 +96,35 @@ test "a lamb with only the tag of the one behind goes to the check pen after thr
   expect bench.exits.map(exit => (exit.verdict.reason, exit.weighings)) == [(:tag_from_behind, 3)]
 }
 
+test "only a doubt that could clear is weighed again" {
+  // Each case has the tag, its strength, the weight, the reason and the number of weighings.
+  cases: List<(Tag, u8, Grams, Reason, u8)> = [
+    (1, 50, 42_000, :tag_unclear, 3),
+    (1, 80, 5_000, :no_steady_weight, 3),
+    (2, 80, 52_000, :weight_mismatch, 3),
+    (9, 80, 42_000, :not_on_roll, 1),
+    (3, 80, 42_000, :marked_keep, 1),
+    (4, 80, 42_000, :marked_withhold, 1),
+    (1, 80, 34_000, :too_light, 1),
+    (1, 80, 56_000, :too_heavy, 1),
+  ]
+  (tag, strength, weight, reason, weighings) = each(cases)
+  var bench = Bench.ready()
+  bench.shut_in(42_000)
+  bench.read_twice(tag, strength)
+  bench.hold(weight, 9s)
+  bench.leave(reason.pen)
+  expect bench.exits.map(exit => (exit.verdict.reason, exit.weighings)) == [(reason, weighings)]
+}
+
+test "a tag that first reads in the last weighing is still in time" {
+  var bench = Bench.ready()
+  bench.shut_in(42_000)
+  bench.hold(42_000, 8900ms)
+  bench.read_twice(1)
+  expect bench.gates() == :exit_open(:sale)
+}
+
 test "two lambs go to the check pen, and both are counted" {
   var bench = Bench.ready()
   bench.weigh(1, 80_000)
@@ -162,6 +192,20 @@ test "neither a beam nor an empty scale confirms an exit alone" {
   if each(true, false) { bench.hold(0, 5s) } else { bench.send(:passed(:sale)) }
   bench.report(true, true)
   expect bench.gates() == :exit_open(:sale) and bench.director.counts() == Counts {}
+}
+
+test "an exit isn't confirmed until it has shut on an empty scale" {
+  var bench = Bench.ready()
+  bench.weigh(1, 42_000)
+  bench.send(:passed(:sale))
+  bench.hold(0, 2s)
+  expect bench.gates() == :shut and bench.exits.is_empty()
+  bench.hold(5_000, 100ms)
+  bench.report(true, true)
+  bench.hold(0, 800ms)
+  expect bench.exits.is_empty()
+  bench.hold(0, 100ms)
+  expect bench.director.counts() == Counts { sale: 1 }
 }
 
 test "nothing more is sold once the truck is full" {

@@ -77,6 +77,24 @@ static void the_shepherd_confirms_an_exit_that_the_beam_missed(void) {
   drafter_drop_Director(&director);
 }
 
+static void doubt_about_a_sale_shows_over_the_stop_button(void) {
+  drafter_Animal lamb = {.tag = 1, .mark = drafter_Mark_for_sale};
+  drafter_Event stop = {.kind = drafter_Event_stop};
+
+  assert(draft(lamb) == drafter_Pen_sale);
+  assert(send(stop).alarm.value == drafter_Alarm_stopped);
+  drafter_Answer answer = send((drafter_Event){.kind = drafter_Event_tag_read, .tag_read = {.tag = 4, .strength = 90}});
+  assert(answer.alarm.is_some && answer.alarm.value == drafter_Alarm_second_tag);
+  drafter_drop_Director(&director);
+
+  assert(draft(lamb) == drafter_Pen_sale);
+  send(stop);
+  answer = hold(88000, 7);
+  assert(answer.alarm.is_some && answer.alarm.value == drafter_Alarm_second_weight);
+  assert(memcmp(drafter_Alarm_message(answer.alarm.value).data, "the scale showed two", 20) == 0);
+  drafter_drop_Director(&director);
+}
+
 static void a_wild_reading_does_not_stop_the_program(void) {
   draft((drafter_Animal){.tag = 7});
   hold(INT32_MIN, 10);
@@ -90,5 +108,6 @@ int main(void) {
   bad_plans_are_refused();
   an_animal_whose_mark_was_left_out_is_kept();
   the_shepherd_confirms_an_exit_that_the_beam_missed();
+  doubt_about_a_sale_shows_over_the_stop_button();
   a_wild_reading_does_not_stop_the_program();
 }
