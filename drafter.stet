@@ -3,15 +3,15 @@
 
 must only panic explicitly
 
+import ./agreement { agrees_with_witness, could_sell, overload_agrees, run_agrees }
 import ./alarm { Alarm }
 import ./crate { Counts, Crate, Event, Exit, Gates, Plan }
 import ./roll { Animal, Roll, has_duplicate }
-import ./scale { Scale }
 import ./tags { Tag }
 import ./truck { Truck }
 import ./tuning { Grams, Tuning }
 import ./verdict { Pen, Verdict }
-import ./witness { Reading, Witness, micros_above }
+import ./witness { Witness }
 
 // Why a director couldn't be made.
 pub type BadPlan = bad_truck | bad_tuning | duplicate_tag(Tag)
@@ -99,58 +99,6 @@ pub type Director { plan: Plan, crate: Crate, witness: ProofOnly<Witness> }
   claim if @crate.release() is some(release) and release.verdict.pen is :sale {
     @crate.counts.sale < @plan.truck.places and release.passes <= 1
   }
-
-// The crate never believes more than the events have shown.
-spec fn agrees_with_witness(crate: Crate, witness: Witness, tuning: Tuning) -> Bool {
-  answer_agrees = crate.gates() == witness.gates and crate.alarm(tuning) == witness.alarm
-  gates_agree = crate.known.is_entry_shut == witness.is_entry_shut
-    and crate.known.is_exit_shut == witness.is_exit_shut
-  load_agrees = crate.scale.load is not :empty or witness.saw_empty_scale(tuning)
-  passes_agree = crate.release() is not some(release)
-    or (release.passes == witness.head_into(release.verdict.pen)
-      and (crate.phase is :halted(_, _) or release.passes == witness.passes.size))
-  tags_agree = match crate.heard {
-    :nothing => witness.heard_only(none, tuning)
-    :only_faint => witness.gates is not :entry_open and witness.heard_only(none, tuning)
-    :one(candidate) => witness.gates is not :entry_open
-      and witness.heard_only(candidate.tag, tuning)
-      and witness.clear_reads(candidate.tag, tuning) + candidate.clear_reads_needed >= 2
-    :several => witness.gates is not :entry_open
-  }
-
-  answer_agrees and gates_agree and load_agrees and passes_agree and tags_agree
-}
-
-// Whether the animal that was last shut in may yet be counted as sold.
-spec fn could_sell(crate: Crate) -> Bool {
-  crate.phase is :closing_entry | :weighing(_)
-    or (crate.release() is some(release) and release.verdict.pen is :sale)
-}
-
-// The scale has missed none of the time that it was too heavy for one animal.
-spec fn overload_agrees(scale: Scale, readings: [Reading], tuning: Tuning) -> Bool {
-  scale.time_overloaded >= 0s
-    and scale.time_overloaded.micros()
-      >= min(micros_above(readings, tuning.max_single_weight), tuning.settle_time.micros())
-    and if readings.last() is some(last) {
-      scale.last_heard == last.at
-        and scale.is_overloaded == (last.weight > tuning.max_single_weight)
-    } else {
-      true
-    }
-}
-
-// The scale's run is made of the latest readings.
-spec fn run_agrees(scale: Scale, readings: [Reading], tuning: Tuning) -> Bool {
-  run = scale.run else return true
-  Int(run.high) - run.low <= tuning.steady_band and any first in 0..readings.size {
-    readings[first].at == run.since
-      and readings.size - first + run.readings_needed >= 3
-      and every at in first..readings.size {
-        readings[at].were_gates_shut and run.low <= readings[at].weight <= run.high
-      }
-  }
-}
 
 spec fn count_in(counts: Counts, pen: Pen) -> Int {
   match pen {
