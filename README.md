@@ -36,32 +36,59 @@ grams, and times in microseconds.
    send `tick`, since the library has no clock of its own.
 3. When an answer has an alarm, show `drafter_Alarm_message`. Once the shepherd has dealt with it,
    send `resume`. But if `drafter_Director_pending` has an animal, ask whether it's in its pen, and
-   send `confirm_exit` or `cancel_exit`. An alarm that something is overdue also ends by itself.
+   send `confirm_exit` or `cancel_exit`. An alarm that something is overdue also ends by itself. A
+   worse alarm can replace the one that's showing, so show each change before you take a reply.
 4. Free the director with `drafter_drop_Director`. Use it from one thread at a time.
 
 No reading can stop the program. A value that's no case of its enum, or a time beyond ±2^60, aborts
 it. [NOTES.md](NOTES.md) has the finer rules.
 
 ## What's proved
-These hold for every sequence of events. The claims are in [drafter.stet](drafter.stet).
-- The sale gate is only ordered open for a tag that the roll has for sale, that hasn't been sold
-  already, and that was weighed within the buyer's limits.
-- For as long as it's ordered open, that tag has been read clearly twice with the entry shut, and
-  every other tag since the entry was ordered shut has been faint.
-- The entry or the exit is ordered open only while the other's latest switch report says that it's
-  shut, with no order to open it then or since.
-- A count changes only when a pending exit is confirmed. That takes a beam at the right pen for each
-  animal, an empty scale and a shut exit, or else the shepherd's word during an alarm.
-- The sale count never passes the truck's places. The sale gate opens only with a place free, and no
-  gate opens again until that lamb is counted or the shepherd cancels its exit.
+These hold for every sequence of events, and any tuning that's accepted. The claims are in
+[drafter.stet](drafter.stet), and [witness.stet](witness.stet) defines their terms from the events
+and the answers. A released drafter.h lists them as proved. One from `stet build` doesn't, since a
+build tries no proofs.
+- **Marks.** The sale gate is only ordered open for a tag that's for sale on the roll that you gave,
+  and that hasn't been sold already. The roll, the truck and the tuning never change.
+- **Identity.** For as long as it's ordered open, that tag has been read clearly twice with the entry
+  shut, and every other tag since the entry was ordered shut has been faint.
+- **Pairs.** Nor has the scale shown two animals since then, as [NOTES.md](NOTES.md) defines that.
+- **Doubt on the way out.** If another tag or the weight of two turns up before the lamb is counted,
+  the gates are ordered shut, and an alarm sends the shepherd to the sale pen. Only `confirm_exit`,
+  after such an alarm, can then count the sale.
+- **Weights.** A verdict's weight is within half of `steady_band`, rounded up, of the scale's latest
+  readings. There were at least three of those, over `settle_time`, with both gates shut.
+- **Cutoff.** A lamb that's sold is within the buyer's limits, within `max_weight_change` of any last
+  weight, and no lighter than what `drafter_Director_cutoff` gave just before its release. An animal
+  goes to the paddock only if it's marked, outside those limits or below that cutoff, or the truck is
+  full.
+- **Interlock.** The entry or the exit is ordered open only while the other's latest switch report
+  says that it's shut, with no order to open it then or since.
+- **Counts.** A count changes only when a pending exit is confirmed. That takes a beam at the right
+  pen and no other, an empty scale and a shut exit, or else the shepherd's word during an alarm. It
+  adds the animals that the beam saw, up to one for the sale pen or four for another, or else one.
+- **Places.** The sale count never passes the truck's places. The sale gate opens only with a place
+  free, and no gate opens again until that lamb is counted or the shepherd cancels its exit. Any
+  other beam at the sale pen raises `stray_in_sale_pen` at once.
+- **Halts.** `stop` orders the gates shut. Only the shepherd's reply ends a halt, and until then no
+  alarm about the sale pen gives way to a lesser one.
 
-**Only tested:** that animals keep moving and alarms are raised, finding a steady weight, reweighing,
-noticing a pair by its weight, the C caller, and how good the cutoff is. On mobs of 400 to 600 in
-random order, the tests' trucks of 40 to 250 places are all full, and within 1.5% of the best load in
-hindsight. A truck with only a few places can be further off.
+**Where the proofs stop:** they don't say that any animal is ever released, or that one goes to the
+check pen only for a good reason. They take the shepherd's replies as true. They're about the Stet
+source, and not the C that calls it.
 
-**What the sensors can hide:** the proofs are about orders and events, and not about sheep. A second
-lamb gets past if its tag is never read, and the pair's weight suits the first. It then raises an
-alarm, if the sale pen's beam tells the two apart. An untagged lamb can be sold as the one behind if
-that one's tag reads clearly and their weights are alike. That raises an alarm when the tag's owner
-is identified in the crate. Giving each animal's `last_weight` makes both less likely.
+**Only tested:** that animals keep moving, that a steady weight is found when there is one, that a
+jolt isn't taken for a pair, reweighing, each verdict's reason, when the other alarms are raised,
+which tunings and trucks are valid, the C caller, and how good the cutoff is. On mobs of 400 to 600
+in random order, the tests' trucks of 40 to 250 places are all full, and within 1.5% of the best load
+in hindsight. A truck with only a few places can be further off.
+
+**Checked at run time:** that the enums and times from C are in range, and that fewer than 2^56
+animals are counted.
+
+**What the sensors can hide:** the proofs are about orders and events, and not about sheep. A gate
+takes time to shut, so an animal can still get out after an alarm. A second lamb gets past if its tag
+is never read, the scale doesn't show the weight of two, and a steady weight suits the first. It then
+raises an alarm, if the sale pen's beam tells the two apart. An untagged lamb can be sold as the one
+behind if that one's tag reads clearly and their weights are alike. That raises an alarm when the
+tag's owner is identified in the crate. Giving each animal's `last_weight` makes both less likely.
