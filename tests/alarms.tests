@@ -161,6 +161,16 @@ test "the weight of two shows over an earlier alarm, until the lamb is counted" 
   expect bench.alarm() is none and bench.director.counts() == Counts { sale: 1 }
 }
 
+test "the sale gate shuts on a second lamb that's left in the crate" {
+  // The pair weighs 55 kg, and only one of their tags was read.
+  var bench = selling()
+  bench.send(:passed(:sale))
+  bench.hold(27_000, 600ms)
+  expect bench.gates() == :exit_open(:sale)
+  bench.hold(27_000, 100ms)
+  expect bench.gates() == :shut and bench.alarm() is not none
+}
+
 test "the weight of two raises no alarm on the way to another pen" {
   var bench = Bench.ready()
   bench.weigh(3, 42_000)
