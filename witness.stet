@@ -30,6 +30,8 @@ pub spec data Witness {
   hearings: List<Hearing> = [],
   // Every beam that was broken since the exit was last ordered open.
   passes: List<Pen> = [],
+  // Every reading of the scale since the first of those at the sale pen.
+  readings_after_sale: List<Reading> = [],
 }
 
 // Returns what's known after this event was answered with these gates and this alarm.
@@ -44,6 +46,11 @@ pub spec fn Witness.after(
   was_releasing = @gates is :exit_open(_)
   is_admitting = gates is :entry_open
   is_releasing = gates is :exit_open(_)
+  new_readings: List<Reading> = if event is :weight(weight) {
+    [Reading { at: now, weight, were_gates_shut: @is_entry_shut and @is_exit_shut }]
+  } else {
+    []
+  }
 
   Witness {
     roll: @roll,
@@ -58,13 +65,7 @@ pub spec fn Witness.after(
       and not is_releasing
       and if event is :switches(report) { report.is_exit_shut } else { @is_exit_shut },
     last_reading: if event is :weight(reading) { reading } else { @last_reading },
-    readings: if was_admitting or is_admitting {
-      []
-    } else if event is :weight(weight) {
-      @readings + [Reading { at: now, weight, were_gates_shut: @is_entry_shut and @is_exit_shut }]
-    } else {
-      @readings
-    },
+    readings: if was_admitting or is_admitting { [] } else { @readings + new_readings },
     hearings: if was_admitting or is_admitting {
       []
     } else if event is :tag_read(read) {
@@ -78,6 +79,11 @@ pub spec fn Witness.after(
       @passes + [pen]
     } else {
       @passes
+    },
+    readings_after_sale: if (is_releasing and not was_releasing) or @passes_into(:sale) == 0 {
+      []
+    } else {
+      @readings_after_sale + new_readings
     },
   }
 }
@@ -129,13 +135,15 @@ pub spec fn Witness.saw_steady(self, weight: Grams, tuning: Tuning) -> Bool {
   }
 }
 
-// Whether the scale has been too heavy for one animal for the settling time, in all.
+// Whether the scale has shown a second animal for the settling time, in all. Either it was too
+// heavy for one, or it still held one after another had gone into the sale pen.
 pub spec fn Witness.saw_two(self, tuning: Tuning) -> Bool {
   micros_above(@readings, tuning.max_single_weight) >= tuning.settle_time.micros()
+    or micros_above(@readings_after_sale, tuning.close_weight - 1) >= tuning.settle_time.micros()
 }
 
 // Adds up the time from each reading to the next, where both were above the limit.
-pub spec fn micros_above(readings: [Reading], limit: Grams) -> Int {
+pub spec fn micros_above(readings: [Reading], limit: Int) -> Int {
   if readings.size < 2 { return 0 }
   (before, last) = (readings[readings.size - 2], readings[readings.size - 1])
   gap = max(last.at.micros() - before.at.micros(), 0)
