@@ -12,6 +12,9 @@
   taken to be a pair once the scale has been over `max_single_weight` for `settle_time` in all since
   the entry was ordered shut, steady or not. Only the time between two such readings in a row
   counts. A heavy lamb that keeps jumping may go to the check pen, which is the safer mistake.
+- **Is a lamb clear of the scale when it's reported through the beam?** It's taken to be. So a sale
+  halts if the scale then holds an animal for `settle_time` in all, since that may be the second of a
+  small pair. A beam so near the crate that a lamb can stand in both would halt good sales.
 
 ## Rules that always hold
 1. An animal marked to keep or withhold never goes to the sale pen.
@@ -39,9 +42,9 @@
   pen unweighed.
 - One release counts up to four animals into the paddock or the check pen, and just one into the
   sale pen. Any other beam halts the crate and counts nothing, so the shepherd takes that animal out.
-- Another tag, or the weight of two animals, halts the crate at any time from a lamb's release for
-  sale until it's counted. The shepherd then checks the sale pen, and can still confirm that the
-  right lamb went.
+- Another tag, the weight of two animals, or an animal that's left behind halts the crate at any time
+  from a lamb's release for sale until it's counted. The shepherd then checks the sale pen, and can
+  still confirm that the right lamb went.
 - A tag that was sold halts the crate as soon as it's identified there again.
 - A halt shows its first alarm, unless a later one is about the sale pen. A stray in the sale pen
   shows over all the others.

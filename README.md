@@ -32,7 +32,7 @@ grams, and times in microseconds.
    `drafter_default_tuning()`, and set `faint_below` and `clear_from` for your tag reader.
 2. Pass each event to `drafter_Director_handle`, and set the gates as its answer says. Send every
    scale reading and tag read, both limit switches at every poll, and one `passed` for each animal
-   that goes through a pen's beam. Debounce the switches and the beams. If the sensors go quiet,
+   that has gone through a pen's beam. Debounce the switches and the beams. If the sensors go quiet,
    send `tick`, since the library has no clock of its own.
 3. When an answer has an alarm, show `drafter_Alarm_message`. Once the shepherd has dealt with it,
    send `resume`. But if `drafter_Director_pending` has an animal, ask whether it's in its pen, and
@@ -52,10 +52,11 @@ build tries no proofs.
   and that hasn't been sold already. The roll, the truck and the tuning never change.
 - **Identity.** For as long as it's ordered open, that tag has been read clearly twice with the entry
   shut, and every other tag since the entry was ordered shut has been faint.
-- **Pairs.** Nor has the scale shown two animals since then, as [NOTES.md](NOTES.md) defines that.
-- **Doubt on the way out.** If another tag or the weight of two turns up before the lamb is counted,
-  the gates are ordered shut, and an alarm sends the shepherd to the sale pen. Only `confirm_exit`,
-  after such an alarm, can then count the sale.
+- **Pairs.** Nor has the scale shown a second animal since the entry was ordered shut, either by the
+  weight of two or by still holding one after the sale pen's beam. [NOTES.md](NOTES.md) defines both.
+- **Doubt on the way out.** If another tag or such a second animal turns up before the lamb is
+  counted, the gates are ordered shut, and an alarm sends the shepherd to the sale pen. Only
+  `confirm_exit`, after such an alarm, can then count the sale.
 - **Weights.** A verdict's weight is within half of `steady_band`, rounded up, of the scale's latest
   readings. There were at least three of those, over `settle_time`, with both gates shut.
 - **Cutoff.** A lamb that's sold is within the buyer's limits, within `max_weight_change` of any last
@@ -88,7 +89,7 @@ animals are counted.
 
 **What the sensors can hide:** the proofs are about orders and events, and not about sheep. A gate
 takes time to shut, so an animal can still get out after an alarm. A second lamb gets past if its tag
-is never read, the scale doesn't show the weight of two, and a steady weight suits the first. It then
-raises an alarm, if the sale pen's beam tells the two apart. An untagged lamb can be sold as the one
+is never read, a steady weight suits the first, and it leaves either ahead of the first or close
+behind. It then raises an alarm, unless the two go through the beam as one. An untagged lamb can be sold as the one
 behind if that one's tag reads clearly and their weights are alike. That raises an alarm when the
 tag's owner is identified in the crate. Giving each animal's `last_weight` makes both less likely.

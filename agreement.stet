@@ -2,7 +2,7 @@
 // to the next, and no rule is stated in their terms. None of this is built.
 
 import ./crate { Crate }
-import ./scale { Scale }
+import ./scale { Scale, Stopwatch }
 import ./tuning { Tuning }
 import ./witness { Reading, Witness, micros_above }
 
@@ -35,12 +35,29 @@ pub spec fn could_sell(crate: Crate) -> Bool {
 
 // The scale has missed none of the time that it was too heavy for one animal.
 pub spec fn overload_agrees(scale: Scale, readings: [Reading], tuning: Tuning) -> Bool {
-  scale.time_overloaded >= 0s
-    and scale.time_overloaded.micros()
-      >= min(micros_above(readings, tuning.max_single_weight), tuning.settle_time.micros())
+  stopwatch_agrees(scale.overloaded, scale.last_heard, readings, tuning.max_single_weight, tuning)
+}
+
+// Nor any of the time that it held an animal after the sale pen's beam.
+pub spec fn emptying_agrees(crate: Crate, readings: [Reading], tuning: Tuning) -> Bool {
+  release = crate.release() else return true
+  if release.verdict.pen is not :sale { return true }
+  if release.passes == 0 { return readings.is_empty() }
+  scale = crate.scale
+  stopwatch_agrees(scale.occupied, scale.last_heard, readings, tuning.close_weight - 1, tuning)
+}
+
+spec fn stopwatch_agrees(
+  watch: Stopwatch,
+  last_heard: Duration,
+  readings: [Reading],
+  limit: Int,
+  tuning: Tuning,
+) -> Bool {
+  watch.total >= 0s
+    and watch.total.micros() >= min(micros_above(readings, limit), tuning.settle_time.micros())
     and if readings.last() is some(last) {
-      scale.last_heard == last.at
-        and scale.is_overloaded == (last.weight > tuning.max_single_weight)
+      last_heard == last.at and watch.is_running == (last.weight > limit)
     } else {
       true
     }

@@ -19,12 +19,13 @@ pub table Alarm      | advice: Str {
   second_tag         | "another tag was read as a lamb left for the sale pen: check who went"
   sold_tag_in_crate  | "this lamb's tag has been sold already: check the sale pen for a stranger"
   second_weight      | "the scale showed two animals as a lamb left for the sale pen: check who went"
+  animal_left_behind | "an animal is in the crate after a lamb went to the sale pen: check who went"
 }
 
 // An animal that's known to be wrongly in the sale pen comes first, and then one that may be.
 table urgency(alarm: Alarm) -> Int {
   :stray_in_sale_pen => 2
-  :second_tag or :second_weight or :sold_tag_in_crate => 1
+  :second_tag or :second_weight or :sold_tag_in_crate or :animal_left_behind => 1
   else               => 0
 }
 

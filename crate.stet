@@ -163,7 +163,13 @@ fn Crate.timing_fault(self, now: Duration, tuning: Tuning) -> Alarm? {
 
 fn Crate.note_weight(edit self, weight: Grams, tuning: Tuning) {
   @scale.add(@now, weight, tuning)
-  if @is_selling() and @scale.has_held_two(tuning) { @halt(:second_weight) }
+  if not @is_selling() { return }
+  if @scale.has_held_two(tuning) { @halt(:second_weight) }
+
+  // Two small lambs can weigh the same as one, until the first has gone.
+  if @release() is some(release) and release.passes > 0 and @scale.has_failed_to_empty(tuning) {
+    @halt(:animal_left_behind)
+  }
 }
 
 fn Crate.hear(edit self, read: TagRead, tuning: Tuning) {
@@ -203,6 +209,7 @@ fn Crate.note_pass(edit self, pen: Pen) {
   if edit @phase is :releasing(release) | :closing_exit(release) | :halted(_, some(release))
       and release.expects(pen) {
     release.passes += 1
+    @scale.start_emptying()
   } else {
     @halt(if pen is :sale { :stray_in_sale_pen } else { :stray_in_other_pen })
   }

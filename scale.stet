@@ -31,15 +31,24 @@ pub data Run {
   readings_needed: Size = min_steady_readings - 1,
 }
 
+// Whether something was true of the latest reading, and how long it has been so in all. Only the
+// time between two such readings in a row counts.
+pub data Stopwatch { is_running: Bool = false, total: Duration = 0s }
+
+fn Stopwatch.add(edit self, is_true: Bool, gap: Duration) {
+  if is_true and @is_running and gap > 0s { @total += gap }
+  @is_running = is_true
+}
+
 // Times are measured between readings, so a scale that stops sending never seems to hold a load.
 pub type Scale {
   pub readonly last_heard: Duration,
   pub readonly load: Load = :unclear,
   load_since: Duration,
   pub readonly run: Run? = none,
-  // Whether the latest reading was too heavy for one animal, and how long that's been so in all.
-  pub readonly is_overloaded: Bool = false,
-  pub readonly time_overloaded: Duration = 0s,
+  // How long it has been too heavy for one animal, and how long it has held any.
+  pub readonly overloaded: Stopwatch = Stopwatch {},
+  pub readonly occupied: Stopwatch = Stopwatch {},
 }
 
 pub fn Scale.new(now: Duration) -> Scale { Scale { last_heard: now, load_since: now } }
@@ -47,12 +56,8 @@ pub fn Scale.new(now: Duration) -> Scale { Scale { last_heard: now, load_since: 
 pub fn Scale.add(edit self, now: Duration, weight: Grams, tuning: Tuning) {
   claim @load == load_of(weight, tuning)
 
-  is_overloaded = weight > tuning.max_single_weight
-  if is_overloaded and @is_overloaded and now > @last_heard {
-    @time_overloaded += now - @last_heard
-  }
-
-  @is_overloaded = is_overloaded
+  @overloaded.add(weight > tuning.max_single_weight, now - @last_heard)
+  @occupied.add(weight >= tuning.close_weight, now - @last_heard)
 
   load = load_of(weight, tuning)
   if load != @load { (@load, @load_since) = (load, now) }
@@ -70,10 +75,18 @@ pub fn Scale.add(edit self, now: Duration, weight: Grams, tuning: Tuning) {
 }
 
 // Forgets the animals that were on the scale before this one.
-pub fn Scale.start_animal(edit self) { (@is_overloaded, @time_overloaded) = (false, 0s) }
+pub fn Scale.start_animal(edit self) { @overloaded = Stopwatch {} }
 
 // One lamb that jumps can read as two for a moment. A pair needn't be steady, or stay on the scale.
-pub fn Scale.has_held_two(self, tuning: Tuning) -> Bool { @time_overloaded >= tuning.settle_time }
+pub fn Scale.has_held_two(self, tuning: Tuning) -> Bool { @overloaded.total >= tuning.settle_time }
+
+// Notes that an animal has left, so the scale should now empty.
+pub fn Scale.start_emptying(edit self) { @occupied = Stopwatch {} }
+
+// A scale takes a moment to fall after an animal has stepped off.
+pub fn Scale.has_failed_to_empty(self, tuning: Tuning) -> Bool {
+  @occupied.total >= tuning.settle_time
+}
 
 // Leaves the readings so far out of the next steady weight.
 pub fn Scale.start_weighing(edit self) { @run = none }

@@ -106,6 +106,7 @@ pub spec fn Witness.warns_of_sale_pen(self) -> Bool {
   @gates is :shut
     and @alarm is some(alarm)
     and alarm is :second_tag | :second_weight | :sold_tag_in_crate | :stray_in_sale_pen
+      | :animal_left_behind
 }
 
 // Whether every other tag was too faint to be in the crate.

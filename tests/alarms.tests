@@ -168,7 +168,42 @@ test "the sale gate shuts on a second lamb that's left in the crate" {
   bench.hold(27_000, 600ms)
   expect bench.gates() == :exit_open(:sale)
   bench.hold(27_000, 100ms)
-  expect bench.gates() == :shut and bench.alarm() is not none
+  expect bench.is_halted_by(:animal_left_behind)
+
+  bench.report(true, true)
+  bench.send(:confirm_exit)
+  bench.hold(27_000, 300ms)
+  expect bench.gates() == :exit_open(:check) and bench.director.counts() == Counts { sale: 1 }
+}
+
+test "a restless lamb that's left behind shows over the stop button" {
+  var bench = selling()
+  bench.send(:stop)
+  bench.send(:passed(:sale))
+  bench.hold(10_000, 400ms)
+  bench.hold(4_000, 100ms)
+  expect bench.is_halted_by(:stopped)
+  bench.hold(10_000, 400ms)
+  expect bench.is_halted_by(:animal_left_behind)
+}
+
+test "a scale that's slow to fall after a sale, or is left muddy, isn't taken for a lamb" {
+  var bench = selling()
+  bench.hold(55_000, 5s)
+  bench.send(:passed(:sale))
+  bench.hold(30_000, 600ms)
+  bench.hold(9_999, 2s)
+  bench.hold(0, 900ms)
+  bench.report(true, true)
+  expect bench.alarm() is none and bench.director.counts() == Counts { sale: 1 }
+}
+
+test "the second of a pair may follow the first to another pen" {
+  var bench = Bench.ready()
+  bench.weigh(3, 55_000)
+  bench.send(:passed(:paddock))
+  bench.hold(27_000, 3s)
+  expect bench.gates() == :exit_open(:paddock) and bench.alarm() is none
 }
 
 test "the weight of two raises no alarm on the way to another pen" {
