@@ -96,6 +96,21 @@ test "a lamb with only the tag of the one behind goes to the check pen after thr
   expect bench.exits.map(exit => (exit.verdict.reason, exit.weighings)) == [(:tag_from_behind, 3)]
 }
 
+test "an untagged lamb isn't sold as the one behind when that one leans on the gate" {
+  var bench = Bench.ready()
+  bench.shut_in(42_000)
+  for _ in 0..40 {
+    bench.read_twice(1, 20)
+    bench.hold(42_000, 100ms)
+  }
+
+  bench.read_twice(1, 61)
+  bench.hold(42_000, 5s)
+  expect bench.gates() == :exit_open(:check)
+  bench.leave(:check)
+  expect bench.exits.map(exit => exit.verdict.reason) == [:tag_from_behind]
+}
+
 test "only a doubt that could clear is weighed again" {
   // Each case has the tag, its strength, the weight, the reason and the number of weighings.
   cases: List<(Tag, u8, Grams, Reason, u8)> = [
