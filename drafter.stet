@@ -158,6 +158,13 @@ export fn Director.handle(edit self, now: Duration, event: Event) -> Answer {
     @witness.saw_steady(weight, @plan.tuning)
   }
 
+  // **Identity.** An animal is released under a tag only if all the reads agree that it's that one.
+  claim if not was_pending and @pending() is some(verdict) and verdict.tag is some(tag) {
+    @witness.clear_reads(tag, @plan.tuning) >= 2
+      and @witness.heard_only(tag, @plan.tuning)
+      and not @witness.heard_outside(tag, @plan.tuning)
+  }
+
   // **Cutoff.** A lamb is sold only at the cutoff that the caller could see, or above it. And only
   // an animal that's marked, or that the truck doesn't want, goes back to the paddock.
   claim if not was_pending and @pending() is some(verdict) and verdict.pen is not :check {

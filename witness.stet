@@ -116,6 +116,15 @@ pub spec fn Witness.heard_only(self, tag: Tag?, tuning: Tuning) -> Bool {
   }
 }
 
+// Whether this tag was too faint to be in the crate, at a time when nothing could get in.
+pub spec fn Witness.heard_outside(self, tag: Tag, tuning: Tuning) -> Bool {
+  any hearing in @hearings {
+    hearing.was_entry_shut
+      and hearing.read.tag == tag
+      and hearing.read.strength < tuning.faint_below
+  }
+}
+
 pub spec fn Witness.clear_reads(self, tag: Tag, tuning: Tuning) -> Int {
   @hearings.count(
     hearing => hearing.was_entry_shut
