@@ -3,7 +3,9 @@
 ## Open questions
 - **What can the tag reader tell?** The library takes it that each read comes with a signal strength,
   and that only a tag inside the crate reads clearly. With no such difference, nothing could tell an
-  untagged lamb in the crate from the tagged one behind it.
+  untagged lamb in the crate from the tagged one behind it. It also takes it that only a tag outside
+  reads faintly, so one that reads both ways in the shut crate identifies nobody. If lambs' own tags
+  read under `faint_below`, they go to the check pen as `tag_from_behind`, and it needs lowering.
 - **What is the third pen for?** The pens are taken to be *sale*, *paddock* (kept, withheld or not
   wanted) and *check* (somebody has to look at it). Kept and withheld animals share the paddock.
 - **What confirms an exit?** It's taken to be a beam across the pen's mouth, together with an empty

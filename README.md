@@ -51,7 +51,8 @@ build tries no proofs.
 - **Marks.** The sale gate is only ordered open for a tag that's for sale on the roll that you gave,
   and that hasn't been sold already. The roll, the truck and the tuning never change.
 - **Identity.** For as long as it's ordered open, that tag has been read clearly twice with the entry
-  shut, and every other tag since the entry was ordered shut has been faint.
+  shut, and every other tag since the entry was ordered shut has been faint. A verdict for any pen
+  names a tag only on those terms, and never one that had itself read faintly with the entry shut.
 - **Pairs.** Nor has the scale shown a second animal since the entry was ordered shut, either by the
   weight of two or by still holding one after the sale pen's beam. [NOTES.md](NOTES.md) defines both.
 - **Doubt on the way out.** If another tag or such a second animal turns up before the lamb is
@@ -91,5 +92,5 @@ animals are counted.
 takes time to shut, so an animal can still get out after an alarm. A second lamb gets past if its tag
 is never read, a steady weight suits the first, and it leaves either ahead of the first or close
 behind. It then raises an alarm, unless the two go through the beam as one. An untagged lamb can be sold as the one
-behind if that one's tag reads clearly and their weights are alike. That raises an alarm when the
+behind if that one's tag reads clearly, and never faintly, and their weights are alike. That raises an alarm when the
 tag's owner is identified in the crate. Giving each animal's `last_weight` makes both less likely.

@@ -3,6 +3,7 @@
 
 import ./crate { Crate }
 import ./scale { Scale, Stopwatch }
+import ./tags { Heard, Tag }
 import ./tuning { Tuning }
 import ./witness { Reading, Witness, micros_above }
 
@@ -17,7 +18,7 @@ pub spec fn agrees_with_witness(crate: Crate, witness: Witness, tuning: Tuning) 
       and (crate.phase is :halted(_, _) or release.passes == witness.passes.size))
   tags_agree = match crate.heard {
     :nothing => witness.heard_only(none, tuning)
-    :only_faint => witness.gates is not :entry_open and witness.heard_only(none, tuning)
+    :only_faint(_) => witness.gates is not :entry_open and witness.heard_only(none, tuning)
     :one(candidate) => witness.gates is not :entry_open
       and witness.heard_only(candidate.tag, tuning)
       and witness.clear_reads(candidate.tag, tuning) + candidate.clear_reads_needed >= 2
@@ -25,6 +26,18 @@ pub spec fn agrees_with_witness(crate: Crate, witness: Witness, tuning: Tuning) 
   }
 
   answer_agrees and gates_agree and load_agrees and passes_agree and tags_agree
+}
+
+// The crate has forgotten no tag that was outside, if that could still matter.
+pub spec fn outside_agrees(heard: Heard, witness: Witness, tuning: Tuning) -> Bool {
+  match heard {
+    :nothing => every tag: Tag { not witness.heard_outside(tag, tuning) }
+    :only_faint(outside) => every tag: Tag {
+      outside.has(tag) or not witness.heard_outside(tag, tuning)
+    }
+    :one(candidate) => candidate.was_outside or not witness.heard_outside(candidate.tag, tuning)
+    :several => true
+  }
 }
 
 // Whether the animal that was last shut in may yet be counted as sold.

@@ -175,6 +175,9 @@ fn Crate.note_weight(edit self, weight: Grams, tuning: Tuning) {
 fn Crate.hear(edit self, read: TagRead, tuning: Tuning) {
   // While the entry is open, animals put their heads in and back out again.
   if @phase is :admitting { return }
+
+  // A released animal's own tag fades as it walks away.
+  if @release() is not none and read.strength < tuning.faint_below { return }
   was_identified = @heard.identity() is not none
   @heard = @heard.after(read, @known.is_entry_shut, tuning)
   if @is_selling() and @heard is :several { @halt(:second_tag) }

@@ -3,7 +3,9 @@
 
 must only panic explicitly
 
-import ./agreement { agrees_with_witness, could_sell, emptying_agrees, overload_agrees, run_agrees }
+import ./agreement {
+  agrees_with_witness, could_sell, emptying_agrees, outside_agrees, overload_agrees, run_agrees,
+}
 import ./alarm { Alarm }
 import ./crate { Counts, Crate, Event, Exit, Gates, Plan }
 import ./roll { Animal, Roll, has_duplicate }
@@ -33,6 +35,9 @@ pub type Director { plan: Plan, crate: Crate, witness: ProofOnly<Witness> }
     overload_agrees(@crate.scale, @witness.readings, @plan.tuning)
   }
   claim emptying_agrees(@crate, @witness.readings_after_sale, @plan.tuning)
+  claim if @crate.phase is :admitting | :closing_entry | :weighing(_) {
+    outside_agrees(@crate.heard, @witness, @plan.tuning)
+  }
   claim if @crate.phase is :weighing(_) {
     run_agrees(@crate.scale, @witness.readings, @plan.tuning)
   }

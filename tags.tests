@@ -20,8 +20,13 @@ test "a faint read of the one behind is ignored" {
 }
 
 test "an untagged animal doesn't take the identity of the one behind" {
-  expect after_reads([(8, 39), (8, 39), (8, 39)]) == :only_faint
+  expect after_reads([(8, 39), (8, 39), (8, 39)]) is :only_faint(_)
   expect after_reads([(8, 59), (8, 59), (8, 59)]).identity() is none
+}
+
+test "a tag that reads both as outside the shut crate and as inside identifies nobody" {
+  expect after_reads([(8, 39), (9, 39), (8, 90), (8, 90), (8, 90)]).identity() is none
+  expect after_reads([(8, 90), (8, 90), (8, 39), (8, 90), (8, 90)]).identity() is none
 }
 
 test "a second tag that may be in the crate is never forgotten" {

@@ -4,7 +4,7 @@ must only panic explicitly
 
 import ./roll { Animal, Roll }
 import ./scale { load_of }
-import ./tags { Heard, Tag }
+import ./tags { Candidate, Heard, Tag }
 import ./truck { Truck }
 import ./tuning { Grams, Tuning }
 
@@ -96,10 +96,11 @@ fn identify(evidence: Evidence, roll: Roll, tuning: Tuning) -> Identity {
 }
 
 table tag_doubt(heard: Heard) -> Reason {
-  :nothing    => :no_tag
-  :only_faint => :tag_from_behind
-  :one(_)     => :tag_unclear
-  :several    => :two_tags
+  :nothing                                  => :no_tag
+  :only_faint(_)                            => :tag_from_behind
+  :one(Candidate { was_outside: true, .. }) => :tag_from_behind
+  :one(_)                                   => :tag_unclear
+  :several                                  => :two_tags
 }
 
 fn grade(animal: Animal, weight: Grams, truck: Truck, cutoff: Grams?) -> Reason {

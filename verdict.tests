@@ -1,5 +1,3 @@
-import ./tags { Candidate }
-
 const lorry = Truck { places: 10, min_weight: 35_000, max_weight: 55_000 }
 
 fn clearly(tag: Tag) -> Heard { :one(Candidate { tag, clear_reads_needed: 0 }) }
@@ -39,7 +37,7 @@ test "a marked animal goes back to the paddock" {
 test "an animal of uncertain identity goes to the check pen" {
   unclear = Heard.one(Candidate { tag: 1, clear_reads_needed: 1 })
   expect outcome(:nothing, 50_000) == (:check, :no_tag)
-  expect outcome(:only_faint, 50_000) == (:check, :tag_from_behind)
+  expect outcome(:only_faint(Set()), 50_000) == (:check, :tag_from_behind)
   expect outcome(unclear, 50_000) == (:check, :tag_unclear)
   expect outcome(:several, 50_000) == (:check, :two_tags)
   expect outcome(clearly(9), 50_000) == (:check, :not_on_roll)

@@ -111,6 +111,17 @@ test "an untagged lamb isn't sold as the one behind when that one leans on the g
   expect bench.exits.map(exit => exit.verdict.reason) == [:tag_from_behind]
 }
 
+test "a lamb's own tag may be faint before it's shut in, and on its way out" {
+  var bench = Bench.ready()
+  bench.hold(42_000, 300ms)
+  bench.read_twice(1, 20)
+  bench.weigh(1, 42_000)
+  bench.read_twice(1, 20)
+  expect bench.gates() == :exit_open(:sale)
+  bench.leave(:sale)
+  expect bench.director.counts() == Counts { sale: 1 }
+}
+
 test "only a doubt that could clear is weighed again" {
   // Each case has the tag, its strength, the weight, the reason and the number of weighings.
   cases: List<(Tag, u8, Grams, Reason, u8)> = [
