@@ -212,6 +212,14 @@ test "two small lambs are given away by their tags" {
   expect bench.gates() == :exit_open(:check)
 }
 
+test "a tag that's read on the scale counts, though the entry is still open" {
+  var bench = Bench.ready()
+  bench.hold(each(5_000, 50_000), 100ms)
+  bench.read_twice(4, 100)
+  bench.weigh(1, 50_000)
+  expect bench.gates() == :exit_open(:check)
+}
+
 test "neither a beam nor an empty scale confirms an exit alone" {
   var bench = Bench.ready()
   bench.weigh(1, 42_000)
