@@ -25,8 +25,9 @@ pub spec data Witness {
   is_entry_shut: Bool = false,
   is_exit_shut: Bool = false,
   last_reading: Grams? = none,
-  // Every reading of the scale, and every read of a tag, since the entry was last ordered shut.
+  // Every reading of the scale since the entry was last ordered shut.
   readings: List<Reading> = [],
+  // Every read of a tag since the crate last stood open and empty.
   hearings: List<Hearing> = [],
   // Every beam that was broken since the exit was last ordered open.
   passes: List<Pen> = [],
@@ -46,6 +47,8 @@ pub spec fn Witness.after(
   was_releasing = @gates is :exit_open(_)
   is_admitting = gates is :entry_open
   is_releasing = gates is :exit_open(_)
+  last_reading = if event is :weight(weight) { weight } else { @last_reading }
+  is_open_and_empty = if was_admitting { reads_empty(last_reading, @tuning) } else { is_admitting }
   new_readings: List<Reading> = if event is :weight(weight) {
     [Reading { at: now, weight, were_gates_shut: @is_entry_shut and @is_exit_shut }]
   } else {
@@ -64,9 +67,9 @@ pub spec fn Witness.after(
     is_exit_shut: not was_releasing
       and not is_releasing
       and if event is :switches(report) { report.is_exit_shut } else { @is_exit_shut },
-    last_reading: if event is :weight(reading) { reading } else { @last_reading },
+    last_reading,
     readings: if was_admitting or is_admitting { [] } else { @readings + new_readings },
-    hearings: if was_admitting or is_admitting {
+    hearings: if is_open_and_empty {
       []
     } else if event is :tag_read(read) {
       @hearings + [Hearing { read, was_entry_shut: @is_entry_shut }]
@@ -169,5 +172,9 @@ pub spec fn Witness.head_into(self, pen: Pen) -> Int {
 }
 
 pub spec fn Witness.saw_empty_scale(self, tuning: Tuning) -> Bool {
-  @last_reading is some(reading) and -tuning.empty_weight <= reading <= tuning.empty_weight
+  reads_empty(@last_reading, tuning)
+}
+
+spec fn reads_empty(reading: Grams?, tuning: Tuning) -> Bool {
+  reading is some(weight) and -tuning.empty_weight <= weight <= tuning.empty_weight
 }
