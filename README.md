@@ -51,7 +51,7 @@ build tries no proofs.
 - **Marks.** The sale gate is only ordered open for a tag that's for sale on the roll that you gave,
   and that hasn't been sold already. The roll, the truck and the tuning never change.
 - **Identity.** For as long as it's ordered open, that tag has been read clearly twice with the entry
-  shut, and every other tag since the entry was ordered shut has been faint. A verdict for any pen
+  shut, and every other tag since the crate last stood open and empty has been faint. A verdict for any pen
   names a tag only on those terms, and never one that had itself read faintly with the entry shut.
 - **Pairs.** Nor has the scale shown a second animal since the entry was ordered shut, either by the
   weight of two or by still holding one after the sale pen's beam. [NOTES.md](NOTES.md) defines both.

@@ -17,12 +17,11 @@ pub spec fn agrees_with_witness(crate: Crate, witness: Witness, tuning: Tuning) 
     or (release.passes == witness.head_into(release.verdict.pen)
       and (crate.phase is :halted(_, _) or release.passes == witness.passes.size))
   tags_agree = match crate.heard {
-    :nothing => witness.heard_only(none, tuning)
-    :only_faint(_) => witness.gates is not :entry_open and witness.heard_only(none, tuning)
-    :one(candidate) => witness.gates is not :entry_open
-      and witness.heard_only(candidate.tag, tuning)
+    :nothing | :only_faint(_) => witness.heard_only(none, tuning)
+    :one(candidate) => witness.heard_only(candidate.tag, tuning)
+      and (witness.gates is not :entry_open or candidate.clear_reads_needed >= 2)
       and witness.clear_reads(candidate.tag, tuning) + candidate.clear_reads_needed >= 2
-    :several => witness.gates is not :entry_open
+    :several => true
   }
 
   answer_agrees and gates_agree and load_agrees and passes_agree and tags_agree

@@ -161,8 +161,13 @@ fn Crate.timing_fault(self, now: Duration, tuning: Tuning) -> Alarm? {
   if @scale.is_silent(now, tuning) { :scale_silent } else { none }
 }
 
+// Animals put their heads in and back out again, so their tags count only while the scale is
+// loaded.
+fn Crate.is_open_and_empty(self) -> Bool { @phase is :admitting and @scale.load is :empty }
+
 fn Crate.note_weight(edit self, weight: Grams, tuning: Tuning) {
   @scale.add(@now, weight, tuning)
+  if @is_open_and_empty() { @heard = :nothing }
   if not @is_selling() { return }
   if @scale.has_held_two(tuning) { @halt(:second_weight) }
 
@@ -173,8 +178,7 @@ fn Crate.note_weight(edit self, weight: Grams, tuning: Tuning) {
 }
 
 fn Crate.hear(edit self, read: TagRead, tuning: Tuning) {
-  // While the entry is open, animals put their heads in and back out again.
-  if @phase is :admitting { return }
+  if @is_open_and_empty() { return }
 
   // A released animal's own tag fades as it walks away.
   if @release() is not none and read.strength < tuning.faint_below { return }

@@ -9,8 +9,8 @@ pub type Tag = u64
 
 pub data TagRead { tag: Tag, strength: u8 }
 
-// What the reads have shown since the entry was last ordered shut. Reads only ever add to this, so
-// a second tag isn't forgotten because it stopped answering. `only_faint` has the tags that were
+// What the reads have shown since the crate last stood open and empty. Reads only ever add to this,
+// so a second tag isn't forgotten because it stopped answering. `only_faint` has the tags that were
 // outside once the entry was shut.
 pub type Heard = nothing | only_faint(Set<Tag>) | one(Candidate) | several
 

@@ -220,6 +220,16 @@ test "a tag that's read on the scale counts, though the entry is still open" {
   expect bench.gates() == :exit_open(:check)
 }
 
+test "a lamb that only looks in, or steps on and off, isn't held against the next" {
+  var bench = Bench.ready()
+  bench.hold(20_000, 100ms)
+  bench.read_twice(3, 100)
+  bench.hold(0, 100ms)
+  bench.read_twice(4, 100)
+  bench.weigh(1, 50_000)
+  expect bench.gates() == :exit_open(:sale)
+}
+
 test "neither a beam nor an empty scale confirms an exit alone" {
   var bench = Bench.ready()
   bench.weigh(1, 42_000)
