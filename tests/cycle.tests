@@ -67,6 +67,25 @@ test "the entry opens again if the lamb backs out" {
   expect bench.gates() == :exit_open(:sale)
 }
 
+test "a shut crate is believed to be empty only after the clearing time" {
+  truck = Truck { places: 3, min_weight: 35_000, max_weight: 55_000 }
+  var bench = Bench { director: Director.new(mob, truck, Tuning { clear_time: 9500ms }, 0s) }
+  bench.report(true, true)
+  bench.hold(0, 9600ms)
+  bench.shut_in(42_000)
+  bench.hold(0, 9500ms)
+  expect bench.gates() == :shut
+  bench.hold(0, 100ms)
+  expect bench.gates() == :entry_open
+}
+
+test "an empty crate that rocks in the wind isn't released as an animal" {
+  var bench = Bench.ready()
+  bench.shut_in(20_000)
+  bench.jump(-800, 800, 20s)
+  expect bench.gates() == :entry_open and bench.alarm() is none
+}
+
 test "a restless lamb is reweighed" {
   var bench = Bench.ready()
   bench.shut_in(42_000)
