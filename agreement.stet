@@ -2,7 +2,7 @@
 // to the next, and no rule is stated in their terms. None of this is built.
 
 import ./crate { Crate }
-import ./scale { Scale, Stopwatch }
+import ./scale { Scale, Stopwatch, load_of }
 import ./tags { Heard, Tag }
 import ./tuning { Tuning }
 import ./witness { Reading, Witness, micros_above }
@@ -12,7 +12,10 @@ pub spec fn agrees_with_witness(crate: Crate, witness: Witness, tuning: Tuning) 
   answer_agrees = crate.gates() == witness.gates and crate.alarm(tuning) == witness.alarm
   gates_agree = crate.known.is_entry_shut == witness.is_entry_shut
     and crate.known.is_exit_shut == witness.is_exit_shut
-  load_agrees = crate.scale.load is not :empty or witness.saw_empty_scale(tuning)
+
+  // A scale that was started afresh has no load until its next reading.
+  load_agrees = (crate.phase is :securing | :halted(_, _) and crate.scale.load is :unclear)
+    or latest_agrees(crate.scale, witness, tuning)
   passes_agree = crate.release() is not some(release)
     or (release.passes == witness.head_into(release.verdict.pen)
       and (crate.phase is :halted(_, _) or release.passes == witness.passes.size))
@@ -24,7 +27,21 @@ pub spec fn agrees_with_witness(crate: Crate, witness: Witness, tuning: Tuning) 
     :several => true
   }
 
-  answer_agrees and gates_agree and load_agrees and passes_agree and tags_agree
+  witness.micros_empty >= 0
+    and answer_agrees
+    and gates_agree
+    and load_agrees
+    and passes_agree
+    and tags_agree
+}
+
+// The scale's load is that of the latest reading, and it has been empty for no less than it thinks.
+spec fn latest_agrees(scale: Scale, witness: Witness, tuning: Tuning) -> Bool {
+  last = witness.last_reading else return false
+  scale.last_heard == last.at
+    and scale.load == load_of(last.weight, tuning)
+    and (scale.load is not :empty
+      or witness.micros_empty >= scale.last_heard.micros() - scale.load_since.micros())
 }
 
 // The crate has forgotten no tag that was outside, if that could still matter.

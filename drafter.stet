@@ -13,7 +13,7 @@ import ./tags { Tag }
 import ./truck { Truck }
 import ./tuning { Grams, Tuning }
 import ./verdict { Pen, Verdict }
-import ./witness { Witness }
+import ./witness { Witness, reads_empty }
 
 // Why a director couldn't be made.
 pub type BadPlan = bad_truck | bad_tuning | duplicate_tag(Tag)
@@ -157,8 +157,17 @@ export fn Director.handle(edit self, now: Duration, event: Event) -> Answer {
   claim identical(@plan, old @plan)
   claim if result.gates is :exit_open(pen) { @pending()?.pen == pen }
 
-  // **Weights.** An animal is released with a weight that the scale has just shown, or with none.
+  // **Empty crate.** The entry opens only on an empty crate, and the exit never does.
   spec was_pending = old @pending() is not none
+  claim if result.gates is :entry_open and old @witness.gates is not :entry_open {
+    @witness.saw_empty_scale(@plan.tuning)
+  }
+
+  claim if not was_pending and @pending() is not none {
+    not reads_empty(@witness.last_reading, @plan.tuning)
+  }
+
+  // **Weights.** An animal is released with a weight that the scale has just shown, or with none.
   claim if not was_pending and @pending() is some(verdict) and verdict.weight is some(weight) {
     @witness.saw_steady(weight, @plan.tuning)
   }

@@ -44,7 +44,7 @@ fn Stopwatch.add(edit self, is_true: Bool, gap: Duration) {
 pub type Scale {
   pub readonly last_heard: Duration,
   pub readonly load: Load = :unclear,
-  load_since: Duration,
+  pub readonly load_since: Duration,
   pub readonly run: Run? = none,
   // How long it has been too heavy for one animal, and how long it has held any.
   pub readonly overloaded: Stopwatch = Stopwatch {},

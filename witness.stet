@@ -24,7 +24,9 @@ pub spec data Witness {
   // Whether the gate's latest switch report said shut, with no order to open then or since.
   is_entry_shut: Bool = false,
   is_exit_shut: Bool = false,
-  last_reading: Grams? = none,
+  last_reading: Reading? = none,
+  // How long the scale has read empty without a break, up to that reading.
+  micros_empty: Int = 0,
   // Every reading of the scale since the entry was last ordered shut.
   readings: List<Reading> = [],
   // Every read of a tag since the crate last stood open and empty.
@@ -47,13 +49,15 @@ pub spec fn Witness.after(
   was_releasing = @gates is :exit_open(_)
   is_admitting = gates is :entry_open
   is_releasing = gates is :exit_open(_)
-  last_reading = if event is :weight(weight) { weight } else { @last_reading }
-  is_open_and_empty = if was_admitting { reads_empty(last_reading, @tuning) } else { is_admitting }
   new_readings: List<Reading> = if event is :weight(weight) {
     [Reading { at: now, weight, were_gates_shut: @is_entry_shut and @is_exit_shut }]
   } else {
     []
   }
+
+  last_reading = new_readings.last() else @last_reading
+  is_empty = reads_empty(last_reading, @tuning)
+  is_open_and_empty = if was_admitting { is_empty } else { is_admitting }
 
   Witness {
     roll: @roll,
@@ -68,6 +72,13 @@ pub spec fn Witness.after(
       and not is_releasing
       and if event is :switches(report) { report.is_exit_shut } else { @is_exit_shut },
     last_reading,
+    micros_empty: if event is not :weight(_) {
+      @micros_empty
+    } else if is_empty and reads_empty(@last_reading, @tuning) and @last_reading is some(before) {
+      @micros_empty + max(now.micros() - before.at.micros(), 0)
+    } else {
+      0
+    },
     readings: if was_admitting or is_admitting { [] } else { @readings + new_readings },
     hearings: if is_open_and_empty {
       []
@@ -171,10 +182,11 @@ pub spec fn Witness.head_into(self, pen: Pen) -> Int {
   min(@passes_into(pen), if pen is :sale { 1 } else { 4 })
 }
 
+// Whether the scale has been empty for the clearing time.
 pub spec fn Witness.saw_empty_scale(self, tuning: Tuning) -> Bool {
-  reads_empty(@last_reading, tuning)
+  reads_empty(@last_reading, tuning) and @micros_empty >= tuning.clear_time.micros()
 }
 
-spec fn reads_empty(reading: Grams?, tuning: Tuning) -> Bool {
-  reading is some(weight) and -tuning.empty_weight <= weight <= tuning.empty_weight
+pub spec fn reads_empty(reading: Reading?, tuning: Tuning) -> Bool {
+  reading is some(last) and -tuning.empty_weight <= last.weight <= tuning.empty_weight
 }
