@@ -66,8 +66,10 @@ build tries no proofs.
   full.
 - **Interlock.** The entry or the exit is ordered open only while the other's latest switch report
   says that it's shut, with no order to open it then or since.
+- **Empty crate.** The entry is ordered open only when the scale has read empty for `clear_time`. No
+  animal is released while its latest reading is empty.
 - **Counts.** A count changes only when a pending exit is confirmed. That takes a beam at the right
-  pen and no other, an empty scale and a shut exit, or else the shepherd's word during an alarm. It
+  pen and no other, a scale that has been empty for that long and a shut exit, or else the shepherd's word during an alarm. It
   adds the animals that the beam saw, up to one for the sale pen or four for another, or else one.
 - **Places.** The sale count never passes the truck's places. The sale gate opens only with a place
   free, and no gate opens again until that lamb is counted or the shepherd cancels its exit. Any

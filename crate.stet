@@ -6,7 +6,7 @@ must only panic explicitly
 import ./alarm { Alarm }
 import ./forecast { Forecast }
 import ./roll { Roll }
-import ./scale { Scale, load_of }
+import ./scale { Scale }
 import ./tags { Heard, Tag, TagRead }
 import ./truck { Truck }
 import ./tuning { Grams, Tuning }
@@ -237,7 +237,9 @@ fn Crate.advance(edit self, plan: Plan) -> Exit? {
       @open_exit(Verdict { pen: :check, reason: :found_in_crate, tag: none, weight: none }, 0)
     :admitting if has_animal => @close_entry()
     :closing_entry if is_enclosed => @start_weighing(1)
-    :weighing(number) => @weigh(number, plan)
+    // The animal backed out before the entry shut.
+    :weighing(_) if is_empty => @open_entry()
+    :weighing(number) if @scale.load is not :empty => @weigh(number, plan)
     :releasing(release) if release.passes > 0 and is_empty => @begin(:closing_exit(release))
     // An animal can still turn back until the exit is shut, so it isn't counted before then.
     :closing_exit(release) if is_enclosed and is_empty => return @count(release, release.passes)
@@ -254,9 +256,6 @@ fn Crate.weigh(edit self, number: u8, plan: Plan) {
   weight = @scale.steady_weight(plan.tuning)
   is_out_of_time = @now - @phase_began >= plan.tuning.weigh_time
   if weight is none and not is_out_of_time { return }
-
-  // The animal backed out before the entry shut.
-  if weight is some(steady) and load_of(steady, plan.tuning) is :empty { return @open_entry() }
 
   evidence = Evidence { heard: @heard, weight, has_held_two: @scale.has_held_two(plan.tuning) }
   verdict = judge(evidence, plan.roll, plan.truck, @cutoff(plan.truck), plan.tuning)

@@ -61,7 +61,7 @@ test "the entry opens again if the lamb backs out" {
   var bench = Bench.ready()
   bench.shut_in(20_000)
   bench.read_twice(3)
-  bench.hold(0, 700ms)
+  bench.hold(0, 900ms)
   expect bench.gates() == :entry_open
   bench.weigh(1, 42_000)
   expect bench.gates() == :exit_open(:sale)
@@ -206,7 +206,7 @@ test "a pair that backs out isn't held against the next lamb" {
   var bench = Bench.ready()
   bench.hold(80_000, 1s)
   bench.report(true, true)
-  bench.hold(0, 700ms)
+  bench.hold(0, 900ms)
   bench.weigh(1, 45_000)
   expect bench.gates() == :exit_open(:sale)
 }
