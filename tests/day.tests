@@ -32,6 +32,17 @@ fn random_mob(seed: Int) -> List<Lamb> {
   lambs
 }
 
+// Mixes in 300 ewes, each too heavy to be taken for one animal.
+fn with_ewes(lambs: [Lamb], seed: Int) -> List<Lamb> {
+  var rng = random.new(seed), mob = copy lambs
+  for tag in 1000..1300 {
+    ewe = Lamb { tag: u64(tag), mark: :keep, weight: 70_000, mishap: :nothing }
+    mob.insert(rng.below(mob.size + 1), ewe)
+  }
+
+  mob
+}
+
 fn Lamb.could_be_sold(self) -> Bool {
   @mark is :for_sale
     and 34_000 <= @weight <= 48_000
@@ -74,7 +85,8 @@ fn Bench.draft(edit self, lamb: Lamb, behind: Tag) -> Pen {
 }
 
 test "a day of mishaps still fills the truck, within 1.5% of the best load" {
-  lambs = random_mob(each(0..10))
+  seed = each(0..10)
+  lambs = if each(false, true) { with_ewes(random_mob(seed), seed) } else { random_mob(seed) }
   roll =
     lambs.map(lamb => Animal { tag: lamb.tag, mark: lamb.mark, last_weight: lamb.weight - 2_000 })
   var bench = Bench { director: Director.new(roll, buyer, Tuning {}, 0s) }
@@ -85,7 +97,8 @@ test "a day of mishaps still fills the truck, within 1.5% of the best load" {
   for lamb in lambs {
     pen = bench.draft(lamb, lamb.tag + 1)
     pens.get_or_insert(pen, 0) += if lamb.mishap is :brings_a_friend { 2 } else { 1 }
-    expect (pen is :check) == (lamb.mishap is :lost_tag | :tag_from_behind | :brings_a_friend)
+    is_doubtful = lamb.mishap is :lost_tag | :tag_from_behind | :brings_a_friend
+    expect (pen is :check) == (is_doubtful or lamb.weight > 65_000)
     if pen is :sale {
       expect lamb.could_be_sold()
       load += lamb.weight
