@@ -192,6 +192,10 @@ export fn Director.handle(edit self, now: Duration, event: Event) -> Answer {
           and weight >= lightest)
   }
 
+  // **Cutoff.** It moves only when an animal that could have been for sale is counted.
+  claim @cutoff() == old @cutoff()
+    or (result.exit is some(exit) and (exit.head > 1 or not @witness.is_marked(exit.verdict.tag)))
+
   // **Counts.** They change only by the exit that the answer reports.
   claim every pen: Pen {
     count_in(@counts(), pen)

@@ -108,6 +108,11 @@ pub spec fn Witness.is_for_sale(self, tag: Tag) -> Bool {
     and every animal in @roll { animal.tag != tag or animal.mark is :for_sale }
 }
 
+// Whether the roll marks this tag to keep or withhold.
+pub spec fn Witness.is_marked(self, tag: Tag?) -> Bool {
+  @roll.any(animal => animal.tag == tag and animal.mark is :keep | :withhold)
+}
+
 // Whether the gates are ordered shut, with an alarm that doesn't end by itself.
 pub spec fn Witness.is_halted(self) -> Bool {
   @gates is :shut
