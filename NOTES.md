@@ -38,6 +38,7 @@
 - A missing or unclear tag, an unsteady weight, or a weight far from the animal's last is tried
   again, up to `max_weighings` times. Two tags, or the weight of two animals, is never tried again.
 - Doubt comes before a mark, so a ewe that's over `max_single_weight` goes to the check pen.
+- The cutoff takes any animal that wasn't identified as marked for one of the lambs that are for sale.
 - While the entry is open, a tag counts only if it's read with something on the scale, and it's
   forgotten if the scale empties. So the lamb behind can send one to the check pen by putting its
   head in at any time after that one has stepped on.

@@ -63,7 +63,8 @@ build tries no proofs.
 - **Cutoff.** A lamb that's sold is within the buyer's limits, within `max_weight_change` of any last
   weight, and no lighter than what `drafter_Director_cutoff` gave just before its release. An animal
   goes to the paddock only if it's marked, outside those limits or below that cutoff, or the truck is
-  full.
+  full. The cutoff moves only when an exit is counted, and not for one animal that was identified as
+  marked.
 - **Interlock.** The entry or the exit is ordered open only while the other's latest switch report
   says that it's shut, with no order to open it then or since.
 - **Empty crate.** The entry is ordered open only when the scale has read empty for `clear_time`. No

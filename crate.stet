@@ -146,9 +146,11 @@ pub fn Crate.handle(edit self, now: Duration, event: Event, plan: Plan) -> Exit?
     :switches(switches) => @note_switches(switches)
     :passed(pen) => @note_pass(pen)
     :stop => @halt(:stopped)
-    :resume => if was_alarmed and @release() is none { return @restart(none) }
-    :cancel_exit => if was_alarmed and @release() is not none { return @restart(none) }
-    :confirm_exit => if was_alarmed and @release() is some(release) { return @restart(release) }
+    :resume => if was_alarmed and @release() is none { return @restart(none, plan) }
+    :cancel_exit => if was_alarmed and @release() is not none { return @restart(none, plan) }
+    :confirm_exit => if was_alarmed and @release() is some(release) {
+      return @restart(release, plan)
+    }
   }
 
   // This comes after the event, which happened while the gates still had their earlier order.
@@ -242,7 +244,8 @@ fn Crate.advance(edit self, plan: Plan) -> Exit? {
     :weighing(number) if @scale.load is not :empty => @weigh(number, plan)
     :releasing(release) if release.passes > 0 and is_empty => @begin(:closing_exit(release))
     // An animal can still turn back until the exit is shut, so it isn't counted before then.
-    :closing_exit(release) if is_enclosed and is_empty => return @count(release, release.passes)
+    :closing_exit(release) if is_enclosed and is_empty =>
+      return @count(release, release.passes, plan)
     :closing_exit(_) if has_animal => @halt(:animal_came_back)
     else => {}
   }
@@ -276,13 +279,13 @@ fn Crate.halt(edit self, alarm: Alarm) {
 }
 
 // Starts again on the shepherd's word, and counts the release that they confirmed, if any.
-fn Crate.restart(edit self, confirmed: Release?) -> Exit? {
+fn Crate.restart(edit self, confirmed: Release?, plan: Plan) -> Exit? {
   // The shepherd may have moved animals about, so the scale has to show its load afresh.
   @scale = Scale.new(@now)
   @begin(:securing)
 
   release = try confirmed
-  @count(release, max(release.passes, 1))
+  @count(release, max(release.passes, 1), plan)
 }
 
 fn Crate.open_entry(edit self) {
@@ -306,11 +309,11 @@ fn Crate.open_exit(edit self, verdict: Verdict, weighings: u8) {
   @begin(:releasing(Release { verdict, weighings }))
 }
 
-fn Crate.count(edit self, release: Release, head: u8) -> Exit {
+fn Crate.count(edit self, release: Release, head: u8, plan: Plan) -> Exit {
   @counts.add(release.verdict.pen, head)
 
   if release.verdict is Verdict { pen: :sale, tag: some(tag), .. } { @sold.add(tag) }
-  @forecast.learn(release.verdict, head)
+  @forecast.learn(release.verdict, head, plan.roll)
   @begin(:securing)
   Exit { verdict: release.verdict, weighings: release.weighings, head }
 }

@@ -2,6 +2,7 @@
 
 must only panic explicitly
 
+import ./roll { Roll }
 import ./truck { Truck }
 import ./tuning { Grams }
 import ./verdict { Verdict }
@@ -13,8 +14,8 @@ const caution = 3.0
 pub type Forecast {
   // How many animals the roll has for sale.
   pub readonly expected: Size,
-  // How many of those have left. It includes all that went to the check pen, whoever they were, so
-  // that no place is held for a lamb that has already gone by without being recognized.
+  // How many of those have left. It includes every animal that wasn't known to be marked, so that
+  // no place is held for a lamb that has already gone by without being recognized.
   pub readonly seen: Size = 0,
   // The weights of those that the buyer would have taken, lightest first.
   suitable: List<Grams> = [],
@@ -23,9 +24,12 @@ pub type Forecast {
 pub fn Forecast.new(expected: Size) -> Forecast { Forecast { expected } }
 
 // Takes account of `head` animals that left the crate with this verdict.
-pub fn Forecast.learn(edit self, verdict: Verdict, head: u32) {
-  if verdict.reason is :marked_keep | :marked_withhold { return }
-  @seen = Size.of(@seen + head) else panic("fewer than 2^56 animals pass through a crate")
+pub fn Forecast.learn(edit self, verdict: Verdict, head: u32, roll: Roll) {
+  // A marked animal can leave by the check pen too, as a heavy ewe does.
+  is_marked = verdict.tag is some(tag) and roll.find(tag)?.mark is some(:keep | :withhold)
+  others = if is_marked { Int(head) - 1 } else { Int(head) }
+  @seen = Size.of(@seen + others) else panic("fewer than 2^56 animals pass through a crate")
+  if is_marked { return }
 
   if verdict.reason is :selected | :below_cutoff | :truck_full and verdict.weight is some(weight) {
     @suitable.insert(@suitable.partition_point(other => other <= weight), weight)

@@ -1,7 +1,10 @@
 import random
+import ./roll { Animal }
 import ./verdict { Reason }
 
 const lorry = Truck { places: 100, min_weight: 34_000, max_weight: 60_000 }
+
+const marks = Roll.new([Animal { tag: 1, mark: :keep }, Animal { tag: 2, mark: :withhold }])
 
 fn leaving(reason: Reason, weight: Grams?) -> Verdict {
   Verdict { pen: reason.pen, reason, tag: none, weight }
@@ -11,7 +14,7 @@ fn leaving(reason: Reason, weight: Grams?) -> Verdict {
 fn after_twenty(expected: Size) -> Forecast {
   var forecast = Forecast.new(expected)
   for at in 0..20 {
-    forecast.learn(leaving(:below_cutoff, i32(35_000 + at * 7 % 20 * 1_000)), 1)
+    forecast.learn(leaving(:below_cutoff, i32(35_000 + at * 7 % 20 * 1_000)), 1, marks)
   }
 
   forecast
@@ -28,7 +31,7 @@ fn sell(mob: [Grams], places: u32) -> List<Grams> {
     }
 
     if reason is :selected { sold.push(weight) }
-    forecast.learn(leaving(reason, weight), 1)
+    forecast.learn(leaving(reason, weight), 1, marks)
   }
 
   sold
@@ -64,22 +67,31 @@ test "the cutoff drops to the bottom once bad luck could leave a place empty" {
     each((37, u32(9), 44_000), (37, u32(10), 34_000), (36, u32(9), 34_000))
   var forecast = Forecast.new(19 + to_come)
   for at in 0..9 {
-    forecast.learn(leaving(:below_cutoff, i32(40_000 + at * 1_000)), 1)
+    forecast.learn(leaving(:below_cutoff, i32(40_000 + at * 1_000)), 1, marks)
   }
 
-  for _ in 0..10 { forecast.learn(leaving(:too_light, 30_000), 1) }
+  for _ in 0..10 { forecast.learn(leaving(:too_light, 30_000), 1, marks) }
   expect forecast.cutoff(lorry, places_left) == cutoff
 }
 
 test "marked animals don't move the cutoff" {
   var forecast = after_twenty(120)
-  forecast.learn(leaving(each(Reason.marked_keep, Reason.marked_withhold), 59_000), 1)
+  (tag, reason) =
+    each((1, Reason.marked_keep), (2, Reason.marked_withhold), (1, Reason.weight_of_two))
+  forecast.learn(Verdict { ..leaving(reason, 59_000), tag: u64(tag) }, 1, marks)
   expect forecast == after_twenty(120)
+}
+
+test "no place is held for a lamb that slipped through with a marked animal" {
+  var forecast = after_twenty(120)
+  verdict = leaving(each(Reason.marked_keep, Reason.weight_of_two), 59_000)
+  forecast.learn(Verdict { ..verdict, tag: 1 }, 2, marks)
+  expect forecast.seen == 21
 }
 
 test "no place is held for lambs that went to the check pen" {
   var forecast = after_twenty(31)
-  forecast.learn(leaving(:two_tags, none), 10)
+  forecast.learn(leaving(:two_tags, none), 10, marks)
   expect forecast.cutoff(lorry, 1) == 34_000
 }
 
