@@ -316,6 +316,32 @@ test "the exit stays open for a lamb that balks" {
   expect bench.alarm() is none and bench.director.counts() == Counts { sale: 1 }
 }
 
+test "a lamb that balks and then leaves isn't reported as unseen" {
+  var bench = selling()
+  bench.hold(55_000, 11s)
+  bench.send(:passed(:sale))
+  bench.hold(0, 300ms)
+  expect bench.alarm() is none
+}
+
+test "mud that a lamb leaves on the scale isn't reported as the lamb" {
+  var bench = selling()
+  bench.send(:passed(:sale))
+  bench.hold(4_000, 10s)
+  expect bench.alarm() == :scale_not_clear
+}
+
+test "a scale that goes wrong while the entry is open is reported" {
+  var bench = Bench.ready()
+  bench.hold(0, 1m)
+  bench.hold(-20_000, 10s)
+  expect bench.alarm() is none
+  bench.hold(-20_000, 100ms)
+  expect bench.alarm() == :scale_not_clear
+  bench.hold(0, 100ms)
+  expect bench.gates() == :entry_open and bench.alarm() is none
+}
+
 test "a missed beam holds the last place until the shepherd confirms it" {
   var bench = selling(places: 1)
   bench.hold(0, 1m)
