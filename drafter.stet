@@ -97,6 +97,15 @@ pub type Director { plan: Plan, crate: Crate, witness: ProofOnly<Witness> }
   // **Halts.** A halt never shows an alarm that says it will end by itself.
   claim if @crate.phase is :halted(_, _) { @witness.is_halted() }
 
+  // **Alarms.** What the shepherd is told about an overdue gate or animal is what the sensors say.
+  claim if @witness.alarm == :gate_jammed { not (@witness.is_entry_shut and @witness.is_exit_shut) }
+  claim if @witness.alarm == :animal_not_leaving {
+    @witness.last_reading is some(last) and last.weight >= @plan.tuning.close_weight
+  }
+  claim if @witness.alarm == :exit_not_seen {
+    @witness.passes.is_empty() and reads_empty(@witness.last_reading, @plan.tuning)
+  }
+
   // **Counts.** The exit is only shut in the usual way once a beam has been broken.
   claim if @crate.phase is :closing_exit(release) { release.passes >= 1 }
 

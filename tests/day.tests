@@ -114,7 +114,7 @@ test "a day of mishaps still fills the truck, within 1.5% of the best load" {
 // Raw events seldom get an animal as far as the exit, so the other steps are larger.
 type Step = raw(Event) | jump(i16) | weigh(Bool) | leave(Pen) | wait
 
-test "the shepherd can get the crate working again after anything" (steps: List<Step>) {
+fn after_steps(steps: [Step]) -> Bench {
   var bench = Bench.ready(places: 100)
   for step in steps {
     match step {
@@ -126,6 +126,20 @@ test "the shepherd can get the crate working again after anything" (steps: List<
     }
   }
 
+  bench
+}
+
+test "the crate never stands still without an alarm, unless it's open and empty" (
+  steps: List<Step>,
+) {
+  var bench = after_steps(steps)
+  weight: Grams = each(-20_000, 0, 5_000, 42_000, 80_000)
+  bench.hold(weight, 30s)
+  expect (bench.alarm() is none) == (bench.gates() == :entry_open and weight == 0)
+}
+
+test "the shepherd can get the crate working again after anything" (steps: List<Step>) {
+  var bench = after_steps(steps)
   bench.send(:stop)
   bench.report(true, true)
   bench.send(if bench.director.pending() is none { :resume } else { :cancel_exit })
