@@ -77,12 +77,15 @@ build tries no proofs.
   other beam at the sale pen raises `stray_in_sale_pen` at once.
 - **Halts.** `stop` orders the gates shut. Only the shepherd's reply ends a halt, and until then no
   alarm about the sale pen gives way to a lesser one.
+- **Overdue alarms.** `gate_jammed` shows only while a gate isn't known to be shut,
+  `animal_not_leaving` only with an animal on the scale, and `exit_not_seen` only with an empty scale
+  and no beam.
 
 **Where the proofs stop:** they don't say that any animal is ever released, or that one goes to the
 check pen only for a good reason. They take the shepherd's replies as true. They're about the Stet
 source, and not the C that calls it.
 
-**Only tested:** that animals keep moving, that a steady weight is found when there is one, that a
+**Only tested:** that animals keep moving or else an alarm is raised, that a steady weight is found when there is one, that a
 jolt isn't taken for a pair, reweighing, each verdict's reason, when the other alarms are raised,
 which tunings and trucks are valid, the C caller, and how good the cutoff is. On mobs of 400 to 600
 in random order, the tests' trucks of 40 to 250 places are all full, and within 1.5% of the best load

@@ -111,10 +111,15 @@ fn Crate.is_selling(self) -> Bool { @release() is some(release) and release.verd
 pub fn Crate.alarm(self, tuning: Tuning) -> Alarm? {
   match @phase {
     :halted(alarm, _) => alarm
+    :admitting if @scale.is_stuck(tuning) => :scale_not_clear
     _ if @now - @phase_began < tuning.patience => none
     // The race may be empty for any length of time, and weighings have their own limit.
     :admitting | :weighing(_) => none
-    :releasing(_) => if @scale.load is :empty { :exit_not_seen } else { :animal_not_leaving }
+    :releasing(release) => match @scale.load {
+      :animal => :animal_not_leaving
+      :unclear => :scale_not_clear
+      :empty => if release.passes == 0 { :exit_not_seen } else { none }
+    }
     :securing | :closing_entry | :closing_exit(_) => if @is_enclosed() {
       :scale_not_clear
     } else {

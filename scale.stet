@@ -107,6 +107,10 @@ pub fn Scale.has_animal(self, tuning: Tuning) -> Bool {
   @load is :animal and @last_heard - @load_since >= tuning.close_time
 }
 
+pub fn Scale.is_stuck(self, tuning: Tuning) -> Bool {
+  @load is :unclear and @last_heard - @load_since >= tuning.patience
+}
+
 pub fn Scale.is_silent(self, now: Duration, tuning: Tuning) -> Bool {
   now - @last_heard > tuning.max_silence
 }
