@@ -5,7 +5,7 @@ import ./crate { Crate }
 import ./scale { Scale, Stopwatch, load_of }
 import ./tags { Heard, Tag }
 import ./tuning { Tuning }
-import ./witness { Reading, Witness, micros_above }
+import ./witness { Hearing, Reading, Witness, micros_above }
 
 // The crate never believes more than the events have shown.
 pub spec fn agrees_with_witness(crate: Crate, witness: Witness, tuning: Tuning) -> Bool {
@@ -45,13 +45,20 @@ spec fn latest_agrees(scale: Scale, witness: Witness, tuning: Tuning) -> Bool {
 }
 
 // The crate has forgotten no tag that was outside, if that could still matter.
-pub spec fn outside_agrees(heard: Heard, witness: Witness, tuning: Tuning) -> Bool {
-  match heard {
-    :nothing => every tag: Tag { not witness.heard_outside(tag, tuning) }
-    :only_faint(outside) => every tag: Tag {
-      outside.has(tag) or not witness.heard_outside(tag, tuning)
+pub spec fn outside_agrees(heard: Heard, hearings: [Hearing], tuning: Tuning) -> Bool {
+  every hearing in hearings {
+    if hearing.was_entry_shut and hearing.read.strength < tuning.faint_below {
+      rules_out(heard, hearing.read.tag)
     }
-    :one(candidate) => candidate.was_outside or not witness.heard_outside(candidate.tag, tuning)
+  }
+}
+
+// Whether no further reads could identify the animal as this tag.
+spec fn rules_out(heard: Heard, tag: Tag) -> Bool {
+  match heard {
+    :nothing => false
+    :only_faint(outside) => outside.has(tag)
+    :one(candidate) => candidate.tag != tag or candidate.was_outside
     :several => true
   }
 }

@@ -36,7 +36,7 @@ pub type Director { plan: Plan, crate: Crate, witness: ProofOnly<Witness> }
   }
   claim emptying_agrees(@crate, @witness.readings_after_sale, @plan.tuning)
   claim if @crate.phase is :admitting | :closing_entry | :weighing(_) {
-    outside_agrees(@crate.heard, @witness, @plan.tuning)
+    outside_agrees(@crate.heard, @witness.hearings, @plan.tuning)
   }
   claim if @crate.phase is :weighing(_) {
     run_agrees(@crate.scale, @witness.readings, @plan.tuning)
