@@ -75,8 +75,9 @@ build tries no proofs.
 - **Places.** The sale count never passes the truck's places. The sale gate opens only with a place
   free, and no gate opens again until that lamb is counted or the shepherd cancels its exit. Any
   other beam at the sale pen raises `stray_in_sale_pen` at once.
-- **Halts.** `stop` orders the gates shut. Only the shepherd's reply ends a halt, and until then no
-  alarm about the sale pen gives way to a lesser one.
+- **Halts.** `stop` orders the gates shut. Only the shepherd's reply ends a halt: `confirm_exit` or
+  `cancel_exit` if an exit is pending, and otherwise `resume`. Until then no alarm about the sale pen
+  gives way to a lesser one.
 - **Overdue alarms.** `gate_jammed` shows only while a gate isn't known to be shut,
   `animal_not_leaving` only with an animal on the scale, and `exit_not_seen` only with an empty scale
   and no beam.

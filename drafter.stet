@@ -239,10 +239,11 @@ export fn Director.handle(edit self, now: Duration, event: Event) -> Answer {
   spec had_place = old @pending()?.pen == :sale and (old @witness).passes_into(:sale) == 0
   claim if event is :passed(:sale) and not had_place { result.alarm == :stray_in_sale_pen }
 
-  // **Halts.** The stop button halts the crate. Only the shepherd ends a halt, and until then no
-  // alarm about the sale pen gives way to a lesser one.
+  // **Halts.** The stop button halts the crate. Only the shepherd ends a halt, by the reply that
+  // fits it, and until then no alarm about the sale pen gives way to a lesser one.
+  spec is_reply = if was_pending { event is :confirm_exit | :cancel_exit } else { event is :resume }
   claim if event is :stop { @witness.is_halted() }
-  claim if event is not :resume | :confirm_exit | :cancel_exit and (old @witness).is_halted() {
+  claim if not is_reply and (old @witness).is_halted() {
     @witness.is_halted()
       and result.exit is none
       and (@witness.warns_of_sale_pen() or not (old @witness).warns_of_sale_pen())
