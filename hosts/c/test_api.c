@@ -95,6 +95,15 @@ static void doubt_about_a_sale_shows_over_the_stop_button(void) {
   drafter_drop_Director(&director);
 }
 
+static void the_sale_gate_shuts_on_a_lamb_that_is_left_behind(void) {
+  assert(draft((drafter_Animal){.tag = 1, .mark = drafter_Mark_for_sale}) == drafter_Pen_sale);
+  send((drafter_Event){.kind = drafter_Event_passed, .passed = drafter_Pen_sale});
+  drafter_Answer answer = hold(21000, 7);
+  assert(answer.gates.kind == drafter_Gates_shut);
+  assert(answer.alarm.is_some && answer.alarm.value == drafter_Alarm_animal_left_behind);
+  drafter_drop_Director(&director);
+}
+
 static void a_wild_reading_does_not_stop_the_program(void) {
   draft((drafter_Animal){.tag = 7});
   hold(INT32_MIN, 10);
@@ -109,5 +118,6 @@ int main(void) {
   an_animal_whose_mark_was_left_out_is_kept();
   the_shepherd_confirms_an_exit_that_the_beam_missed();
   doubt_about_a_sale_shows_over_the_stop_button();
+  the_sale_gate_shuts_on_a_lamb_that_is_left_behind();
   a_wild_reading_does_not_stop_the_program();
 }
