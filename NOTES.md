@@ -17,6 +17,16 @@
 - **Is a lamb clear of the scale when it's reported through the beam?** It's taken to be. So a sale
   halts if the scale then holds an animal for `settle_time` in all, since that may be the second of a
   small pair. A beam so near the crate that a lamb can stand in both would halt good sales.
+- **Do lambs come in order of weight?** They're taken not to. With 400 lambs and 100 places, the
+  load is about 20% under the best if the lightest come first. If the heaviest do, it's about 28%
+  under, with places left empty. The cutoff could use the roll's last weights instead, if they can
+  be trusted.
+- **Does every lamb on the roll turn up?** They're taken to. With 4 missing from such a mob, the truck
+  is a place or two short on half of days, and with 20 missing it's about 4 short. Allowing for
+  missing lambs would fill it, at the cost of a slightly lighter load when none are.
+- **Is the shepherd believed over the sensors?** Yes. `cancel_exit` frees a sale place even if the
+  beam saw the lamb go in, so it oversells the truck unless that lamb came back or was taken out. A
+  second stray during one halt leaves the alarm as it is, so the whole sale pen needs checking.
 
 ## Rules that always hold
 1. An animal marked to keep or withhold never goes to the sale pen.
@@ -28,11 +38,10 @@
    the rest of the mob first.
 
 ## Other rules
-- The roll lists just the mob in the race, and can't change while it's sorted. The cutoff counts on
-  every lamb that's for sale turning up, in no order of weight. If many are missing, or the last of
-  the mob is much poorer than the first, places can be left over.
-- An animal from the paddock or the check pen can be run through again, to fill such places. The
-  counts are of exits, so it's then counted again.
+- The roll lists just the mob in the race, and can't change while it's sorted.
+- An animal from the paddock or the check pen can be run through again, to fill places that are left
+  over. The counts are of exits, so it's then counted again. The cutoff takes it for a new lamb, so
+  once the mob is through, any suitable lamb is sold: run the heaviest first.
 - While the places are few and hardly any lambs have been seen, the cutoff is the buyer's top weight.
   When there's a risk of an empty place, it's the buyer's bottom weight.
 - A missing or unclear tag, an unsteady weight, or a weight far from the animal's last is tried

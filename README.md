@@ -50,9 +50,10 @@ and the answers. A released drafter.h lists them as proved. One from `stet build
 build tries no proofs.
 - **Marks.** The sale gate is only ordered open for a tag that's for sale on the roll that you gave,
   and that hasn't been sold already. The roll, the truck and the tuning never change.
-- **Identity.** For as long as it's ordered open, that tag has been read clearly twice with the entry
-  shut, and every other tag since the crate last stood open and empty has been faint. A verdict for any pen
-  names a tag only on those terms, and never one that had itself read faintly with the entry shut.
+- **Identity.** For as long as it's ordered open, that tag has been read clearly twice with the
+  entry shut, and every other tag since the crate last stood open and empty has been faint. A
+  verdict for any pen names a tag only on those terms, and never one that had itself read faintly
+  with the entry shut.
 - **Pairs.** Nor has the scale shown a second animal since the entry was ordered shut, either by the
   weight of two or by still holding one after the sale pen's beam. [NOTES.md](NOTES.md) defines both.
 - **Doubt on the way out.** If another tag or such a second animal turns up before the lamb is
@@ -67,11 +68,12 @@ build tries no proofs.
   marked.
 - **Interlock.** The entry or the exit is ordered open only while the other's latest switch report
   says that it's shut, with no order to open it then or since.
-- **Empty crate.** The entry is ordered open only when the scale has read empty for `clear_time`. No
-  animal is released while its latest reading is empty.
+- **Empty crate.** A shut entry is ordered open only once the scale has read empty for `clear_time`.
+  No animal is released while its latest reading is empty.
 - **Counts.** A count changes only when a pending exit is confirmed. That takes a beam at the right
-  pen and no other, a scale that has been empty for that long and a shut exit, or else the shepherd's word during an alarm. It
-  adds the animals that the beam saw, up to one for the sale pen or four for another, or else one.
+  pen and no other, a scale that has been empty for that long and a shut exit, or else the
+  shepherd's word during an alarm. It adds the animals that the beam saw, up to one for the sale pen
+  or four for another, or else one.
 - **Places.** The sale count never passes the truck's places. The sale gate opens only with a place
   free, and no gate opens again until that lamb is counted or the shepherd cancels its exit. Any
   other beam at the sale pen raises `stray_in_sale_pen` at once.
@@ -86,18 +88,20 @@ build tries no proofs.
 check pen only for a good reason. They take the shepherd's replies as true. They're about the Stet
 source, and not the C that calls it.
 
-**Only tested:** that animals keep moving or else an alarm is raised, that a steady weight is found when there is one, that a
-jolt isn't taken for a pair, reweighing, each verdict's reason, when the other alarms are raised,
-which tunings and trucks are valid, the C caller, and how good the cutoff is. On mobs of 400 to 600
-in random order, the tests' trucks of 40 to 250 places are all full, and within 1.5% of the best load
-in hindsight. A truck with only a few places can be further off.
+**Only tested:** that animals keep moving or else an alarm is raised, that a steady weight is found
+when there is one, that a jolt isn't taken for a pair, reweighing, each verdict's reason, when the
+other alarms are raised, which tunings and trucks are valid, the C caller, and how good the cutoff
+is. On mobs of 400 to 600 in random order, with none missing, the tests' trucks of 40 to 250 places
+are all full, and within 1.5% of the best load in hindsight. A truck with only a few places can be
+further off, and NOTES.md says what a sorted or incomplete mob costs.
 
 **Checked at run time:** that the enums and times from C are in range, and that fewer than 2^56
 animals are counted.
 
 **What the sensors can hide:** the proofs are about orders and events, and not about sheep. A gate
-takes time to shut, so an animal can still get out after an alarm. A second lamb gets past if its tag
-is never read, a steady weight suits the first, and it leaves either ahead of the first or close
-behind. It then raises an alarm, unless the two go through the beam as one. An untagged lamb can be sold as the one
-behind if that one's tag reads clearly, and never faintly, and their weights are alike. That raises an alarm when the
-tag's owner is identified in the crate. Giving each animal's `last_weight` makes both less likely.
+takes time to shut, so an animal can still get out after an alarm. A second lamb gets past if its
+tag is never read, a steady weight suits the first, and it leaves either ahead of the first or close
+behind. It then raises an alarm, unless the two go through the beam as one. An untagged lamb can be
+sold as the one behind if that one's tag reads clearly, and never faintly, and their weights are
+alike. That raises an alarm when the tag's owner is identified in the crate. Giving each animal's
+`last_weight` makes both less likely.
