@@ -1,32 +1,7 @@
 # Notes
 
 ## Open questions
-- **What can the tag reader tell?** The library takes it that each read comes with a signal strength,
-  and that only a tag inside the crate reads clearly. With no such difference, nothing could tell an
-  untagged lamb in the crate from the tagged one behind it. It also takes it that only a tag outside
-  reads faintly, so one that reads both ways in the shut crate identifies nobody. If lambs' own tags
-  read under `faint_below`, they go to the check pen as `tag_from_behind`, and it needs lowering.
-- **What is the third pen for?** The pens are taken to be *sale*, *paddock* (kept, withheld or not
-  wanted) and *check* (somebody has to look at it). Kept and withheld animals share the paddock.
-- **What confirms an exit?** It's taken to be a beam across the pen's mouth, together with an empty
-  scale and a shut exit. If those fail, the shepherd says where the animal went.
-- **When is a heavy reading two animals?** One lamb that jumps can read as two for a moment. So it's
-  taken to be a pair once the scale has been over `max_single_weight` for `settle_time` in all since
-  the entry was ordered shut, steady or not. Only the time between two such readings in a row
-  counts. A heavy lamb that keeps jumping may go to the check pen, which is the safer mistake.
-- **Is a lamb clear of the scale when it's reported through the beam?** It's taken to be. So a sale
-  halts if the scale then holds an animal for `settle_time` in all, since that may be the second of a
-  small pair. A beam so near the crate that a lamb can stand in both would halt good sales.
-- **Do lambs come in order of weight?** They're taken not to. With 400 lambs and 100 places, the
-  load is about 20% under the best if the lightest come first. If the heaviest do, it's about 28%
-  under, with places left empty. The cutoff could use the roll's last weights instead, if they can
-  be trusted.
-- **Does every lamb on the roll turn up?** They're taken to. With 4 missing from such a mob, the truck
-  is a place or two short on half of days, and with 20 missing it's about 4 short. Allowing for
-  missing lambs would fill it, at the cost of a slightly lighter load when none are.
-- **Is the shepherd believed over the sensors?** Yes. `cancel_exit` frees a sale place even if the
-  beam saw the lamb go in, so it oversells the truck unless that lamb came back or was taken out. A
-  second stray during one halt leaves the alarm as it is, so the whole sale pen needs checking.
+None.
 
 ## Rules that always hold
 1. An animal marked to keep or withhold never goes to the sale pen.
@@ -36,12 +11,41 @@
 5. No more lambs are sold than the truck has places.
 6. The truck is filled with the heaviest suitable lambs, as nearly as can be done without seeing
    the rest of the mob first.
+7. Every animal that the sale beam sees is either counted as sold or reported as a stray, before any
+   gate is next ordered open.
+8. Only the shepherd's reply ends a halt or lowers the number of strays.
+9. `missing_percent` affects only the cutoff. No value of it oversells the truck, or sells a marked,
+   doubtful or unsuitable animal.
 
 ## Other rules
+The owner has settled these:
+- **Signal strengths.** Each read comes with one. Only a tag inside the crate reads clearly, and only
+  one outside reads faintly, so one that reads both ways in the shut crate identifies nobody. If
+  lambs' own tags read under `faint_below`, they go to the check pen as `tag_from_behind`, and it
+  needs lowering.
+- **The three pens** are *sale*, *paddock* (kept, withheld or not wanted) and *check* (somebody has
+  to look at it).
+- **An exit is confirmed** by a beam across the pen's mouth, together with an empty scale and a shut
+  exit. If those fail, the shepherd says where the animal went.
+- **A pair** is a scale that has been over `max_single_weight` for `settle_time` in all since the
+  entry was ordered shut, steady or not. Only the time between two such readings in a row counts. A
+  heavy lamb that keeps jumping may go to the check pen, which is the safer mistake.
+- **A lamb is clear of the scale at the beam.** So a sale halts if the scale then holds an animal for
+  `settle_time` in all, since that may be the second of a small pair. A beam so near the crate that
+  a lamb can stand in both would halt good sales.
+- **The shepherd is believed once they've been told.** The reply that ends a halt is taken to mean
+  that every stray is out of the sale pen.
+- **Lambs don't come in order of weight.** This limit stands for now. With 400 lambs and 100 places,
+  the load is about 20% under the best if the lightest come first. If the heaviest do, it's about 28%
+  under, with places left empty.
+- **A second run sells any suitable lamb,** so run the heaviest first. This limit stands for now. An
+  animal from the paddock or the check pen can be run through again, to fill places that are left
+  over. The counts are of exits, so it's then counted again, and the cutoff takes it for a new lamb.
+
+The rest:
 - The roll lists just the mob in the race, and can't change while it's sorted.
-- An animal from the paddock or the check pen can be run through again, to fill places that are left
-  over. The counts are of exits, so it's then counted again. The cutoff takes it for a new lamb, so
-  once the mob is through, any suitable lamb is sold: run the heaviest first.
+- The cutoff is worked out as if the roll had fewer lambs for sale, by `missing_percent` of them,
+  rounded down. Any that come after that many are sold if they're suitable and a place is left.
 - While the places are few and hardly any lambs have been seen, the cutoff is the buyer's top weight.
   When there's a risk of an empty place, it's the buyer's bottom weight.
 - A missing or unclear tag, an unsteady weight, or a weight far from the animal's last is tried
