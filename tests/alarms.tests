@@ -71,6 +71,21 @@ test "a second animal can't share a sale place" {
   expect bench.director.counts() == Counts { sale: 1 }
 }
 
+test "each stray in the sale pen is reported" {
+  var bench = Bench.ready()
+  bench.shut_in(80_000)
+  bench.read_twice(3)
+  bench.read_twice(4)
+  bench.hold(80_000, 700ms)
+  expect bench.gates() == :exit_open(:check)
+
+  bench.send(:passed(:sale))
+  expect bench.is_halted_by(:stray_in_sale_pen)
+  first = bench.answer
+  bench.send(:passed(:sale))
+  expect bench.is_halted_by(:stray_in_sale_pen) and bench.answer != first
+}
+
 test "a chattering beam halts the crate" {
   var bench = Bench.ready()
   bench.weigh(3, 42_000)
