@@ -25,6 +25,9 @@ pub data Answer {
   alarm: Alarm?,
   // The exit that this event confirmed. Each is reported once.
   exit: Exit?,
+  // How many animals the sale beam has seen in this halt, or at its start, that have no place on
+  // the truck. It's 0 unless the alarm is `stray_in_sale_pen`.
+  strays: Size,
 }
 
 // Sorts one mob for one truck.
@@ -106,6 +109,9 @@ pub type Director { plan: Plan, crate: Crate, witness: ProofOnly<Witness> }
     @witness.passes.is_empty() and reads_empty(@witness.last_reading, @plan.tuning)
   }
 
+  // **Strays.** Their alarm shows exactly while there are any.
+  claim (@witness.alarm == :stray_in_sale_pen) == (@witness.strays > 0)
+
   // **Counts.** The exit is only shut in the usual way once a beam has been broken.
   claim if @crate.phase is :closing_exit(release) { release.passes >= 1 }
 
@@ -162,7 +168,7 @@ export fn Director.new(roll: [Animal], truck: Truck, tuning: Tuning, now: Durati
 
 // Call this with each event, in the order that they happened.
 export fn Director.handle(edit self, now: Duration, event: Event) -> Answer {
-  claim identical(@witness, (old @witness).after(now, event, result.gates, result.alarm))
+  claim identical(@witness, (old @witness).after(now, event, result))
   claim identical(@plan, old @plan)
   claim if result.gates is :exit_open(pen) { @pending()?.pen == pen }
 
@@ -250,6 +256,16 @@ export fn Director.handle(edit self, now: Duration, event: Event) -> Answer {
       and (result.alarm == :stray_in_sale_pen or old @witness.alarm != :stray_in_sale_pen)
   }
 
+  // **Strays.** Each adds one to the number at once, and only that reply clears it.
+  claim result.strays
+    == if event is :passed(:sale) and not had_place {
+      old @witness.strays + 1
+    } else if is_reply {
+      0
+    } else {
+      old @witness.strays
+    }
+
   // **Marks.** Each sale is of one animal, whose tag is remembered.
   claim @crate.sold.has_all(old @crate.sold)
   claim if result.exit is some(exit) and exit.verdict.pen is :sale {
@@ -263,8 +279,10 @@ export fn Director.handle(edit self, now: Duration, event: Event) -> Answer {
   }
 
   exit = @crate.handle(now, event, @plan)
-  answer = Answer { gates: @crate.gates(), alarm: @crate.alarm(@plan.tuning), exit }
-  @witness = proof_only(@witness.after(now, event, answer.gates, answer.alarm))
+  alarm = @crate.alarm(@plan.tuning)
+  strays = if alarm == :stray_in_sale_pen { 1 } else { 0 }
+  answer = Answer { gates: @crate.gates(), alarm, exit, strays }
+  @witness = proof_only(@witness.after(now, event, answer))
   answer
 }
 

@@ -3,6 +3,7 @@
 
 import ./alarm { Alarm }
 import ./crate { Event, Gates }
+import ./drafter { Answer }
 import ./roll { Animal }
 import ./tags { Tag, TagRead }
 import ./truck { Truck }
@@ -21,6 +22,7 @@ pub spec data Witness {
   // The latest answer.
   gates: Gates = :shut,
   alarm: Alarm? = none,
+  strays: Size = 0,
   // Whether the gate's latest switch report said shut, with no order to open then or since.
   is_entry_shut: Bool = false,
   is_exit_shut: Bool = false,
@@ -37,18 +39,12 @@ pub spec data Witness {
   readings_after_sale: List<Reading> = [],
 }
 
-// Returns what's known after this event was answered with these gates and this alarm.
-pub spec fn Witness.after(
-  self,
-  now: Duration,
-  event: Event,
-  gates: Gates,
-  alarm: Alarm?,
-) -> Witness {
+// Returns what's known after this event was given this answer.
+pub spec fn Witness.after(self, now: Duration, event: Event, answer: Answer) -> Witness {
   was_admitting = @gates is :entry_open
   was_releasing = @gates is :exit_open(_)
-  is_admitting = gates is :entry_open
-  is_releasing = gates is :exit_open(_)
+  is_admitting = answer.gates is :entry_open
+  is_releasing = answer.gates is :exit_open(_)
   new_readings: List<Reading> = if event is :weight(weight) {
     [Reading { at: now, weight, were_gates_shut: @is_entry_shut and @is_exit_shut }]
   } else {
@@ -63,8 +59,9 @@ pub spec fn Witness.after(
     roll: @roll,
     truck: @truck,
     tuning: @tuning,
-    gates,
-    alarm,
+    gates: answer.gates,
+    alarm: answer.alarm,
+    strays: answer.strays,
     is_entry_shut: not was_admitting
       and not is_admitting
       and if event is :switches(report) { report.is_entry_shut } else { @is_entry_shut },
