@@ -37,7 +37,8 @@ grams, and times in microseconds.
 3. When an answer has an alarm, show `drafter_Alarm_message`. Once the shepherd has dealt with it,
    send `resume`. But if `drafter_Director_pending` has an animal, ask whether it's in its pen, and
    send `confirm_exit` or `cancel_exit`. An alarm that something is overdue also ends by itself. A
-   worse alarm can replace the one that's showing, so show each change before you take a reply.
+   worse alarm can replace the one that's showing, and the answer's `strays` says how many animals
+   have to come out of the sale pen. So show each change in either before you take a reply.
 4. Free the director with `drafter_drop_Director`. Use it from one thread at a time.
 
 No reading can stop the program. A value that's no case of its enum, or a time beyond ±2^60, aborts
@@ -75,8 +76,10 @@ build tries no proofs.
   shepherd's word during an alarm. It adds the animals that the beam saw, up to one for the sale pen
   or four for another, or else one.
 - **Places.** The sale count never passes the truck's places. The sale gate opens only with a place
-  free, and no gate opens again until that lamb is counted or the shepherd cancels its exit. Any
-  other beam at the sale pen raises `stray_in_sale_pen` at once.
+  free, and no gate opens again until that lamb is counted or the shepherd cancels its exit.
+- **Strays.** Any other beam at the sale pen raises `stray_in_sale_pen` and adds one to `strays`, at
+  once. Only the reply that ends the halt lowers the number, to 0. It's above 0 exactly while that
+  alarm shows.
 - **Halts.** `stop` orders the gates shut. Only the shepherd's reply ends a halt: `confirm_exit` or
   `cancel_exit` if an exit is pending, and otherwise `resume`. Until then no alarm about the sale pen
   gives way to a lesser one.

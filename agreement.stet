@@ -9,7 +9,9 @@ import ./witness { Hearing, Reading, Witness, micros_above }
 
 // The crate never believes more than the events have shown.
 pub spec fn agrees_with_witness(crate: Crate, witness: Witness, tuning: Tuning) -> Bool {
-  answer_agrees = crate.gates() == witness.gates and crate.alarm(tuning) == witness.alarm
+  answer_agrees = crate.gates() == witness.gates
+    and crate.alarm(tuning) == witness.alarm
+    and crate.strays == witness.strays
   gates_agree = crate.known.is_entry_shut == witness.is_entry_shut
     and crate.known.is_exit_shut == witness.is_exit_shut
 

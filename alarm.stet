@@ -15,7 +15,7 @@ pub table Alarm      | advice: Str {
   clock_went_back    | "the clock went back"
   animal_came_back   | "an animal is back in the crate after its exit"
   stray_in_other_pen | "an animal went into a pen that it wasn't sent to"
-  stray_in_sale_pen  | "an animal went into the sale pen that wasn't sent there: take it out"
+  stray_in_sale_pen  | "one or more strays are in the sale pen: take every one of them out"
   second_tag         | "another tag was read as a lamb left for the sale pen: check who went"
   sold_tag_in_crate  | "this lamb's tag has been sold already: check the sale pen for a stranger"
   second_weight      | "the scale showed two animals as a lamb left for the sale pen: check who went"

@@ -83,6 +83,8 @@ pub data Crate {
   forecast: Forecast,
   counts: Counts = Counts {},
   sold: Set<Tag> = Set(),
+  // How many animals in the sale pen have no place on the truck.
+  strays: Size = 0,
 }
 
 pub fn Crate.new(now: Duration, for_sale: Size) -> Crate {
@@ -224,9 +226,16 @@ fn Crate.note_pass(edit self, pen: Pen) {
       and release.expects(pen) {
     release.passes += 1
     @scale.start_emptying()
+  } else if pen is :sale {
+    @report_stray()
   } else {
-    @halt(if pen is :sale { :stray_in_sale_pen } else { :stray_in_other_pen })
+    @halt(:stray_in_other_pen)
   }
+}
+
+fn Crate.report_stray(edit self) {
+  @strays = Size.of(@strays + 1) else panic("fewer than 2^56 animals pass through a crate")
+  @halt(:stray_in_sale_pen)
 }
 
 // Moves on to the next phase, if this one is over.
@@ -287,6 +296,7 @@ fn Crate.halt(edit self, alarm: Alarm) {
 fn Crate.restart(edit self, confirmed: Release?, plan: Plan) -> Exit? {
   // The shepherd may have moved animals about, so the scale has to show its load afresh.
   @scale = Scale.new(@now)
+  @strays = 0
   @begin(:securing)
 
   release = try confirmed

@@ -279,9 +279,13 @@ export fn Director.handle(edit self, now: Duration, event: Event) -> Answer {
   }
 
   exit = @crate.handle(now, event, @plan)
-  alarm = @crate.alarm(@plan.tuning)
-  strays = if alarm == :stray_in_sale_pen { 1 } else { 0 }
-  answer = Answer { gates: @crate.gates(), alarm, exit, strays }
+  answer = Answer {
+    gates: @crate.gates(),
+    alarm: @crate.alarm(@plan.tuning),
+    exit,
+    strays: @crate.strays,
+  }
+
   @witness = proof_only(@witness.after(now, event, answer))
   answer
 }

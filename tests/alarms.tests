@@ -66,8 +66,9 @@ test "a second animal can't share a sale place" {
   var bench = selling(places: 1)
   bench.send(:passed(:sale))
   bench.send(:passed(:sale))
-  expect bench.is_halted_by(:stray_in_sale_pen)
+  expect bench.is_halted_by(:stray_in_sale_pen) and bench.strays() == 1
   bench.send(:confirm_exit)
+  expect bench.alarm() is none and bench.strays() == 0
   expect bench.director.counts() == Counts { sale: 1 }
 }
 
@@ -79,11 +80,27 @@ test "each stray in the sale pen is reported" {
   bench.hold(80_000, 700ms)
   expect bench.gates() == :exit_open(:check)
 
+  for strays in 1..=2 {
+    bench.send(:passed(:sale))
+    expect bench.is_halted_by(:stray_in_sale_pen) and bench.strays() == strays
+  }
+
+  for event in [Event.passed(:paddock), Event.tick, Event.resume] {
+    bench.send(event)
+    expect bench.is_halted_by(:stray_in_sale_pen) and bench.strays() == 2
+  }
+
+  bench.send(:cancel_exit)
+  expect bench.alarm() is none and bench.strays() == 0 and bench.director.counts() == Counts {}
+}
+
+test "a whole mob can stray into the sale pen, and the next halt counts from nothing" {
+  var bench = Bench.ready()
+  for _ in 0..70_000 { bench.send(:passed(:sale)) }
+  expect bench.strays() == 70_000
+  bench.send(:resume)
   bench.send(:passed(:sale))
-  expect bench.is_halted_by(:stray_in_sale_pen)
-  first = bench.answer
-  bench.send(:passed(:sale))
-  expect bench.is_halted_by(:stray_in_sale_pen) and bench.answer != first
+  expect bench.strays() == 1
 }
 
 test "a chattering beam halts the crate" {

@@ -42,6 +42,8 @@ pub fn Bench.gates(self) -> Gates { @answer?.gates else :shut }
 
 pub fn Bench.alarm(self) -> Alarm? { @answer?.alarm }
 
+pub fn Bench.strays(self) -> Size { @answer?.strays else 0 }
+
 pub fn Bench.send(edit self, event: Event) {
   answer = @director.handle(@now, event)
   if answer.exit is some(exit) { @exits.push(exit) }
