@@ -6,8 +6,18 @@ stet build --lib c drafter.stet -o dist/c
 compile() { cc -O2 -Wall -Wextra -Werror -iquote dist/c "$@" dist/c/libdrafter.a -pthread; }
 compile hosts/c/test_api.c -o dist/test_api
 compile hosts/c/yard.c hosts/c/simulated_hardware.c -o dist/yard
+compile hosts/c/yard.c hosts/c/scripted_hardware.c -o dist/scripted_yard
 
 dist/test_api
+
+dist/scripted_yard 0 1 > dist/scripted_yard.log
+diff - dist/scripted_yard.log <<END
+ALARM: the stop button was pressed
+ALARM: one or more strays are in the sale pen: take every one of them out (1 stray)
+ALARM: one or more strays are in the sale pen: take every one of them out (2 strays)
+ALARM: one or more strays are in the sale pen: take every one of them out (1 stray)
+sale 0, paddock 0, check 0
+END
 
 # The simulated yard fails if harm is done, or if the counts don't match its pens.
 expect_sold() {

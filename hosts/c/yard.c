@@ -18,8 +18,16 @@ static void print_exit(const drafter_Exit *exit, drafter_I32OrNone cutoff) {
   else puts("no places left");
 }
 
+static void print_alarm(drafter_Alarm alarm, int64_t strays) {
+  drafter_Str message = drafter_Alarm_message(alarm);
+  printf("ALARM: %.*s", (int)message.size, message.data);
+  if (strays > 0) printf(" (%" PRId64 " %s)", strays, strays == 1 ? "stray" : "strays");
+  putchar('\n');
+}
+
 static void sort_mob(drafter_Director *director) {
   drafter_AlarmOrNone shown = {0};
+  int64_t strays_shown = 0;
   drafter_Duration now;
   drafter_Event event;
 
@@ -28,11 +36,12 @@ static void sort_mob(drafter_Director *director) {
     hardware_set_gates(answer.gates);
 
     if (answer.exit.is_some) print_exit(&answer.exit.value, drafter_Director_cutoff(director));
-    if (answer.alarm.is_some && !(shown.is_some && shown.value == answer.alarm.value)) {
-      drafter_Str message = drafter_Alarm_message(answer.alarm.value);
-      printf("ALARM: %.*s\n", (int)message.size, message.data);
+    if (answer.alarm.is_some &&
+        !(shown.is_some && shown.value == answer.alarm.value && strays_shown == answer.strays)) {
+      print_alarm(answer.alarm.value, answer.strays);
     }
     shown = answer.alarm;
+    strays_shown = answer.strays;
   }
 }
 
