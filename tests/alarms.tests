@@ -1,4 +1,4 @@
-import ./bench { Bench }
+import ./bench { Bench, lambs_for_sale }
 import /alarm { Alarm }
 import /crate { Counts, Event }
 import /tags { TagRead }
@@ -10,6 +10,22 @@ fn selling(places: u32 = 3) -> Bench {
   bench.weigh(1, 55_000)
   expect bench.gates() == :exit_open(:sale)
   bench
+}
+
+// The same with one place, and just lambs 1 and 2 on the roll.
+fn selling_last_place() -> Bench {
+  var bench = Bench.ready_for(lambs_for_sale(2), places: 1)
+  bench.weigh(1, 55_000)
+  expect bench.gates() == :exit_open(:sale)
+  bench
+}
+
+// Whether the sale is canceled, and the crate is halted for this many strays.
+fn Bench.has_only_strays(self, strays: Size) -> Bool {
+  @is_halted_by(:stray_in_sale_pen)
+    and @strays() == strays
+    and @director.pending() is none
+    and @director.counts() == Counts {}
 }
 
 fn Bench.is_halted_by(self, alarm: Alarm) -> Bool { @gates() == :shut and @alarm() == alarm }
@@ -309,6 +325,85 @@ test "after an alarm, the shepherd has to say where a released lamb went" {
   for _ in 0..2 { bench.send(reply) }
   expect bench.alarm() is none and bench.director.pending() is none
   expect bench.director.counts() == Counts { sale }
+}
+
+test "a lamb whose sale is canceled after the beam is a stray, and can be sold again" {
+  var bench = selling_last_place()
+  bench.send(:passed(:sale))
+  bench.send(:stop)
+  expect bench.is_halted_by(:stopped) and bench.strays() == 0
+
+  for reply in [Event.cancel_exit, Event.cancel_exit, Event.confirm_exit] {
+    bench.send(reply)
+    expect bench.has_only_strays(1)
+  }
+
+  bench.report(true, true)
+  bench.hold(0, 5s)
+  expect bench.has_only_strays(1)
+  bench.send(:resume)
+  expect bench.alarm() is none and bench.strays() == 0
+
+  bench.hold(0, 1s)
+  bench.weigh(1, 55_000)
+  bench.leave(:sale)
+  expect bench.director.counts() == Counts { sale: 1 }
+}
+
+test "a lamb that was followed into the sale pen is either sold or one more stray" {
+  var bench = selling_last_place()
+  for _ in 0..2 { bench.send(:passed(:sale)) }
+  expect bench.is_halted_by(:stray_in_sale_pen) and bench.strays() == 1
+
+  if each(true, false) {
+    bench.send(:confirm_exit)
+    expect bench.alarm() is none and bench.strays() == 0
+    expect bench.director.counts() == Counts { sale: 1 }
+  } else {
+    bench.send(:cancel_exit)
+    expect bench.has_only_strays(2)
+  }
+}
+
+test "a sale that's canceled while the exit is jammed halts the crate until it's resumed" {
+  var bench = selling_last_place()
+  bench.send(:passed(:sale))
+  bench.hold(0, 11s)
+  expect bench.alarm() == :gate_jammed
+  bench.send(:cancel_exit)
+  expect bench.has_only_strays(1)
+
+  bench.report(true, true)
+  bench.hold(0, 5s)
+  expect bench.has_only_strays(1)
+  bench.send(:resume)
+  bench.hold(0, 1s)
+  expect bench.gates() == :entry_open and bench.alarm() is none and bench.strays() == 0
+}
+
+test "canceling a sale after the beam shuts an exit that's still open" {
+  var bench = selling_last_place()
+  bench.send(:passed(:sale))
+  bench.hold(4_000, 10s)
+  expect bench.gates() == :exit_open(:sale) and bench.alarm() == :scale_not_clear
+  bench.send(:cancel_exit)
+  expect bench.has_only_strays(1)
+}
+
+test "canceling a sale that the sale beam didn't see leaves no stray" {
+  var bench = selling_last_place()
+  bench.send(each(Event.stop, Event.passed(:paddock)))
+  bench.send(:cancel_exit)
+  expect bench.alarm() is none and bench.strays() == 0 and bench.director.counts() == Counts {}
+}
+
+test "canceling an exit to another pen leaves no stray, though its beam saw the animal" {
+  var bench = Bench.ready()
+  bench.weigh(3, 42_000)
+  bench.send(:passed(:paddock))
+  bench.send(:stop)
+  bench.send(:cancel_exit)
+  expect bench.alarm() is none and bench.strays() == 0 and bench.director.counts() == Counts {}
 }
 
 test "the shepherd's replies do nothing without an alarm" {

@@ -31,11 +31,23 @@ pub fn Bench.new(places: u32 = 3) -> Bench {
 }
 
 // Returns a director whose entry is open.
-pub fn Bench.ready(places: u32 = 3) -> Bench {
-  var bench = Bench.new(places)
-  bench.report(true, true)
-  bench.hold(0, 1s)
-  bench
+pub fn Bench.ready(places: u32 = 3) -> Bench { Bench.new(places).started() }
+
+// The same for any roll, with a buyer who takes 34 to 55 kg.
+pub fn Bench.ready_for(roll: [Animal], places: u32, tuning: Tuning = Tuning {}) -> Bench {
+  truck = Truck { places, min_weight: 34_000, max_weight: 55_000 }
+  Bench { director: Director.new(roll, truck, tuning, 0s) }.started()
+}
+
+fn Bench.started(take self) -> Bench {
+  @report(true, true)
+  @hold(0, 1s)
+  self
+}
+
+// Returns a roll of lambs that are all for sale, with tags from 1.
+pub fn lambs_for_sale(head: Size) -> List<Animal> {
+  List.filled_by(head, at => Animal { tag: u64(at + 1), mark: :for_sale })
 }
 
 pub fn Bench.gates(self) -> Gates { @answer?.gates else :shut }
