@@ -112,6 +112,14 @@ pub type Director { plan: Plan, crate: Crate, witness: ProofOnly<Witness> }
   // **Strays.** Their alarm shows exactly while there are any.
   claim (@witness.alarm == :stray_in_sale_pen) == (@witness.strays > 0)
 
+  // The only animal in the sale pen that may be neither counted nor reported is a pending sale's.
+  claim @witness.unaccounted
+    == if @crate.release() is some(release) and release.verdict.pen is :sale {
+      release.passes
+    } else {
+      0
+    }
+
   // **Counts.** The exit is only shut in the usual way once a beam has been broken.
   claim if @crate.phase is :closing_exit(release) { release.passes >= 1 }
 
@@ -265,6 +273,11 @@ export fn Director.handle(edit self, now: Duration, event: Event) -> Answer {
     } else {
       old @witness.strays
     }
+
+  // Every animal that the sale beam sees is sold or reported before a gate is next ordered open.
+  claim if result.gates is not :shut and result.gates != old @witness.gates {
+    @witness.unaccounted == 0
+  }
 
   // **Marks.** Each sale is of one animal, whose tag is remembered.
   claim @crate.sold.has_all(old @crate.sold)

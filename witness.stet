@@ -37,6 +37,9 @@ pub spec data Witness {
   passes: List<Pen> = [],
   // Every reading of the scale since the first of those at the sale pen.
   readings_after_sale: List<Reading> = [],
+  // How many animals the sale beam has seen that no answer has since counted as sold, or added to
+  // the strays. A sale that the beam missed doesn't make up for an animal that it sees later.
+  unaccounted: Int = 0,
 }
 
 // Returns what's known after this event was given this answer.
@@ -54,6 +57,9 @@ pub spec fn Witness.after(self, now: Duration, event: Event, answer: Answer) -> 
   last_reading = new_readings.last() else @last_reading
   is_empty = reads_empty(last_reading, @tuning)
   is_open_and_empty = if was_admitting { is_empty } else { is_admitting }
+  entered = if event is :passed(:sale) { 1 } else { 0 }
+  sold = if answer.exit is some(exit) and exit.verdict.pen is :sale { Int(exit.head) } else { 0 }
+  reported = max(answer.strays - @strays, 0)
 
   Witness {
     roll: @roll,
@@ -96,6 +102,7 @@ pub spec fn Witness.after(self, now: Duration, event: Event, answer: Answer) -> 
     } else {
       @readings_after_sale + new_readings
     },
+    unaccounted: max(@unaccounted + entered - sold - reported, 0),
   }
 }
 
