@@ -68,6 +68,8 @@ The rest:
 - A halt shows its first alarm, unless a later one is about the sale pen. A stray in the sale pen
   shows over all the others.
 - The number of strays is the total for the halt. It doesn't fall as the shepherd takes them out.
+- Canceling a sale that the beam saw makes a stray during any alarm, even `animal_came_back`, when
+  the lamb may be back in the crate. Its place is freed, and it can be run through again and sold.
 - `confirm_exit` counts the animals that the beam saw, or one if it saw none.
 - The shepherd's replies are ignored unless the previous answer had an alarm.
 - Nothing is saved. After a restart, make a director with the places that are left, and a roll of the

@@ -36,7 +36,8 @@ grams, and times in microseconds.
    send `tick`, since the library has no clock of its own.
 3. When an answer has an alarm, show `drafter_Alarm_message`. Once the shepherd has dealt with it,
    send `resume`. But if `drafter_Director_pending` has an animal, ask whether it's in its pen, and
-   send `confirm_exit` or `cancel_exit`. An alarm that something is overdue also ends by itself. A
+   send `confirm_exit` or `cancel_exit`. Canceling a sale that the beam saw makes that lamb a stray,
+   and the crate then waits for `resume`. An alarm that something is overdue also ends by itself. A
    worse alarm can replace the one that's showing, and the answer's `strays` says how many animals
    have to come out of the sale pen. So show each change in either before you take a reply.
 4. Free the director with `drafter_drop_Director`. Use it from one thread at a time.
@@ -78,8 +79,10 @@ build tries no proofs.
 - **Places.** The sale count never passes the truck's places. The sale gate opens only with a place
   free, and no gate opens again until that lamb is counted or the shepherd cancels its exit.
 - **Strays.** Any other beam at the sale pen raises `stray_in_sale_pen` and adds one to `strays`, at
-  once. Only the reply that ends the halt lowers the number, to 0. It's above 0 exactly while that
-  alarm shows.
+  once. So does canceling a sale that the beam saw, which leaves the crate halted with nothing
+  pending. Only the reply that ends the halt lowers the number, to 0. It's above 0 exactly while that
+  alarm shows. Every animal that the sale beam sees is counted as sold or reported as a stray before
+  any gate is next ordered open.
 - **Halts.** `stop` orders the gates shut. Only the shepherd's reply ends a halt: `confirm_exit` or
   `cancel_exit` if an exit is pending, and otherwise `resume`. Until then no alarm about the sale pen
   gives way to a lesser one.

@@ -35,7 +35,8 @@ pub type Event =
   | resume
   // The shepherd has dealt with the alarm, and the pending exit's animal is in its pen.
   | confirm_exit
-  // The shepherd has dealt with the alarm, and the pending exit's animal isn't in its pen.
+  // The shepherd has dealt with the alarm, and the pending exit's animal isn't in its pen. If the
+  // sale beam saw that animal, it becomes a stray, and the crate is halted until `resume`.
   | cancel_exit
 
 // How many animals have been confirmed into each pen.
@@ -154,7 +155,13 @@ pub fn Crate.handle(edit self, now: Duration, event: Event, plan: Plan) -> Exit?
     :passed(pen) => @note_pass(pen)
     :stop => @halt(:stopped)
     :resume => if was_alarmed and @release() is none { return @restart(none, plan) }
-    :cancel_exit => if was_alarmed and @release() is not none { return @restart(none, plan) }
+    :cancel_exit => if was_alarmed and @release() is some(release) {
+      if release.verdict.pen is not :sale or release.passes == 0 { return @restart(none, plan) }
+
+      // The sale beam saw this lamb go in, and now it has no place on the truck.
+      @begin(:halted(:stray_in_sale_pen, none))
+      @report_stray()
+    }
     :confirm_exit => if was_alarmed and @release() is some(release) {
       return @restart(release, plan)
     }

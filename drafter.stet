@@ -264,9 +264,18 @@ export fn Director.handle(edit self, now: Duration, event: Event) -> Answer {
       and (result.alarm == :stray_in_sale_pen or old @witness.alarm != :stray_in_sale_pen)
   }
 
-  // **Strays.** Each adds one to the number at once, and only that reply clears it.
+  // **Strays.** A sale can be canceled after the beam has seen its lamb, which is then a stray.
+  spec cancels_seen_sale = event is :cancel_exit
+    and was_alarmed
+    and old @pending()?.pen == :sale
+    and (old @witness).passes_into(:sale) > 0
+  claim if cancels_seen_sale {
+    @pending() is none and result.exit is none and @witness.is_halted()
+  }
+
+  // Each stray adds one to the number at once, and only the reply that ends the halt clears it.
   claim result.strays
-    == if event is :passed(:sale) and not had_place {
+    == if (event is :passed(:sale) and not had_place) or cancels_seen_sale {
       old @witness.strays + 1
     } else if is_reply {
       0

@@ -154,9 +154,13 @@ test "another tag shows over the stop button, until the lamb is counted" {
   bench.send(:stop)
   expect bench.is_halted_by(:second_tag) and bench.director.counts() == Counts {}
 
-  (reply, sale) = each((Event.confirm_exit, 1), (Event.cancel_exit, 0))
-  bench.send(reply)
-  expect bench.alarm() is none and bench.director.counts() == Counts { sale }
+  if each(true, false) {
+    bench.send(:confirm_exit)
+    expect bench.alarm() is none and bench.director.counts() == Counts { sale: 1 }
+  } else {
+    bench.send(:cancel_exit)
+    expect bench.has_only_strays(1)
+  }
 }
 
 test "another tag as the sale exit shuts keeps the lamb from being counted" {
@@ -269,6 +273,8 @@ test "a lamb that turns back as the exit shuts isn't counted, or sold again" {
   bench.report(true, true)
   expect bench.is_halted_by(:animal_came_back)
   bench.send(:cancel_exit)
+  expect bench.has_only_strays(1)
+  bench.send(:resume)
   bench.hold(55_000, 300ms)
   expect bench.gates() == :exit_open(:check) and bench.director.counts() == Counts {}
 }

@@ -142,7 +142,9 @@ test "the shepherd can get the crate working again after anything" (steps: List<
   var bench = after_steps(steps)
   bench.send(:stop)
   bench.report(true, true)
+  was_selling = bench.director.pending()?.pen == :sale
   bench.send(if bench.director.pending() is none { :resume } else { :cancel_exit })
+  if was_selling and bench.strays() > 0 { bench.send(:resume) }
   bench.hold(0, 1s)
   expect bench.gates() == :entry_open
 

@@ -104,6 +104,20 @@ static void the_sale_gate_shuts_on_a_lamb_that_is_left_behind(void) {
   drafter_drop_Director(&director);
 }
 
+static void a_sale_that_is_canceled_after_the_beam_leaves_a_stray(void) {
+  assert(draft((drafter_Animal){.tag = 1, .mark = drafter_Mark_for_sale}) == drafter_Pen_sale);
+  send((drafter_Event){.kind = drafter_Event_passed, .passed = drafter_Pen_sale});
+  assert(send((drafter_Event){.kind = drafter_Event_stop}).strays == 0);
+
+  drafter_Answer answer = send((drafter_Event){.kind = drafter_Event_cancel_exit});
+  assert(answer.alarm.is_some && answer.alarm.value == drafter_Alarm_stray_in_sale_pen && answer.strays == 1);
+  assert(!drafter_Director_pending(&director).is_some && drafter_Director_counts(&director).sale == 0);
+
+  answer = send((drafter_Event){.kind = drafter_Event_resume});
+  assert(!answer.alarm.is_some && answer.strays == 0);
+  drafter_drop_Director(&director);
+}
+
 static void a_wild_reading_does_not_stop_the_program(void) {
   draft((drafter_Animal){.tag = 7});
   hold(INT32_MIN, 10);
@@ -119,5 +133,6 @@ int main(void) {
   the_shepherd_confirms_an_exit_that_the_beam_missed();
   doubt_about_a_sale_shows_over_the_stop_button();
   the_sale_gate_shuts_on_a_lamb_that_is_left_behind();
+  a_sale_that_is_canceled_after_the_beam_leaves_a_stray();
   a_wild_reading_does_not_stop_the_program();
 }
