@@ -29,7 +29,8 @@ Start from [hosts/c/yard.c](hosts/c/yard.c), and put your own hardware behind
 grams, and times in microseconds.
 
 1. Call `drafter_Director_new` with the mob's roll, the truck and a tuning. Begin with
-   `drafter_default_tuning()`, and set `faint_below` and `clear_from` for your tag reader.
+   `drafter_default_tuning()`, and set `faint_below` and `clear_from` for your tag reader, and
+   `missing_percent` for your muster (see below).
 2. Pass each event to `drafter_Director_handle`, and set the gates as its answer says. Send every
    scale reading and tag read, both limit switches at every poll, and one `passed` for each animal
    that has gone through a pen's beam. Debounce the switches and the beams. If the sensors go quiet,
@@ -44,6 +45,23 @@ grams, and times in microseconds.
 
 No reading can stop the program. A value that's no case of its enum, or a time beyond ±2^60, aborts
 it. [NOTES.md](NOTES.md) has the finer rules.
+
+## Allow for missing lambs
+A muster seldom brings in every lamb, and a place that's held for one that never comes stays empty.
+So the cutoff is worked out as if the roll had fewer lambs for sale, by `missing_percent` of them,
+rounded down. That's a whole number from 0 to 100, and 2 by default.
+
+Set it to the largest share that your musters miss, and err on the high side. Too high a figure
+makes the load a little lighter, but **the truck can still be short if more are missing** than it
+allows for. Use 0 if the roll lists just the lambs that are in the yard. At 100, the first suitable
+lambs are sold. With 600 lambs on the roll and 200 places, 100 simulated days gave these averages:
+
+| `missing_percent` | Load under the best, with none missing | Empty places with 1% missing | With 3% | With 5% |
+|-|-|-|-|-|
+| 0 | 0.2% | 2 | 6 | 10 |
+| 2 | 0.3% | 0 | 2 | 6 |
+| 5 | 0.5% | 0 | 0 | 0 |
+| 10 | 0.9% | 0 | 0 | 0 |
 
 ## What's proved
 These hold for every sequence of events, and any tuning that's accepted. The claims are in
@@ -96,10 +114,12 @@ source, and not the C that calls it.
 
 **Only tested:** that animals keep moving or else an alarm is raised, that a steady weight is found
 when there is one, that a jolt isn't taken for a pair, reweighing, each verdict's reason, when the
-other alarms are raised, which tunings and trucks are valid, the C caller, and how good the cutoff
-is. On mobs of 400 to 600 in random order, with none missing, the tests' trucks of 40 to 250 places
-are all full, and within 1.5% of the best load in hindsight. A truck with only a few places can be
-further off, and NOTES.md says what a sorted or incomplete mob costs.
+other alarms are raised, which tunings and trucks are valid, the C caller, that `missing_percent` acts
+just as a shorter roll would, and how good the cutoff is. On mobs of 400 to 600 in random order, with
+none missing, the tests' trucks of 40 to 250 places are all full. They're within 2% of the best load
+in hindsight at the default `missing_percent`, and within 1.5% at 0. The default also fills them with
+up to 2% of 600 missing. A truck with only a few places can be further off, and NOTES.md says what a
+sorted mob costs.
 
 **Checked at run time:** that the enums and times from C are in range, and that fewer than 2^56
 animals are counted.

@@ -88,8 +88,8 @@ pub data Crate {
   strays: Size = 0,
 }
 
-pub fn Crate.new(now: Duration, for_sale: Size) -> Crate {
-  Crate { phase_began: now, now, scale: Scale.new(now), forecast: Forecast.new(for_sale) }
+pub fn Crate.new(now: Duration, expected: Size) -> Crate {
+  Crate { phase_began: now, now, scale: Scale.new(now), forecast: Forecast.new(expected) }
 }
 
 pub fn Crate.gates(self) -> Gates {

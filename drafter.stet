@@ -8,6 +8,7 @@ import ./agreement {
 }
 import ./alarm { Alarm }
 import ./crate { Counts, Crate, Event, Exit, Gates, Plan }
+import ./forecast { expected_lambs }
 import ./roll { Animal, Roll, has_duplicate }
 import ./tags { Tag }
 import ./truck { Truck }
@@ -166,10 +167,11 @@ export fn Director.new(roll: [Animal], truck: Truck, tuning: Tuning, now: Durati
   if not truck.is_valid() { fail :bad_truck }
   if not tuning.is_valid() { fail :bad_tuning }
   by_tag = Roll.new(roll) catch duplicate { fail BadPlan.duplicate_tag(duplicate.tag) }
+  for_sale = roll.count(animal => animal.mark is :for_sale)
 
   Director {
     plan: Plan { roll: by_tag, truck, tuning },
-    crate: Crate.new(now, roll.count(animal => animal.mark is :for_sale)),
+    crate: Crate.new(now, expected_lambs(for_sale, tuning.missing_percent)),
     witness: proof_only(Witness { roll, truck, tuning }),
   }
 }

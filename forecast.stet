@@ -12,13 +12,20 @@ import ./verdict { Verdict }
 const caution = 3.0
 
 pub type Forecast {
-  // How many animals the roll has for sale.
+  // How many of the animals that the roll has for sale are expected to turn up.
   pub readonly expected: Size,
   // How many of those have left. It includes every animal that wasn't known to be marked, so that
   // no place is held for a lamb that has already gone by without being recognized.
   pub readonly seen: Size = 0,
   // The weights of those that the buyer would have taken, lightest first.
   suitable: List<Grams> = [],
+}
+
+// Nobody can know how many lambs the muster missed, so the tuning says what share to allow for.
+pub fn expected_lambs(for_sale: Size, missing_percent: Int) -> Size {
+  proved require 0 <= missing_percent <= 100
+
+  for_sale - for_sale * missing_percent / 100
 }
 
 pub fn Forecast.new(expected: Size) -> Forecast { Forecast { expected } }

@@ -1,5 +1,6 @@
 import random
 import ./roll { Animal }
+import ./tuning { Tuning }
 import ./verdict { Reason }
 
 const lorry = Truck { places: 100, min_weight: 34_000, max_weight: 60_000 }
@@ -21,8 +22,8 @@ fn after_twenty(expected: Size) -> Forecast {
 }
 
 // Returns the weights that are sold when a mob arrives in this order.
-fn sell(mob: [Grams], places: u32) -> List<Grams> {
-  var forecast = Forecast.new(mob.size), sold = List<Grams>()
+fn sell(mob: [Grams], places: u32, expected: Size) -> List<Grams> {
+  var forecast = Forecast.new(expected), sold = List<Grams>()
   for weight in mob {
     reason: Reason = match forecast.cutoff(lorry, u32(places - sold.size)) {
       _ if weight < lorry.min_weight => :too_light
@@ -95,18 +96,28 @@ test "no place is held for lambs that went to the check pen" {
   expect forecast.cutoff(lorry, 1) == 34_000
 }
 
-test "the load is within 1.5% of the best that hindsight could choose" {
+test "the load is within 1.5% of the best in hindsight, or 2% when it allows for missing lambs" {
+  (missing_percent, per_mille) = each((0, 985), (Tuning {}.missing_percent, 980))
   (mean, places) = (each(36_000, 40_000, 46_000), each(u32(40), u32(120), u32(250)))
   for seed in 0..20 {
     mob = random_mob(seed, 600, mean)
-    sold = sell(mob, places)
+    sold = sell(mob, places, expected_lambs(600, missing_percent))
     expect sold.size == places
-    expect total(sold) * 1000 >= total(mob.sorted().last_items(places)) * 985
+    expect total(sold) * 1000 >= total(mob.sorted().last_items(places)) * per_mille
+  }
+}
+
+test "the default fills the truck when up to 2% of the lambs are missing" {
+  (missing, places) = (each(1, 6, 12), each(u32(40), u32(200), u32(250)))
+  expected = expected_lambs(600, Tuning {}.missing_percent)
+  for seed in 0..20 {
+    expect sell(random_mob(seed, 600 - missing, 40_000), places, expected).size == places
   }
 }
 
 test "a mob of suitable lambs fills the truck in any order" (extras: List<u8>, places: u8) {
   mob = extras.map(extra => 34_000 + i32(extra) * 100)
-  expect sell(each(mob, mob.sorted(), mob.sorted().reversed()), places).size
+  expected = expected_lambs(mob.size, each(0, 2, 50, 100))
+  expect sell(each(mob, mob.sorted(), mob.sorted().reversed()), places, expected).size
     == min(places, mob.size)
 }

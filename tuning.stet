@@ -35,6 +35,8 @@ pub data Tuning {
   max_silence: Duration = 1s,
   // How long to wait for a gate or an animal before calling the shepherd.
   patience: Duration = 10s,
+  // What percentage of the lambs for sale may not turn up, from 0 to 100. It only moves the cutoff.
+  missing_percent: Int = 2,
 }
 
 // Returns a tuning for lambs, on a scale that reads about ten times a second and a reader whose
@@ -49,7 +51,11 @@ pub fn Tuning.is_valid(self) -> Bool {
     and 0s <= @clear_time < @patience
     and 0s < @settle_time < @weigh_time
     and @max_silence > 0s
-  weights_agree and times_agree and @faint_below <= @clear_from and @max_weighings >= 1
+  weights_agree
+    and times_agree
+    and @faint_below <= @clear_from
+    and @max_weighings >= 1
+    and 0 <= @missing_percent <= 100
 }
 
 expect default_tuning().is_valid()
@@ -74,6 +80,7 @@ test "a tuning can be at each of its limits, but not past one" {
     clear_time: 0s,
     max_silence: 1us,
     patience: 1us,
+    missing_percent: each(0, 100),
   }
 
   expect edge.is_valid()
@@ -88,5 +95,7 @@ test "a tuning can be at each of its limits, but not past one" {
     Tuning { ..edge, clear_time: 1us },
     Tuning { ..edge, settle_time: 0s },
     Tuning { ..edge, max_silence: 0s },
+    Tuning { ..edge, missing_percent: -1 },
+    Tuning { ..edge, missing_percent: 101 },
   ).is_valid()
 }

@@ -39,7 +39,8 @@ pub fn Bench.ready_for(roll: [Animal], places: u32, tuning: Tuning = Tuning {}) 
   Bench { director: Director.new(roll, truck, tuning, 0s) }.started()
 }
 
-fn Bench.started(take self) -> Bench {
+// Shows a new director a shut and empty crate, so that it opens the entry.
+pub fn Bench.started(take self) -> Bench {
   @report(true, true)
   @hold(0, 1s)
   self

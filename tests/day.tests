@@ -84,14 +84,17 @@ fn Bench.draft(edit self, lamb: Lamb, behind: Tag) -> Pen {
   pen
 }
 
-test "a day of mishaps still fills the truck, within 1.5% of the best load" {
-  seed = each(0..10)
-  lambs = if each(false, true) { with_ewes(random_mob(seed), seed) } else { random_mob(seed) }
+fn ready_to_draft(lambs: [Lamb], tuning: Tuning) -> Bench {
   roll =
     lambs.map(lamb => Animal { tag: lamb.tag, mark: lamb.mark, last_weight: lamb.weight - 2_000 })
-  var bench = Bench { director: Director.new(roll, buyer, Tuning {}, 0s) }
-  bench.report(true, true)
-  bench.hold(0, 1s)
+  Bench { director: Director.new(roll, buyer, tuning, 0s) }.started()
+}
+
+test "a day of mishaps fills the truck within 1.5% of the best, or 2% allowing for missing lambs" {
+  (tuning, per_mille) = each((Tuning { missing_percent: 0 }, 985), (Tuning {}, 980))
+  seed = each(0..10)
+  lambs = if each(false, true) { with_ewes(random_mob(seed), seed) } else { random_mob(seed) }
+  var bench = ready_to_draft(lambs, tuning)
 
   var pens = Map<Pen, Int>(), load = 0
   for lamb in lambs {
@@ -108,7 +111,23 @@ test "a day of mishaps still fills the truck, within 1.5% of the best load" {
   expect bench.director.counts()
     == Counts { check: pens[:check], paddock: pens[:paddock], sale: 100 }
   weights = lambs.filter(lamb => lamb.could_be_sold()).map(lamb => Int(lamb.weight))
-  expect load * 1000 >= weights.sorted().last_items(100).sum() * 985
+  expect load * 1000 >= weights.sorted().last_items(100).sum() * per_mille
+}
+
+test "allowing for missing lambs is the same as leaving that many off the roll" {
+  (listed, missing_percent) = (random_mob(each(0..3)), each(1, 2, 33, 99))
+  for_sale = listed.filter(lamb => lamb.mark is :for_sale)
+  missing = for_sale.first_items(for_sale.size * missing_percent / 100)
+  mustered = listed.filter(lamb => not missing.has(lamb))
+
+  var allowing = ready_to_draft(listed, Tuning { missing_percent })
+  var knowing = ready_to_draft(mustered, Tuning { missing_percent: 0 })
+  for lamb in mustered {
+    expect allowing.director.cutoff() == knowing.director.cutoff()
+    expect allowing.draft(lamb, lamb.tag + 1) == knowing.draft(lamb, lamb.tag + 1)
+  }
+
+  expect allowing.exits == knowing.exits
 }
 
 // Raw events seldom get an animal as far as the exit, so the other steps are larger.

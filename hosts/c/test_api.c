@@ -55,6 +55,12 @@ static void bad_plans_are_refused(void) {
 
   made = make(twins, 1, (drafter_Truck){0});
   assert(made.kind == drafter_DirectorOrBadPlan_failed && made.failed.kind == drafter_BadPlan_bad_truck);
+
+  drafter_Tuning tuning = drafter_default_tuning();
+  assert(tuning.missing_percent == 2);
+  tuning.missing_percent = 101;
+  made = drafter_Director_new((drafter_AnimalSlice){.data = twins, .size = 1}, &truck, &tuning, now);
+  assert(made.kind == drafter_DirectorOrBadPlan_failed && made.failed.kind == drafter_BadPlan_bad_tuning);
 }
 
 static void an_animal_whose_mark_was_left_out_is_kept(void) {
