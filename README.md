@@ -86,6 +86,10 @@ build tries no proofs.
   goes to the paddock only if it's marked, outside those limits or below that cutoff, or the truck is
   full. The cutoff moves only when an exit is counted, and not for one animal that was identified as
   marked.
+- **Missing lambs.** The lambs that are still expected are those for sale on the roll, less
+  `missing_percent` of them, less every animal counted that wasn't identified as marked. While a
+  place is left and there's room for all of those, the cutoff is the buyer's bottom weight. The other
+  rules here hold at every `missing_percent`.
 - **Interlock.** The entry or the exit is ordered open only while the other's latest switch report
   says that it's shut, with no order to open it then or since.
 - **Empty crate.** A shut entry is ordered open only once the scale has read empty for `clear_time`.

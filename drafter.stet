@@ -53,6 +53,10 @@ pub type Director { plan: Plan, crate: Crate, witness: ProofOnly<Witness> }
     if @plan.roll.find(tag) is some(found) { found.tag == tag and @witness.roll.has(found) }
   }
 
+  // **Missing lambs.** The forecast counts down from the lambs that the tuning says to expect.
+  claim @crate.forecast.expected == @witness.lambs_expected()
+    and @crate.forecast.seen == @witness.lambs_counted
+
   // **Marks.** Only an animal that the roll has for sale is sent to the sale pen, and only once.
   claim if @crate.release() is some(release) and release.verdict.pen is :sale {
     release.verdict.tag is some(tag) and not @crate.sold.has(tag) and @witness.is_for_sale(tag)
@@ -323,6 +327,12 @@ export fn Director.counts(self) -> Counts { @crate.counts }
 // Returns the lightest weight that would be sold now, or none if the truck is full.
 export fn Director.cutoff(self) -> Grams? {
   claim (result is none) == (@counts().sale == @plan.truck.places)
+
+  // **Missing lambs.** No place is held for a lamb that isn't expected.
+  spec places_left = @plan.truck.places - @counts().sale
+  claim if places_left > 0 and @witness.lambs_expected() - @witness.lambs_counted <= places_left {
+    result == @plan.truck.min_weight
+  }
 
   @crate.cutoff(@plan.truck)
 }

@@ -40,6 +40,8 @@ pub spec data Witness {
   // How many animals the sale beam has seen that no answer has since counted as sold, or added to
   // the strays. A sale that the beam missed doesn't make up for an animal that it sees later.
   unaccounted: Int = 0,
+  // How many animals the answers have counted into any pen, apart from those identified as marked.
+  lambs_counted: Int = 0,
 }
 
 // Returns what's known after this event was given this answer.
@@ -103,6 +105,11 @@ pub spec fn Witness.after(self, now: Duration, event: Event, answer: Answer) -> 
       @readings_after_sale + new_readings
     },
     unaccounted: max(@unaccounted + entered - sold - reported, 0),
+    lambs_counted: if answer.exit is some(exit) {
+      @lambs_counted + exit.head - if @is_marked(exit.verdict.tag) { 1 } else { 0 }
+    } else {
+      @lambs_counted
+    },
   }
 }
 
@@ -115,6 +122,12 @@ pub spec fn Witness.is_for_sale(self, tag: Tag) -> Bool {
 // Whether the roll marks this tag to keep or withhold.
 pub spec fn Witness.is_marked(self, tag: Tag?) -> Bool {
   @roll.any(animal => animal.tag == tag and animal.mark is :keep | :withhold)
+}
+
+// Returns how many lambs the roll has for sale, less the tuning's share of them, rounded down.
+pub spec fn Witness.lambs_expected(self) -> Int {
+  for_sale = @roll.count(animal => animal.mark is :for_sale)
+  for_sale - (for_sale * @tuning.missing_percent).floor_div(100)
 }
 
 // Whether the gates are ordered shut, with an alarm that doesn't end by itself.
