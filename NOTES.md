@@ -35,9 +35,9 @@ The owner has settled these:
   a lamb can stand in both would halt good sales.
 - **The shepherd is believed once they've been told.** The reply that ends a halt is taken to mean
   that every stray is out of the sale pen.
-- **Lambs don't come in order of weight.** This limit stands for now. With 400 lambs and 100 places,
-  the load is about 20% under the best if the lightest come first. If the heaviest do, it's about 28%
-  under, with places left empty.
+- **Lambs don't come in order of weight.** This limit stands for now. With 400 lambs of around 40 kg
+  and 100 places, the load is about 20% under the best if the lightest come first. If the heaviest
+  do, it's about a third under, with places left empty.
 - **A second run sells any suitable lamb,** so run the heaviest first. This limit stands for now. An
   animal from the paddock or the check pen can be run through again, to fill places that are left
   over. The counts are of exits, so it's then counted again, and the cutoff takes it for a new lamb.
