@@ -102,9 +102,9 @@ build tries no proofs.
   free, and no gate opens again until that lamb is counted or the shepherd cancels its exit.
 - **Strays.** Any other beam at the sale pen raises `stray_in_sale_pen` and adds one to `strays`, at
   once. So does canceling a sale that the beam saw, which leaves the crate halted with nothing
-  pending. Only the reply that ends the halt lowers the number, to 0. It's above 0 exactly while that
-  alarm shows. Every animal that the sale beam sees is counted as sold or reported as a stray before
-  any gate is next ordered open.
+  pending. Nothing else raises the number, and only the shepherd's reply lowers it, to 0. It's above
+  0 exactly while that alarm shows. Every animal that the sale beam sees is counted as sold or
+  reported as a stray before any gate is next ordered open.
 - **Halts.** `stop` orders the gates shut. Only the shepherd's reply ends a halt: `confirm_exit` or
   `cancel_exit` if an exit is pending, and otherwise `resume`. Until then no alarm about the sale pen
   gives way to a lesser one.
