@@ -16,6 +16,11 @@ None.
 8. Only the shepherd's reply ends a halt or lowers the number of strays.
 9. `missing_percent` affects only the cutoff. No value of it oversells the truck, or sells a marked,
    doubtful or unsuitable animal.
+10. The record shows as sold exactly the lambs that were counted into the sale pen, as many as the
+    sale count, and a sold entry never changes.
+11. In a later run, no lamb is sold by taking a place that a heavier waiting lamb needs.
+12. However many runs are begun, no marked, doubtful or unsuitable animal is sold, and the truck is
+    never oversold.
 
 ## Other rules
 The owner has settled these:
@@ -35,23 +40,39 @@ The owner has settled these:
   a lamb can stand in both would halt good sales.
 - **The shepherd is believed once they've been told.** The reply that ends a halt is taken to mean
   that every stray is out of the sale pen.
-- **Lambs don't come in order of weight.** This limit stands for now. With 400 lambs of around 40 kg
-  and 100 places, the load is about 20% under the best if the lightest come first. If the heaviest
-  do, it's about a third under, with places left empty.
-- **A second run sells any suitable lamb,** so run the heaviest first. This limit stands for now. An
-  animal from the paddock or the check pen can be run through again, to fill places that are left
-  over. The counts are of exits, so it's then counted again, and the cutoff takes it for a new lamb.
+- **Run 1 takes it that lambs don't come in order of weight.** With 400 lambs of around 40 kg and 100
+  places, its load is about 20% under the best if the lightest come first. If the heaviest do, it's
+  about a third under, with places left empty. Weighing first avoids that.
+- **The counts are of exits,** so an animal that's run through again is counted again. Within run 1,
+  the cutoff also takes it for a new lamb.
+- **An entry** in the record has the verdict and the run of the latest counted exit that named its
+  tag. A canceled exit, or one with no tag, changes no entry.
+- **The next run** is given the truck's places in all. It's refused while an exit is pending, or with
+  fewer places than the sale count. The counts, the record, the gates and any alarm carry on.
+- **The waiting lambs** are those whose entries say `below_cutoff` or `truck_full` as a run begins.
+  One stops waiting when an exit that names it is counted, into any pen. If it's turned away again,
+  it waits from the next run.
+- **The cutoff after run 1,** with n places left, is the nth heaviest recorded weight among the
+  waiting lambs, or the buyer's bottom weight if fewer are waiting.
+- **A waiting lamb is held to the cutoff by its recorded weight,** since lambs empty out in the yards.
+  Everything else uses its new weight, which is a `weight_mismatch` if it's more than
+  `max_weight_change` from the recorded one. Any other animal is held to the cutoff by its new weight.
+- **A lamb that's given up on** keeps its verdict, and doesn't wait in any run until it has been
+  turned away again. Giving up is refused while an exit is pending, or if that tag isn't waiting.
 
 The rest:
 - The roll lists just the mob in the race, and can't change while it's sorted.
-- The cutoff is worked out as if the roll had fewer lambs for sale, by `missing_percent` of them,
+- Run 1's cutoff is worked out as if the roll had fewer lambs for sale, by `missing_percent` of them,
   rounded down. Any that come after that many are sold if they're suitable and a place is left.
-- While the places are few and hardly any lambs have been seen, the cutoff is the buyer's top weight.
-  When there's a risk of an empty place, it's the buyer's bottom weight.
+- While the places are few and hardly any lambs have been seen, run 1's cutoff is the buyer's top
+  weight. When there's a risk of an empty place, it's the buyer's bottom weight.
+- A run can begin with an animal in the crate that hasn't been released. It's sorted in the new run.
+- Of two lambs that tie at the cutoff for one place, the first to come is sold, even if only the other
+  is waiting.
 - A missing or unclear tag, an unsteady weight, or a weight far from the animal's last is tried
   again, up to `max_weighings` times. Two tags, or the weight of two animals, is never tried again.
 - Doubt comes before a mark, so a ewe that's over `max_single_weight` goes to the check pen.
-- The cutoff takes any animal that wasn't identified as marked for one of the lambs that are for sale.
+- Run 1's cutoff takes any animal that wasn't identified as marked for a lamb that's for sale.
 - While the entry is open, a tag counts only if it's read with something on the scale, and it's
   forgotten if the scale empties. So the lamb behind can send one to the check pen by putting its
   head in at any time after that one has stepped on.
