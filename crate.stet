@@ -5,9 +5,10 @@ must only panic explicitly
 
 import ./alarm { Alarm }
 import ./forecast { Forecast }
+import ./record { Record }
 import ./roll { Roll }
 import ./scale { Scale }
-import ./tags { Heard, Tag, TagRead }
+import ./tags { Heard, TagRead }
 import ./truck { Truck }
 import ./tuning { Grams, Tuning }
 import ./verdict { Evidence, Pen, Verdict, judge }
@@ -83,13 +84,13 @@ pub data Crate {
   heard: Heard = :nothing,
   forecast: Forecast,
   counts: Counts = Counts {},
-  sold: Set<Tag> = Set(),
+  record: Record,
   // How many animals in the sale pen have no place on the truck.
   strays: Size = 0,
 }
 
-pub fn Crate.new(now: Duration, expected: Size) -> Crate {
-  Crate { phase_began: now, now, scale: Scale.new(now), forecast: Forecast.new(expected) }
+pub fn Crate.new(now: Duration, expected: Size, take record: Record) -> Crate {
+  Crate { phase_began: now, now, scale: Scale.new(now), forecast: Forecast.new(expected), record }
 }
 
 pub fn Crate.gates(self) -> Gates {
@@ -203,7 +204,7 @@ fn Crate.hear(edit self, read: TagRead, tuning: Tuning) {
   if @is_selling() and @heard is :several { @halt(:second_tag) }
 
   // If this animal is the tag's owner, then another was sold under its name.
-  if not was_identified and @heard.identity() is some(tag) and @sold.has(tag) {
+  if not was_identified and @heard.identity() is some(tag) and @record.is_sold(tag) {
     @halt(:sold_tag_in_crate)
   }
 }
@@ -333,8 +334,7 @@ fn Crate.open_exit(edit self, verdict: Verdict, weighings: u8) {
 
 fn Crate.count(edit self, release: Release, head: u8, plan: Plan) -> Exit {
   @counts.add(release.verdict.pen, head)
-
-  if release.verdict is Verdict { pen: :sale, tag: some(tag), .. } { @sold.add(tag) }
+  @record.note(release.verdict)
   @forecast.learn(release.verdict, head, plan.roll)
   @begin(:securing)
   Exit { verdict: release.verdict, weighings: release.weighings, head }

@@ -9,6 +9,7 @@ import ./agreement {
 import ./alarm { Alarm }
 import ./crate { Counts, Crate, Event, Exit, Gates, Plan }
 import ./forecast { expected_lambs }
+import ./record { Entry, Record }
 import ./roll { Animal, Roll, has_duplicate }
 import ./tags { Tag }
 import ./truck { Truck }
@@ -59,12 +60,14 @@ pub type Director { plan: Plan, crate: Crate, witness: ProofOnly<Witness> }
 
   // **Marks.** Only an animal that the roll has for sale is sent to the sale pen, and only once.
   claim if @crate.release() is some(release) and release.verdict.pen is :sale {
-    release.verdict.tag is some(tag) and not @crate.sold.has(tag) and @witness.is_for_sale(tag)
+    release.verdict.tag is some(tag)
+      and not @crate.record.is_sold(tag)
+      and @witness.is_for_sale(tag)
   }
 
   // An animal whose tag has been sold already doesn't get as far as a verdict.
   claim if @crate.phase is :closing_entry | :weighing(_) and @crate.heard.identity() is some(tag) {
-    not @crate.sold.has(tag)
+    not @crate.record.is_sold(tag)
   }
 
   // **Weights.** It was weighed, is within the buyer's limits, and is near any last weight.
@@ -175,7 +178,7 @@ export fn Director.new(roll: [Animal], truck: Truck, tuning: Tuning, now: Durati
 
   Director {
     plan: Plan { roll: by_tag, truck, tuning },
-    crate: Crate.new(now, expected_lambs(for_sale, tuning.missing_percent)),
+    crate: Crate.new(now, expected_lambs(for_sale, tuning.missing_percent), Record.new(roll)),
     witness: proof_only(Witness { roll, truck, tuning }),
   }
 }
@@ -295,9 +298,12 @@ export fn Director.handle(edit self, now: Duration, event: Event) -> Answer {
   }
 
   // **Marks.** Each sale is of one animal, whose tag is remembered.
-  claim @crate.sold.has_all(old @crate.sold)
+  claim every tag: Tag {
+    if (old @crate).record.is_sold(tag) { @crate.record.is_sold(tag) }
+  }
+
   claim if result.exit is some(exit) and exit.verdict.pen is :sale {
-    exit.head == 1 and exit.verdict.tag is some(tag) and @crate.sold.has(tag)
+    exit.head == 1 and exit.verdict.tag is some(tag) and @crate.record.is_sold(tag)
   }
 
   // **Identity.** A lamb that's in doubt is counted as sold only by a shepherd who was warned.
@@ -323,6 +329,12 @@ export fn Director.handle(edit self, now: Duration, event: Event) -> Answer {
 export fn Director.pending(self) -> Verdict? { @crate.release()?.verdict }
 
 export fn Director.counts(self) -> Counts { @crate.counts }
+
+// Returns what became of this animal, or none if it isn't on the roll.
+export fn Director.entry(self, tag: Tag) -> Entry? { @crate.record.entries.get(tag) }
+
+// Returns every animal's entry, in the roll's order.
+export fn Director.entries(self) -> List<Entry> { @crate.record.entries.values() }
 
 // Returns the lightest weight that would be sold now, or none if the truck is full.
 export fn Director.cutoff(self) -> Grams? {

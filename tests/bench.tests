@@ -7,7 +7,7 @@ import /roll { Animal }
 import /tags { Tag, TagRead }
 import /truck { Truck }
 import /tuning { Grams, Tuning }
-import /verdict { Pen }
+import /verdict { Pen, Reason }
 
 pub const mob: List<Animal> = [
   Animal { tag: 1, mark: :for_sale },
@@ -105,4 +105,12 @@ pub fn Bench.leave(edit self, pen: Pen) {
   @hold(0, 900ms)
   @report(true, true)
   @send(:tick)
+}
+
+// Takes an animal right through the crate, and returns why it went where it did.
+pub fn Bench.sort(edit self, tag: Tag, weight: Grams) -> Reason {
+  @weigh(tag, weight)
+  verdict = @director.pending() else panic("the animal wasn't released")
+  @leave(verdict.pen)
+  verdict.reason
 }

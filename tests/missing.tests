@@ -3,18 +3,9 @@
 import ./bench { Bench, lambs_for_sale }
 import /drafter { Director }
 import /roll { Animal }
-import /tags { Tag }
 import /truck { Truck }
-import /tuning { Grams, Tuning }
+import /tuning { Tuning }
 import /verdict { Reason }
-
-// Takes an animal right through the crate, and returns why it went where it did.
-fn Bench.sort(edit self, tag: Tag, weight: Grams) -> Reason {
-  @weigh(tag, weight)
-  verdict = @director.pending() else panic("the animal wasn't released")
-  @leave(verdict.pen)
-  verdict.reason
-}
 
 test "the last lamb that's expected takes the last place" {
   (for_sale, tuning, last) = each(
