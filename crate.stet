@@ -71,7 +71,7 @@ pub type Phase =
   // The release is one that the alarm interrupted.
   | halted(Alarm, Release?)
 
-// The fields that never change while the mob is sorted.
+// The fields that no event changes.
 pub data Plan { roll: Roll, truck: Truck, tuning: Tuning }
 
 pub data Crate {
@@ -134,9 +134,15 @@ pub fn Crate.alarm(self, tuning: Tuning) -> Alarm? {
 
 fn Crate.is_enclosed(self) -> Bool { @known.is_entry_shut and @known.is_exit_shut }
 
+pub fn Crate.places_left(self, truck: Truck) -> u32 {
+  u32.of(truck.places - @counts.sale) else panic("the truck isn't oversold")
+}
+
+// Run 1 has to guess the weights to come, and later runs know them.
 pub fn Crate.cutoff(self, truck: Truck) -> Grams? {
-  places_left = u32.of(truck.places - @counts.sale) else panic("the truck isn't oversold")
-  @forecast.cutoff(truck, places_left)
+  places_left = @places_left(truck)
+  if @record.run == 1 { return @forecast.cutoff(truck, places_left) }
+  if places_left == 0 { none } else { @record.waitlist.cutoff() else truck.min_weight }
 }
 
 // Returns the exit that this event confirmed, if it did.
@@ -334,8 +340,8 @@ fn Crate.open_exit(edit self, verdict: Verdict, weighings: u8) {
 
 fn Crate.count(edit self, release: Release, head: u8, plan: Plan) -> Exit {
   @counts.add(release.verdict.pen, head)
-  @record.note(release.verdict)
-  @forecast.learn(release.verdict, head, plan.roll)
+  @record.note(release.verdict, @places_left(plan.truck))
+  if @record.run == 1 { @forecast.learn(release.verdict, head, plan.roll) }
   @begin(:securing)
   Exit { verdict: release.verdict, weighings: release.weighings, head }
 }

@@ -20,6 +20,9 @@ import ./witness { Witness, reads_empty }
 // Why a director couldn't be made.
 pub type BadPlan = bad_truck | bad_tuning | duplicate_tag(Tag)
 
+// Why a call was refused. It then changed nothing.
+pub type Refusal = exit_pending | too_few_places
+
 // What to do after an event.
 pub data Answer {
   gates: Gates,
@@ -32,7 +35,7 @@ pub data Answer {
   strays: Size,
 }
 
-// Sorts one mob for one truck.
+// Sorts one mob for one truck, in one or more runs.
 pub type Director { plan: Plan, crate: Crate, witness: ProofOnly<Witness> }
   claim @plan.tuning.is_valid()
   claim agrees_with_witness(@crate, @witness, @plan.tuning)
@@ -47,16 +50,19 @@ pub type Director { plan: Plan, crate: Crate, witness: ProofOnly<Witness> }
     run_agrees(@crate.scale, @witness.readings, @plan.tuning)
   }
 
-  // **Plan.** The roll, the truck and the tuning are still the ones that it was made with.
+  // **Plan.** The roll, the truck and the tuning are still the ones that it was made with, but for
+  // the places that the latest run was given.
   claim @plan.truck == @witness.truck and @plan.tuning == @witness.tuning
   claim every animal in @witness.roll { @plan.roll.find(animal.tag) == animal }
   claim every tag: Tag {
     if @plan.roll.find(tag) is some(found) { found.tag == tag and @witness.roll.has(found) }
   }
 
-  // **Missing lambs.** The forecast counts down from the lambs that the tuning says to expect.
-  claim @crate.forecast.expected == @witness.lambs_expected()
-    and @crate.forecast.seen == @witness.lambs_counted
+  // **Missing lambs.** Run 1's forecast counts down from the lambs that the tuning says to expect.
+  claim if @crate.record.run == 1 {
+    @crate.forecast.expected == @witness.lambs_expected()
+      and @crate.forecast.seen == @witness.lambs_counted
+  }
 
   // **Marks.** Only an animal that the roll has for sale is sent to the sale pen, and only once.
   claim if @crate.release() is some(release) and release.verdict.pen is :sale {
@@ -324,6 +330,18 @@ export fn Director.handle(edit self, now: Duration, event: Event) -> Answer {
   answer
 }
 
+// Begins the next run, and returns its number. `places` is the truck's places in all, including
+// those that are filled. The gates and any alarm stay as they are.
+export fn Director.begin_run(edit self, places: u32) -> Size fails Refusal {
+  if @pending() is not none { fail :exit_pending }
+  if places < @counts().sale { fail :too_few_places }
+
+  @plan.truck.places = places
+  @crate.record.begin_run(@crate.places_left(@plan.truck))
+  @witness = proof_only(Witness { ..@witness, truck: @plan.truck })
+  @crate.record.run
+}
+
 // Returns the exit that has been ordered and not yet confirmed. If there's one during an alarm, ask
 // the shepherd whether the animal is in its pen, and send `confirm_exit` or `cancel_exit`.
 export fn Director.pending(self) -> Verdict? { @crate.release()?.verdict }
@@ -340,9 +358,11 @@ export fn Director.entries(self) -> List<Entry> { @crate.record.entries.values()
 export fn Director.cutoff(self) -> Grams? {
   claim (result is none) == (@counts().sale == @plan.truck.places)
 
-  // **Missing lambs.** No place is held for a lamb that isn't expected.
+  // **Missing lambs.** Run 1 holds no place for a lamb that isn't expected.
   spec places_left = @plan.truck.places - @counts().sale
-  claim if places_left > 0 and @witness.lambs_expected() - @witness.lambs_counted <= places_left {
+  claim if @crate.record.run == 1
+      and places_left > 0
+      and @witness.lambs_expected() - @witness.lambs_counted <= places_left {
     result == @plan.truck.min_weight
   }
 

@@ -15,7 +15,7 @@ pub data Hearing { read: TagRead, was_entry_shut: Bool }
 pub data Reading { at: Duration, weight: Grams, were_gates_shut: Bool }
 
 pub spec data Witness {
-  // What the director was made with. No event changes these.
+  // What the director was made with, and the places of the latest run. No event changes these.
   roll: List<Animal>,
   truck: Truck,
   tuning: Tuning,

@@ -114,3 +114,10 @@ pub fn Bench.sort(edit self, tag: Tag, weight: Grams) -> Reason {
   @leave(verdict.pen)
   verdict.reason
 }
+
+// Sorts lambs 1, 2, 3 and so on at these weights.
+pub fn Bench.sort_all(edit self, weights: [Grams]) -> List<Reason> {
+  var reasons = List<Reason>()
+  for at, weight in weights { reasons.push(@sort(u64(at + 1), weight)) }
+  reasons
+}

@@ -1,0 +1,180 @@
+// A later run picks the heaviest of the lambs that earlier ones turned away.
+
+import random
+import ./bench { Bench, lambs_for_sale }
+import /crate { Counts }
+import /record { Entry, Outcome }
+import /tags { Tag, TagRead }
+import /tuning { Grams, Tuning }
+import /verdict { Reason, Verdict }
+
+const six_lambs: List<Grams> = [40_000, 48_000, 44_000, 33_000, 46_000, 52_000]
+
+// Weighs six of a roll of seven, of which lamb 6 is withheld.
+fn weighed() -> Bench {
+  var roll = lambs_for_sale(7)
+  roll[5].mark = :withhold
+  var bench = Bench.ready_for(roll, 0)
+  _ = bench.sort_all(six_lambs)
+  bench
+}
+
+// The same, at the start of run 2, which has two places.
+fn drafting() -> Bench {
+  var bench = weighed()
+  expect bench.director.begin_run(2) == 2
+  bench
+}
+
+fn Bench.waiting(self) -> List<Tag> {
+  @director.entries().filter(entry => entry.is_waiting).map(entry => entry.tag)
+}
+
+fn entry_of(tag: Tag, reason: Reason, weight: Grams, run: Size) -> Entry {
+  verdict = Verdict { pen: reason.pen, reason, tag, weight }
+  Entry { tag, latest: Outcome { verdict, run } }
+}
+
+test "a run with no places only weighs" {
+  bench = weighed()
+  expect bench.director.entries() == [
+    entry_of(1, :truck_full, 40_000, 1),
+    entry_of(2, :truck_full, 48_000, 1),
+    entry_of(3, :truck_full, 44_000, 1),
+    entry_of(4, :too_light, 33_000, 1),
+    entry_of(5, :truck_full, 46_000, 1),
+    entry_of(6, :marked_withhold, 52_000, 1),
+    Entry { tag: 7 },
+  ]
+  expect bench.director.entry(7) == Entry { tag: 7 } and bench.director.entry(99) is none
+}
+
+test "the next run sells the heaviest" {
+  var bench = drafting()
+  expect bench.waiting() == [1, 2, 3, 5] and bench.director.cutoff() == 46_000
+  _ = bench.sort_all(six_lambs)
+  expect bench.director.entries() == [
+    entry_of(1, :below_cutoff, 40_000, 2),
+    entry_of(2, :selected, 48_000, 2),
+    entry_of(3, :below_cutoff, 44_000, 2),
+    entry_of(4, :too_light, 33_000, 2),
+    entry_of(5, :selected, 46_000, 2),
+    entry_of(6, :marked_withhold, 52_000, 2),
+    Entry { tag: 7 },
+  ]
+  expect bench.director.counts() == Counts { sale: 2, paddock: 10, check: 0 }
+}
+
+test "a straggler that's up to the cutoff takes the lightest lamb's place" {
+  var bench = drafting()
+  expect bench.sort(7, each(46_000, 47_000)) == :selected and bench.director.cutoff() == 48_000
+  expect bench.sort(5, 46_000) == :below_cutoff
+  expect bench.sort(2, 48_000) == :selected
+}
+
+test "a straggler that's below the cutoff waits only from the next run" {
+  var bench = drafting()
+  expect bench.sort(7, 45_900) == :below_cutoff and bench.director.cutoff() == 46_000
+  expect bench.waiting() == [1, 2, 3, 5]
+  _ = bench.director.begin_run(3)
+  expect bench.waiting() == [1, 2, 3, 5, 7] and bench.director.cutoff() == 45_900
+}
+
+test "a run can't begin while an exit is pending, or with fewer places than are filled" {
+  var bench = drafting()
+  bench.weigh(2, 48_000)
+  expect bench.gates() == :exit_open(:sale)
+  entries = bench.director.entries()
+  for _ in 0..2 {
+    expect bench.director.begin_run(3) fails :exit_pending
+    expect bench.director.entries() == entries and bench.director.cutoff() == 46_000
+    bench.send(:stop)
+  }
+
+  bench.send(:cancel_exit)
+  expect bench.director.entry(2)
+    == Entry { ..entry_of(2, :truck_full, 48_000, 1), is_waiting: true }
+  bench = bench.started()
+  expect bench.sort(2, 48_000) == :selected
+
+  bench.send(:stop)
+  expect bench.director.begin_run(0) fails :too_few_places
+  runs: List<(u32, Size, Grams?)> = [(1, 3, none), (3, 4, 44_000)]
+  for (places, run, cutoff) in runs {
+    expect bench.director.begin_run(places) == run and bench.director.cutoff() == cutoff
+    bench.send(:tick)
+    expect bench.alarm() == :stopped and bench.gates() == :shut
+  }
+
+  bench.send(:resume)
+  expect bench.alarm() is none
+}
+
+test "an animal that's in the crate as a run begins is sorted in that run" {
+  var bench = weighed()
+  bench.shut_in(47_000)
+  bench.read_twice(7)
+  _ = bench.director.begin_run(2)
+  bench.hold(47_000, 700ms)
+  bench.leave(:sale)
+  expect bench.director.entry(7) == entry_of(7, :selected, 47_000, 2)
+}
+
+test "a tag that an earlier run sold still halts the crate" {
+  var bench = drafting()
+  _ = bench.sort(2, 48_000)
+  _ = bench.director.begin_run(5)
+  bench.weigh(2, 48_000)
+  expect bench.alarm() == :sold_tag_in_crate
+}
+
+test "a tie doesn't cost a heavier lamb its place" {
+  var bench = Bench.ready_for(lambs_for_sale(3), 0)
+  _ = bench.sort_all([45_000, 45_000, 50_000])
+  _ = bench.director.begin_run(2)
+  expect bench.sort_all([45_000, 45_000, 50_000]) == [:selected, :below_cutoff, :selected]
+}
+
+type Order = shuffled | lightest_first | heaviest_first
+
+fn in_order(
+  take mob: List<(Grams, Tag)>,
+  order: Order,
+  edit rng: random.Rng,
+) -> List<(Grams, Tag)> {
+  if order is :shuffled { rng.shuffle(edit mob) } else { mob.sort() }
+  if order is :heaviest_first { mob.reverse() }
+  mob
+}
+
+test "weighing first gives exactly the best load, in any order" {
+  // Coarser weights make more ties.
+  step = each(1, 2_000)
+  var rng = random.new(step), mob = List<(Grams, Tag)>()
+  for tag in 1..=600 {
+    mob.push((Grams(30_000 + rng.below(28_000) / step * step), Tag(tag)))
+  }
+
+  var bench = Bench.ready_for(lambs_for_sale(600), 0), load = 0
+  for (weight, tag) in in_order(mob, each(Order.all), edit rng) { _ = bench.sort(tag, weight) }
+  _ = bench.director.begin_run(200)
+  for (weight, tag) in in_order(mob, each(Order.all), edit rng) {
+    if bench.sort(tag, weight) is :selected { load += weight }
+  }
+
+  suitable = mob.map(lamb => Int(lamb.0)).filter(weight => 34_000 <= weight <= 55_000)
+  expect load == suitable.sorted().last_items(200).sum() and bench.director.counts().sale == 200
+}
+
+test "a truck that missing lambs left short is topped up with the heaviest" {
+  weights = List.filled_by(90, at => Grams(54_000 - at * 100))
+  var bench = Bench.ready_for(lambs_for_sale(100), 1)
+  expect not bench.sort_all(weights).has(:selected)
+  expect bench.director.entries().count(entry => entry.latest is none) == 10
+
+  _ = bench.director.begin_run(1)
+  expect bench.director.cutoff() == 54_000
+  for at, weight in reverse weights {
+    expect (bench.sort(u64(at + 1), weight) == :selected) == (at == 0)
+  }
+}
