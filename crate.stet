@@ -288,7 +288,13 @@ fn Crate.weigh(edit self, number: u8, plan: Plan) {
   is_out_of_time = @now - @phase_began >= plan.tuning.weigh_time
   if weight is none and not is_out_of_time { return }
 
-  evidence = Evidence { heard: @heard, weight, has_held_two: @scale.has_held_two(plan.tuning) }
+  evidence = Evidence {
+    heard: @heard,
+    weight,
+    has_held_two: @scale.has_held_two(plan.tuning),
+    recorded_weight: @record.waiting_weight(@heard.identity()),
+  }
+
   verdict = judge(evidence, plan.roll, plan.truck, @cutoff(plan.truck), plan.tuning)
   if verdict.reason.is_worth_reweighing {
     // A tag often reads once the animal moves its head, so the reader gets the whole time.

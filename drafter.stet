@@ -218,7 +218,8 @@ export fn Director.handle(edit self, now: Duration, event: Event) -> Answer {
   }
 
   // **Cutoff.** A lamb is sold only at the cutoff that the caller could see, or above it. And only
-  // an animal that's marked, or that the truck doesn't want, goes back to the paddock.
+  // an animal that's marked, or that the truck doesn't want, goes back to the paddock. A waiting
+  // lamb is held to the cutoff by its recorded weight.
   claim if not was_pending and @pending() is some(verdict) and verdict.pen is not :check {
     verdict.tag is some(tag)
       and @plan.roll.find(tag) is some(animal)
@@ -227,7 +228,7 @@ export fn Director.handle(edit self, now: Duration, event: Event) -> Answer {
         == (animal.mark is :for_sale
           and @plan.truck.min_weight <= weight <= @plan.truck.max_weight
           and old @cutoff() is some(lightest)
-          and weight >= lightest)
+          and ((old @entry(tag))?.waiting_weight() else weight) >= lightest)
   }
 
   // **Cutoff.** It moves only when an animal that could have been for sale is counted.

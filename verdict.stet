@@ -40,7 +40,13 @@ pub data Verdict {
 }
 
 // What the director knows about the crate's load when a weighing ends.
-pub data Evidence { heard: Heard, weight: Grams?, has_held_two: Bool }
+pub data Evidence {
+  heard: Heard,
+  weight: Grams?,
+  has_held_two: Bool,
+  // What an earlier run recorded, if the tag is that of a waiting lamb.
+  recorded_weight: Grams? = none,
+}
 
 // `cutoff` is none when the truck is full.
 pub fn judge(
@@ -61,14 +67,15 @@ pub fn judge(
       and animal.mark is :for_sale
       and result.weight is some(weight)
       and cutoff is some(lightest)
-      and weight >= lightest
+      and (evidence.recorded_weight else weight) >= lightest
       and truck.min_weight <= weight <= truck.max_weight
       and tuning.close_weight <= weight <= tuning.max_single_weight
-      and (Int(weight) - (animal.last_weight else weight)).abs() <= tuning.max_weight_change)
+      and (Int(weight) - (animal.last_weight else weight)).abs() <= tuning.max_weight_change
+      and (Int(weight) - (evidence.recorded_weight else weight)).abs() <= tuning.max_weight_change)
 
   reason = match identify(evidence, roll, tuning) {
     :doubtful(doubt) => doubt
-    :certain(animal, weight) => grade(animal, weight, truck, cutoff)
+    :certain(animal, weight) => grade(animal, weight, evidence.recorded_weight, truck, cutoff)
   }
 
   Verdict { pen: reason.pen, reason, tag: evidence.heard.identity(), weight: evidence.weight }
@@ -88,11 +95,16 @@ fn identify(evidence: Evidence, roll: Roll, tuning: Tuning) -> Identity {
   animal = roll.find(tag) else return :doubtful(:not_on_roll)
   weight = evidence.weight else return :doubtful(:no_steady_weight)
   if load_of(weight, tuning) is not :animal { return :doubtful(:no_steady_weight) }
-  if animal.last_weight is some(last) and (Int(weight) - last).abs() > tuning.max_weight_change {
+  if is_far(weight, animal.last_weight, tuning)
+      or is_far(weight, evidence.recorded_weight, tuning) {
     return :doubtful(:weight_mismatch)
   }
 
   :certain(animal, weight)
+}
+
+fn is_far(weight: Grams, earlier: Grams?, tuning: Tuning) -> Bool {
+  earlier is some(known) and (Int(weight) - known).abs() > tuning.max_weight_change
 }
 
 table tag_doubt(heard: Heard) -> Reason {
@@ -103,7 +115,7 @@ table tag_doubt(heard: Heard) -> Reason {
   :several                                  => :two_tags
 }
 
-fn grade(animal: Animal, weight: Grams, truck: Truck, cutoff: Grams?) -> Reason {
+fn grade(animal: Animal, weight: Grams, recorded: Grams?, truck: Truck, cutoff: Grams?) -> Reason {
   match animal.mark {
     :keep => :marked_keep
     :withhold => :marked_withhold
@@ -111,7 +123,9 @@ fn grade(animal: Animal, weight: Grams, truck: Truck, cutoff: Grams?) -> Reason 
     :for_sale if weight > truck.max_weight => :too_heavy
     :for_sale => {
       lightest = cutoff else return :truck_full
-      if weight < lightest { :below_cutoff } else { :selected }
+
+      // Lambs empty out in the yards, and the cutoff is one of the weights from before that.
+      if (recorded else weight) < lightest { :below_cutoff } else { :selected }
     }
   }
 }

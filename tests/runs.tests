@@ -4,8 +4,9 @@ import random
 import ./bench { Bench, lambs_for_sale }
 import /crate { Counts }
 import /record { Entry, Outcome }
-import /tags { Tag, TagRead }
-import /tuning { Grams, Tuning }
+import /roll { Animal }
+import /tags { Tag }
+import /tuning { Grams }
 import /verdict { Reason, Verdict }
 
 const six_lambs: List<Grams> = [40_000, 48_000, 44_000, 33_000, 46_000, 52_000]
@@ -63,6 +64,44 @@ test "the next run sells the heaviest" {
     Entry { tag: 7 },
   ]
   expect bench.director.counts() == Counts { sale: 2, paddock: 10, check: 0 }
+}
+
+test "a waiting lamb is held to the cutoff by its recorded weight, and to the buyer by its new one" {
+  var bench = drafting()
+  expect bench.sort(3, 47_000) == :below_cutoff
+  expect bench.sort(5, 44_500) == :selected
+  expect bench.director.entry(5) == entry_of(5, :selected, 44_500, 2)
+  expect bench.director.cutoff() == 48_000
+  expect bench.sort(1, 33_000) == :too_light
+  expect bench.sort(2, 55_001) == :too_heavy
+}
+
+test "a waiting lamb that's far from its recorded weight is reweighed, and then checked" {
+  var bench = drafting()
+  weight: Grams = each(39_900, 56_100)
+  bench.weigh(2, weight)
+  bench.hold(weight, 1400ms)
+  bench.leave(:check)
+  expect bench.exits.last()?.weighings == 3
+  expect bench.director.entry(2) == entry_of(2, :weight_mismatch, weight, 2)
+  expect bench.director.cutoff() == 44_000
+
+  // It's no longer waiting, so only its new weight counts.
+  expect bench.sort(2, 39_900) == :below_cutoff
+}
+
+test "a waiting lamb can be as far from its recorded weight as the tuning allows" {
+  var bench = drafting()
+  expect bench.sort(2, 40_000) == :selected
+}
+
+test "a waiting lamb's new weight has to be near any last weight too" {
+  var bench = Bench.ready_for([Animal { tag: 1, mark: :for_sale, last_weight: 40_000 }], 0)
+  expect bench.sort(1, 47_000) == :truck_full
+  _ = bench.director.begin_run(1)
+  bench.weigh(1, 48_100)
+  bench.hold(48_100, 1400ms)
+  expect bench.director.pending()?.reason == :weight_mismatch
 }
 
 test "a straggler that's up to the cutoff takes the lightest lamb's place" {
