@@ -21,7 +21,7 @@ import ./witness { Witness, reads_empty }
 pub type BadPlan = bad_truck | bad_tuning | duplicate_tag(Tag)
 
 // Why a call was refused. It then changed nothing.
-pub type Refusal = exit_pending | too_few_places
+pub type Refusal = exit_pending | too_few_places | not_waiting
 
 // What to do after an event.
 pub data Answer {
@@ -341,6 +341,12 @@ export fn Director.begin_run(edit self, places: u32) -> Size fails Refusal {
   @crate.record.begin_run(@crate.places_left(@plan.truck))
   @witness = proof_only(Witness { ..@witness, truck: @plan.truck })
   @crate.record.run
+}
+
+// Stops waiting for this lamb, in this run and later ones, until it's turned away again.
+export fn Director.give_up(edit self, tag: Tag) fails Refusal {
+  if @pending() is not none { fail :exit_pending }
+  if not @crate.record.give_up(tag) { fail :not_waiting }
 }
 
 // Returns the exit that has been ordered and not yet confirmed. If there's one during an alarm, ask

@@ -35,6 +35,8 @@ pub type Record {
   // These are in the roll's order.
   pub readonly entries: Map<Tag, Entry>,
   pub readonly run: Size = 1,
+  // The lambs that no run is to wait for, until another exit names them.
+  pub readonly given_up: Set<Tag> = Set(),
   pub readonly waitlist: Waitlist = Waitlist.new(),
 }
 
@@ -56,12 +58,23 @@ pub fn Record.note(edit self, verdict: Verdict, places_left: u32) {
   edit entry = @entries.get(tag) else return
   if entry.waiting_weight() is some(weight) { @waitlist.remove((weight, tag)) }
   entry = Entry { tag, latest: Outcome { verdict, run: @run } }
+  @given_up.swap_remove(tag)
+}
+
+// Returns false if this lamb isn't waiting.
+pub fn Record.give_up(edit self, tag: Tag) -> Bool {
+  edit entry = @entries.get(tag) else return false
+  weight = entry.waiting_weight() else return false
+  entry.is_waiting = false
+  @given_up.add(tag)
+  @waitlist.remove((weight, tag))
+  true
 }
 
 pub fn Record.begin_run(edit self, places_left: u32) {
   @run = Size.of(@run + 1) else panic("fewer than 2^56 runs are begun")
   for tag, edit entry in @entries {
-    if not entry.is_waiting and entry.turned_away_at() is some(weight) {
+    if not entry.is_waiting and not @given_up.has(tag) and entry.turned_away_at() is some(weight) {
       entry.is_waiting = true
       @waitlist.add((weight, tag))
     }

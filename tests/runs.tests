@@ -119,13 +119,47 @@ test "a straggler that's below the cutoff waits only from the next run" {
   expect bench.waiting() == [1, 2, 3, 5, 7] and bench.director.cutoff() == 45_900
 }
 
-test "a run can't begin while an exit is pending, or with fewer places than are filled" {
+test "a place is held for a lamb that lost its tag, until it's given up on" {
+  var bench = drafting()
+  recorded = entry_of(2, :truck_full, 48_000, 1)
+  bench.shut_in(48_000)
+  bench.hold(48_000, 9s)
+  bench.leave(:check)
+  expect bench.exits.last()?.verdict.reason == :no_tag
+  expect bench.director.entry(2) == Entry { ..recorded, is_waiting: true }
+
+  expect bench.sort(1, 40_000) == :below_cutoff
+  expect bench.sort(3, 44_000) == :below_cutoff
+  expect bench.sort(5, 46_000) == :selected
+  expect bench.director.give_up(each(1, 4, 5, 7, 99)) fails :not_waiting
+  expect bench.director.cutoff() == 48_000
+
+  bench.director.give_up(2)
+  expect bench.director.cutoff() == 34_000 and bench.director.entry(2) == recorded
+  expect bench.director.give_up(2) fails :not_waiting
+
+  expect bench.director.begin_run(2) == 3
+  expect bench.waiting() == [1, 3] and bench.director.cutoff() == 44_000
+  expect bench.sort(1, 40_000) == :below_cutoff
+  expect bench.sort(3, 44_000) == :selected
+}
+
+test "a lamb that was given up on is judged afresh, and waits again once it's turned away" {
+  var bench = drafting()
+  bench.director.give_up(2)
+  expect bench.sort(2, 39_000) == :below_cutoff and bench.waiting() == [1, 3, 5]
+  _ = bench.director.begin_run(4)
+  expect bench.waiting() == [1, 2, 3, 5] and bench.director.cutoff() == 39_000
+}
+
+test "a pending exit stops a new run or giving up, and a run needs the places that are filled" {
   var bench = drafting()
   bench.weigh(2, 48_000)
   expect bench.gates() == :exit_open(:sale)
   entries = bench.director.entries()
   for _ in 0..2 {
     expect bench.director.begin_run(3) fails :exit_pending
+    expect bench.director.give_up(5) fails :exit_pending
     expect bench.director.entries() == entries and bench.director.cutoff() == 46_000
     bench.send(:stop)
   }
