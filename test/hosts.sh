@@ -31,3 +31,34 @@ expect_sold 50 0 0
 expect_sold 600 200 200
 # This is more than the whole flock of a large station.
 expect_sold 100000 30000 30000
+
+# A single run prints what it did before there were later ones.
+test "$(dist/yard 600 200 | cksum)" = "2942831884 37728"
+
+# The lists at the end have to agree with the exits above them, and with the roll's tags from 1001.
+expect_drafted() {
+  dist/yard --weigh-first "$1" "$2" > dist/yard.log
+  grep "^sale $3," dist/yard.log
+  if grep ALARM dist/yard.log; then exit 1; fi
+
+  awk -v head="$1" '
+    $5 == "to" { named[$1] = 1; if ($6 == "sale") sold[$1] = $2 }
+    END {
+      print "sold:"
+      for (tag = 1001; tag <= 1000 + head; tag++) if (tag in sold) printf "%7d %5.1f kg\n", tag, sold[tag]
+      print "named by no exit:"
+      for (tag = 1001; tag <= 1000 + head; tag++) if (!(tag in named)) printf "%7d\n", tag
+    }' dist/yard.log > dist/lists.log
+  sed '1,/^sale /d; /^total /d' dist/yard.log | diff dist/lists.log -
+
+  # Each printed weight, and the total, is rounded by up to 50 g.
+  awk '
+    NF == 3 && $3 == "kg" { gap += $1 == "total" ? -$2 : $2; slack += 0.05 }
+    END { exit !(slack > 0 && -slack <= gap && gap <= slack) }' dist/yard.log
+}
+
+expect_drafted 0 10 0
+expect_drafted 50 0 0
+expect_drafted 24 6 6
+expect_drafted 600 200 200
+expect_drafted 100000 30000 30000

@@ -28,4 +28,6 @@ bool hardware_next_event(drafter_Duration *now, drafter_Event *event) {
 
 void hardware_set_gates(drafter_Gates gates) { (void)gates; }
 
+void hardware_bring_back(drafter_Pen pen) { (void)pen; }
+
 bool hardware_finish(drafter_Counts counts) { return counts.sale + counts.paddock + counts.check == 0; }

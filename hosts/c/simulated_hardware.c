@@ -8,16 +8,18 @@
 // The sensors are polled ten times a second, and other times here are counted in polls.
 enum { poll_micros = 100000, gate_travel = 3, max_polls_per_animal = 600 };
 
-typedef struct { int32_t weight; bool has_tag; } Body;
+typedef struct { int32_t weight; bool has_tag; drafter_Pen pen; } Body;
 
 static drafter_Animal *roll;
 static Body *bodies;
 static size_t mob_size;
 
-// The animals from `first` up to `next` are in the crate, and `next` is the one behind.
-static size_t first, next;
+// The race has positions in the roll. Its animals from `first` up to `next` are in the crate, and
+// `next` is the one behind.
+static size_t *race;
+static size_t race_size, first, next;
 static int restless_for;
-static int64_t polls, in_pen[3];
+static int64_t polls, exits, in_pen[3];
 
 static drafter_Gates order;
 static int entry_gap, exit_gap;
@@ -39,15 +41,17 @@ static int random_below(int limit) {
 }
 
 drafter_AnimalSlice hardware_start(size_t head) {
-  mob_size = head;
+  mob_size = race_size = head;
   roll = calloc(head + 1, sizeof *roll);
   bodies = calloc(head + 1, sizeof *bodies);
-  require(roll && bodies, "out of memory");
+  race = calloc(head + 1, sizeof *race);
+  require(roll && bodies && race, "out of memory");
 
   for (size_t at = 0; at < head; at++) {
     int32_t weight = 28000;
     for (int term = 0; term < 3; term++) weight += random_below(8000);
     bodies[at] = (Body){.weight = weight, .has_tag = random_below(50) > 0};
+    race[at] = at;
 
     int draw = random_below(20);
     roll[at].tag = 1001 + at;
@@ -58,6 +62,14 @@ drafter_AnimalSlice hardware_start(size_t head) {
 }
 
 void hardware_set_gates(drafter_Gates gates) { order = gates; }
+
+void hardware_bring_back(drafter_Pen pen) {
+  require(first == race_size, "the race isn't empty");
+  race_size = first = next = 0;
+  for (size_t at = 0; at < mob_size; at++) {
+    if (bodies[at].pen == pen) race[race_size++] = at;
+  }
+}
 
 static void send(drafter_Event event) { events[event_count++] = event; }
 
@@ -75,19 +87,21 @@ static void move_gates(void) {
 }
 
 static void move_animals(void) {
-  if (entry_gap == gate_travel && first == next && next < mob_size && random_below(4) == 0) {
-    next += next + 1 < mob_size && random_below(40) == 0 ? 2 : 1;
+  if (entry_gap == gate_travel && first == next && next < race_size && random_below(4) == 0) {
+    next += next + 1 < race_size && random_below(40) == 0 ? 2 : 1;
     restless_for = random_below(10) == 0 ? 45 : 5;
   }
 
   if (exit_gap == gate_travel && first < next && random_below(3) == 0) {
     drafter_Pen pen = order.exit_open;
+    size_t leaving = race[first++];
     if (pen == drafter_Pen_sale) {
-      require(roll[first].mark == drafter_Mark_for_sale, "a marked animal was sold");
-      require(bodies[first].has_tag, "an animal with no tag was sold");
+      require(roll[leaving].mark == drafter_Mark_for_sale, "a marked animal was sold");
+      require(bodies[leaving].has_tag, "an animal with no tag was sold");
     }
+    bodies[leaving].pen = pen;
     in_pen[pen]++;
-    first++;
+    exits++;
     send((drafter_Event){.kind = drafter_Event_passed, .passed = pen});
   }
 }
@@ -104,17 +118,17 @@ static void read_sensors(void) {
   if (restless_for > 0) restless_for--;
 
   for (size_t at = first; at < next; at++) {
-    weight += bodies[at].weight;
-    read_tag(at, 55 + random_below(40));
+    weight += bodies[race[at]].weight;
+    read_tag(race[at], 55 + random_below(40));
   }
-  if (next < mob_size) read_tag(next, 5 + random_below(30));
+  if (next < race_size) read_tag(race[next], 5 + random_below(30));
   send((drafter_Event){.kind = drafter_Event_weight, .weight = weight});
 }
 
 bool hardware_next_event(drafter_Duration *now, drafter_Event *event) {
   if (events_taken == event_count) {
-    if (first == mob_size && order.kind == drafter_Gates_entry_open) return false;
-    require(++polls <= (int64_t)(first + 1) * max_polls_per_animal, "the crate has stalled");
+    if (first == race_size && order.kind == drafter_Gates_entry_open) return false;
+    require(++polls <= (exits + 1) * max_polls_per_animal, "the crate has stalled");
     events_taken = event_count = 0;
     move_gates();
     move_animals();
@@ -129,6 +143,7 @@ bool hardware_next_event(drafter_Duration *now, drafter_Event *event) {
 bool hardware_finish(drafter_Counts counts) {
   free(roll);
   free(bodies);
+  free(race);
   return counts.sale == in_pen[drafter_Pen_sale] && counts.paddock == in_pen[drafter_Pen_paddock] &&
          counts.check == in_pen[drafter_Pen_check];
 }

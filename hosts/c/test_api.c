@@ -29,8 +29,10 @@ static drafter_Answer hold(int32_t weight, int readings) {
 }
 
 // Makes a director for one animal, and takes that as far as an open exit.
-static drafter_Pen draft(drafter_Animal animal) {
-  drafter_DirectorOrBadPlan made = make(&animal, 1, truck);
+static drafter_Pen draft_for(drafter_Animal animal, uint32_t places) {
+  drafter_Truck lorry = truck;
+  lorry.places = places;
+  drafter_DirectorOrBadPlan made = make(&animal, 1, lorry);
   assert(made.kind == drafter_DirectorOrBadPlan_ok);
   director = made.ok;
 
@@ -46,6 +48,8 @@ static drafter_Pen draft(drafter_Animal animal) {
   assert(gates.kind == drafter_Gates_exit_open);
   return gates.exit_open;
 }
+
+static drafter_Pen draft(drafter_Animal animal) { return draft_for(animal, truck.places); }
 
 static void bad_plans_are_refused(void) {
   drafter_Animal twins[] = {{.tag = 7}, {.tag = 7}};
@@ -133,6 +137,29 @@ static void a_wild_reading_does_not_stop_the_program(void) {
   drafter_drop_Director(&director);
 }
 
+static void a_lamb_waits_from_the_next_run_until_it_is_given_up_on(void) {
+  assert(draft_for((drafter_Animal){.tag = 7, .mark = drafter_Mark_for_sale}, 0) == drafter_Pen_paddock);
+  assert(!drafter_Director_entry(&director, 8).is_some && !drafter_Director_entry(&director, 7).value.latest.is_some);
+  drafter_IntOrRefusal run = drafter_Director_begin_run(&director, 1);
+  assert(run.kind == drafter_IntOrRefusal_failed && run.failed == drafter_Refusal_exit_pending);
+
+  send((drafter_Event){.kind = drafter_Event_stop});
+  send((drafter_Event){.kind = drafter_Event_confirm_exit});
+  drafter_NothingOrRefusal given_up = drafter_Director_give_up(&director, 7);
+  assert(given_up.kind == drafter_NothingOrRefusal_failed && given_up.failed == drafter_Refusal_not_waiting);
+
+  run = drafter_Director_begin_run(&director, 1);
+  assert(run.kind == drafter_IntOrRefusal_ok && run.ok == 2);
+  drafter_Entry entry = drafter_Director_entry(&director, 7).value;
+  assert(entry.is_waiting && entry.latest.is_some && entry.latest.value.run == 1);
+  assert(entry.latest.value.verdict.reason == drafter_Reason_truck_full);
+  assert(drafter_Director_cutoff(&director).value == 42000);
+
+  assert(drafter_Director_give_up(&director, 7).kind == drafter_NothingOrRefusal_ok);
+  assert(drafter_Director_cutoff(&director).value == 34000);
+  drafter_drop_Director(&director);
+}
+
 int main(void) {
   bad_plans_are_refused();
   an_animal_whose_mark_was_left_out_is_kept();
@@ -141,4 +168,5 @@ int main(void) {
   the_sale_gate_shuts_on_a_lamb_that_is_left_behind();
   a_sale_that_is_canceled_after_the_beam_leaves_a_stray();
   a_wild_reading_does_not_stop_the_program();
+  a_lamb_waits_from_the_next_run_until_it_is_given_up_on();
 }

@@ -4,6 +4,7 @@
 #include <inttypes.h>
 #include <stdio.h>
 #include <stdlib.h>
+#include <string.h>
 
 static void print_exit(const drafter_Exit *exit, drafter_I32OrNone cutoff) {
   const drafter_Verdict *verdict = &exit->verdict;
@@ -45,6 +46,74 @@ static void sort_mob(drafter_Director *director) {
   }
 }
 
+static void sort_pen(drafter_Director *director, drafter_Pen pen) {
+  hardware_bring_back(pen);
+  sort_mob(director);
+}
+
+static bool has_places_left(const drafter_Director *director) { return drafter_Director_cutoff(director).is_some; }
+
+static void draft(drafter_Director *director, uint32_t places) {
+  drafter_IntOrRefusal run = drafter_Director_begin_run(director, places);
+  if (run.kind != drafter_IntOrRefusal_ok) {
+    fputs("the next run was refused\n", stderr);
+    exit(1);
+  }
+
+  printf("run %" PRId64 "\n", run.ok);
+  sort_pen(director, drafter_Pen_paddock);
+
+  // A lamb whose tag wasn't read is still waiting, and its place is being held.
+  if (has_places_left(director)) sort_pen(director, drafter_Pen_check);
+}
+
+static void give_up_on_waiting_lambs(drafter_Director *director) {
+  drafter_EntryList entries = drafter_Director_entries(director);
+  for (size_t at = 0; at < entries.size; at++) {
+    const drafter_Entry *entry = &entries.data[at];
+    if (entry->is_waiting && drafter_Director_give_up(director, entry->tag).kind == drafter_NothingOrRefusal_ok) {
+      printf("gave up on %" PRIu64 "\n", entry->tag);
+    }
+  }
+  drafter_drop_EntryList(&entries);
+}
+
+// The director was made with no places, so its first run only weighs.
+static void weigh_then_draft(drafter_Director *director, uint32_t places) {
+  puts("run 1");
+  sort_mob(director);
+
+  // Only a lamb with a recorded weight has a place held for it, so these get another chance at one.
+  sort_pen(director, drafter_Pen_check);
+
+  draft(director, places);
+  if (has_places_left(director)) {
+    give_up_on_waiting_lambs(director);
+    draft(director, places);
+  }
+}
+
+static void print_record(const drafter_Director *director) {
+  drafter_EntryList entries = drafter_Director_entries(director);
+  int64_t load = 0;
+
+  puts("sold:");
+  for (size_t at = 0; at < entries.size; at++) {
+    const drafter_Entry *entry = &entries.data[at];
+    const drafter_Verdict *verdict = &entry->latest.value.verdict;
+    if (!entry->latest.is_some || verdict->pen != drafter_Pen_sale) continue;
+    printf("%7" PRIu64 " %5.1f kg\n", entry->tag, verdict->weight.value / 1000.0);
+    load += verdict->weight.value;
+  }
+  printf("total %.1f kg\n", load / 1000.0);
+
+  puts("named by no exit:");
+  for (size_t at = 0; at < entries.size; at++) {
+    if (!entries.data[at].latest.is_some) printf("%7" PRIu64 "\n", entries.data[at].tag);
+  }
+  drafter_drop_EntryList(&entries);
+}
+
 static bool parse_count(const char *text, uint32_t *count) {
   char *end;
   long long number = strtoll(text, &end, 10);
@@ -54,13 +123,14 @@ static bool parse_count(const char *text, uint32_t *count) {
 }
 
 int main(int argc, char **argv) {
-  drafter_Truck truck = {.min_weight = 34000, .max_weight = 55000};
-  uint32_t head;
-  if (argc != 3 || !parse_count(argv[1], &head) || !parse_count(argv[2], &truck.places)) {
-    fputs("usage: yard HEAD PLACES\n", stderr);
+  bool weighs_first = argc == 4 && strcmp(argv[1], "--weigh-first") == 0;
+  uint32_t head, places;
+  if ((argc != 3 && !weighs_first) || !parse_count(argv[argc - 2], &head) || !parse_count(argv[argc - 1], &places)) {
+    fputs("usage: yard [--weigh-first] HEAD PLACES\n", stderr);
     return 2;
   }
 
+  drafter_Truck truck = {.places = weighs_first ? 0 : places, .min_weight = 34000, .max_weight = 55000};
   drafter_Tuning tuning = drafter_default_tuning();
   drafter_DirectorOrBadPlan made = drafter_Director_new(hardware_start(head), &truck, &tuning, 0);
   if (made.kind != drafter_DirectorOrBadPlan_ok) {
@@ -68,11 +138,13 @@ int main(int argc, char **argv) {
     return 1;
   }
 
-  sort_mob(&made.ok);
-  drafter_Counts counts = drafter_Director_counts(&made.ok);
-  drafter_drop_Director(&made.ok);
+  if (weighs_first) weigh_then_draft(&made.ok, places);
+  else sort_mob(&made.ok);
 
+  drafter_Counts counts = drafter_Director_counts(&made.ok);
   printf("sale %" PRId64 ", paddock %" PRId64 ", check %" PRId64 "\n", counts.sale, counts.paddock,
          counts.check);
+  if (weighs_first) print_record(&made.ok);
+  drafter_drop_Director(&made.ok);
   return hardware_finish(counts) ? 0 : 1;
 }
