@@ -2,11 +2,11 @@
 
 must only panic explicitly
 
-import ./roll { Animal }
+import ./roll { Animal, has_duplicate }
 import ./tags { Tag }
 import ./tuning { Grams }
 import ./verdict { Verdict }
-import ./waitlist { Waitlist }
+import ./waitlist { Lamb, Waitlist }
 
 // The verdict of a counted exit, and the number of the run that it was in, from 1.
 pub data Outcome { verdict: Verdict, run: Size }
@@ -19,7 +19,11 @@ pub data Entry {
   is_waiting: Bool = false,
 }
 
-pub fn Entry.is_sold(self) -> Bool { @latest is some(latest) and latest.verdict.pen is :sale }
+pub fn Entry.is_sold(self) -> Bool {
+  claim result == (@latest?.verdict.pen == :sale)
+
+  @latest is some(latest) and latest.verdict.pen is :sale
+}
 
 // Returns the lamb's recorded weight, if all that it lacked was a place on the truck.
 fn Entry.turned_away_at(self) -> Grams? {
@@ -31,6 +35,19 @@ pub fn Entry.waiting_weight(self) -> Grams? {
   if @is_waiting { @turned_away_at() } else { none }
 }
 
+pub spec fn Entry.was_turned_away(self) -> Bool {
+  @latest is some(latest) and latest.verdict.reason is :below_cutoff | :truck_full
+}
+
+// Returns how many lambs are waiting with a recorded weight of at least this.
+pub spec fn waiting_from(entries: [Entry], weight: Int) -> Int {
+  entries.count(
+    entry => entry.is_waiting
+      and entry.latest?.verdict.weight is some(recorded)
+      and recorded >= weight
+  )
+}
+
 pub type Record {
   // These are in the roll's order.
   pub readonly entries: Map<Tag, Entry>,
@@ -39,8 +56,37 @@ pub type Record {
   pub readonly given_up: Set<Tag> = Set(),
   pub readonly waitlist: Waitlist = Waitlist.new(),
 }
+  claim @run >= 1
+  claim every tag, entry in @entries {
+    entry.tag == tag
+      and (entry.latest is not some(latest) or latest.verdict.is_coherent())
+      and (not entry.is_waiting
+        or (entry.was_turned_away() and not @given_up.has(tag) and @run > 1))
+  }
+  claim lists_the_waiting(@waitlist, @entries)
+
+spec fn lists_the_waiting(waitlist: Waitlist, entries: Map<Tag, Entry>) -> Bool {
+  (every lamb: Lamb {
+    waitlist.has(lamb) == (entries.get(lamb.1)?.waiting_weight() == lamb.0)
+  })
+    and every weight: Int {
+      waitlist.count_from(weight) == waiting_from(entries.values(), weight)
+    }
+}
+
+pub spec fn Record.sales(self) -> Int { @entries.values().count(entry => entry.is_sold()) }
+
+pub spec fn Record.tags(self) -> [Tag] { @entries.values().map(entry => entry.tag) }
 
 pub fn Record.new(roll: [Animal]) -> Record {
+  proved require not has_duplicate(roll)
+  claim result.run == 1 and result.given_up.is_empty() and result.sales() == 0
+  claim result.tags() == roll.map(animal => animal.tag)
+  claim every tag: Tag {
+    result.entries.get(tag)
+      == if roll.any(animal => animal.tag == tag) { some(Entry { tag }) } else { none }
+  }
+
   Record { entries: Map.of(roll, animal => (animal.tag, Entry { tag: animal.tag })) }
 }
 
@@ -53,6 +99,30 @@ pub fn Record.waiting_weight(self, tag: Tag?) -> Grams? { @entries.get(try tag)?
 
 // Takes account of a counted exit, after which the truck has this many places left.
 pub fn Record.note(edit self, verdict: Verdict, places_left: u32) {
+  proved require verdict.is_coherent()
+  claim @run == old @run and @waitlist.places == places_left and @tags() == (old self).tags()
+  claim every tag: Tag {
+    if verdict.tag == tag and (old @entries).has(tag) {
+      @entries.get(tag) == Entry { tag, latest: Outcome { verdict, run: @run } }
+        and not @given_up.has(tag)
+    } else {
+      @entries.get(tag) == (old @entries).get(tag)
+        and @given_up.has(tag) == (old @given_up).has(tag)
+    }
+  }
+
+  claim @sales()
+    == (old self).sales()
+      + if verdict.tag is some(tag) and (old @entries).has(tag) {
+        Int(verdict.pen is :sale) - Int((old self).is_sold(tag))
+      } else {
+        0
+      }
+
+  claim if (old self).waiting_weight(verdict.tag) is none and places_left == old @waitlist.places {
+    identical(@waitlist, old @waitlist)
+  }
+
   @waitlist.set_places(places_left)
   tag = verdict.tag else return
   edit entry = @entries.get(tag) else return
@@ -63,6 +133,18 @@ pub fn Record.note(edit self, verdict: Verdict, places_left: u32) {
 
 // Returns false if this lamb isn't waiting.
 pub fn Record.give_up(edit self, tag: Tag) -> Bool {
+  claim result == ((old @entries).get(tag)?.is_waiting == true)
+  claim if not result { identical(self, old self) }
+  claim @run == old @run and @waitlist.places == old @waitlist.places
+  claim @tags() == (old self).tags() and @sales() == (old self).sales()
+  claim if result {
+    every other: Tag {
+      @given_up.has(other) == ((old @given_up).has(other) or other == tag)
+        and @entries.get(other) == (old @entries).get(other)
+          .map(entry => Entry { ..entry, is_waiting: entry.is_waiting and other != tag })
+    }
+  }
+
   edit entry = @entries.get(tag) else return false
   weight = entry.waiting_weight() else return false
   entry.is_waiting = false
@@ -72,6 +154,16 @@ pub fn Record.give_up(edit self, tag: Tag) -> Bool {
 }
 
 pub fn Record.begin_run(edit self, places_left: u32) {
+  claim @run == old @run + 1 and @waitlist.places == places_left
+  claim identical(@given_up, old @given_up)
+  claim @tags() == (old self).tags() and @sales() == (old self).sales()
+  claim every tag: Tag {
+    @entries.get(tag) == (old @entries).get(tag).map(entry => Entry {
+      ..entry,
+      is_waiting: entry.was_turned_away() and not @given_up.has(tag),
+    })
+  }
+
   @run = Size.of(@run + 1) else panic("fewer than 2^56 runs are begun")
   for tag, edit entry in @entries {
     if not entry.is_waiting and not @given_up.has(tag) and entry.turned_away_at() is some(weight) {

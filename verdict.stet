@@ -39,6 +39,11 @@ pub data Verdict {
   weight: Grams?,
 }
 
+// Whether the pen suits the reason, and only an animal for the check pen lacks a weight.
+pub spec fn Verdict.is_coherent(self) -> Bool {
+  @pen == @reason.pen and (@pen is :check or @weight is not none)
+}
+
 // What the director knows about the crate's load when a weighing ends.
 pub data Evidence {
   heard: Heard,
