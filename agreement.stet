@@ -1,40 +1,49 @@
 // How the crate's own bookkeeping matches the witness. The proofs carry these facts from one event
 // to the next, and no rule is stated in their terms. None of this is built.
 
-import ./crate { Crate }
+import ./crate { Crate, Plan }
+import ./record { Record }
+import ./roll { Roll }
 import ./scale { Scale, Stopwatch, load_of }
 import ./tags { Heard, Tag }
+import ./truck { Truck }
 import ./tuning { Tuning }
+import ./verdict { Verdict }
 import ./witness { Hearing, Reading, Witness, micros_above }
 
-// The crate never believes more than the events have shown.
-pub spec fn agrees_with_witness(crate: Crate, witness: Witness, tuning: Tuning) -> Bool {
-  answer_agrees = crate.gates() == witness.gates
+// The crate never believes more than the events have shown. These are apart because one proof of
+// them all is too long.
+pub spec fn answer_agrees(crate: Crate, witness: Witness, tuning: Tuning) -> Bool {
+  crate.gates() == witness.gates
     and crate.alarm(tuning) == witness.alarm
     and crate.strays == witness.strays
-  gates_agree = crate.known.is_entry_shut == witness.is_entry_shut
-    and crate.known.is_exit_shut == witness.is_exit_shut
+}
 
-  // A scale that was started afresh has no load until its next reading.
-  load_agrees = (crate.phase is :securing | :halted(_, _) and crate.scale.load is :unclear)
-    or latest_agrees(crate.scale, witness, tuning)
-  passes_agree = crate.release() is not some(release)
+pub spec fn gates_agree(crate: Crate, witness: Witness) -> Bool {
+  crate.known.is_entry_shut == witness.is_entry_shut
+    and crate.known.is_exit_shut == witness.is_exit_shut
+}
+
+// A scale that was started afresh has no load until its next reading.
+pub spec fn load_agrees(crate: Crate, witness: Witness, tuning: Tuning) -> Bool {
+  is_afresh = crate.phase is :securing | :halted(_, _) and crate.scale.load is :unclear
+  witness.micros_empty >= 0 and (is_afresh or latest_agrees(crate.scale, witness, tuning))
+}
+
+pub spec fn passes_agree(crate: Crate, witness: Witness) -> Bool {
+  crate.release() is not some(release)
     or (release.passes == witness.head_into(release.verdict.pen)
       and (crate.phase is :halted(_, _) or release.passes == witness.passes.size))
-  tags_agree = match crate.heard {
+}
+
+pub spec fn tags_agree(crate: Crate, witness: Witness, tuning: Tuning) -> Bool {
+  match crate.heard {
     :nothing | :only_faint(_) => witness.heard_only(none, tuning)
     :one(candidate) => witness.heard_only(candidate.tag, tuning)
       and (witness.gates is not :entry_open or candidate.clear_reads_needed >= 2)
       and witness.clear_reads(candidate.tag, tuning) + candidate.clear_reads_needed >= 2
     :several => true
   }
-
-  witness.micros_empty >= 0
-    and answer_agrees
-    and gates_agree
-    and load_agrees
-    and passes_agree
-    and tags_agree
 }
 
 // The scale's load is that of the latest reading, and it has been empty for no less than it thinks.
@@ -110,5 +119,54 @@ pub spec fn run_agrees(scale: Scale, readings: [Reading], tuning: Tuning) -> Boo
       and every at in first..readings.size {
         readings[at].were_gates_shut and run.low <= readings[at].weight <= run.high
       }
+  }
+}
+
+// The record matches the roll and the counts, and will still do so once a pending exit is counted.
+pub spec fn record_agrees(crate: Crate, plan: Plan) -> Bool {
+  record = crate.record
+  follows_roll(record, plan.roll)
+    and record.sales() == crate.counts.sale
+    and holds_places(crate, plan.truck)
+    and (crate.release() is not some(release) or can_be_noted(release.verdict, record, plan.roll))
+}
+
+pub spec fn holds_places(crate: Crate, truck: Truck) -> Bool {
+  crate.record.run == 1 or crate.record.waitlist.places == truck.places - crate.counts.sale
+}
+
+pub spec fn is_one_marked(verdict: Verdict, head: Int, roll: Roll) -> Bool {
+  head == 1 and verdict.tag is some(tag) and roll.find(tag)?.mark is some(:keep | :withhold)
+}
+
+// Just the roll's tags have entries, and only a lamb that's for sale can come to wait.
+pub spec fn follows_roll(record: Record, roll: Roll) -> Bool {
+  opaque
+  every tag: Tag {
+    record.entries.has(tag) == (roll.find(tag) is not none)
+      and (record.entries.get(tag)?.was_turned_away() != true or roll.find(tag)?.mark == :for_sale)
+  }
+}
+
+// Whether counting an exit with this verdict would keep the record's rules.
+pub spec fn can_be_noted(verdict: Verdict, record: Record, roll: Roll) -> Bool {
+  is_for_sale = verdict.tag is some(tag) and roll.find(tag)?.mark == :for_sale
+  verdict.is_coherent()
+    and (verdict.tag is not some(named) or not record.is_sold(named))
+    and (is_for_sale or verdict.reason is not :selected | :below_cutoff | :truck_full)
+    and (record.run == 1
+      or verdict.pen is not :sale
+      or record.heavier_than(verdict) < record.waitlist.places)
+}
+
+// A sale counts just one animal, and no sold tag gets as far as a verdict.
+pub spec fn is_orderly(crate: Crate) -> Bool {
+  match crate.phase {
+    :closing_entry | :weighing(_) =>
+      crate.heard.identity() is not some(tag) or not crate.record.is_sold(tag)
+    :closing_exit(release) if release.passes == 0 => false
+    else => crate.release() is not some(release)
+      or release.verdict.pen is not :sale
+      or release.passes <= 1
   }
 }

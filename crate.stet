@@ -3,6 +3,9 @@
 
 must only panic explicitly
 
+import ./agreement {
+  can_be_noted, follows_roll, holds_places, is_one_marked, is_orderly, record_agrees,
+}
 import ./alarm { Alarm }
 import ./forecast { Forecast }
 import ./record { Record }
@@ -142,12 +145,24 @@ pub fn Crate.places_left(self, truck: Truck) -> u32 {
 pub fn Crate.cutoff(self, truck: Truck) -> Grams? {
   places_left = @places_left(truck)
   if @record.run == 1 { return @forecast.cutoff(truck, places_left) }
-  if places_left == 0 { none } else { @record.waitlist.cutoff() else truck.min_weight }
+  if places_left == 0 { none } else { @record.cutoff() else truck.min_weight }
 }
 
-// Returns the exit that this event confirmed, if it did.
-pub fn Crate.handle(edit self, now: Duration, event: Event, plan: Plan) -> Exit? {
-  proved require plan.tuning.is_valid()
+// Returns the exit that this event confirmed, if it did. This and its steps are `inline` for the
+// sake of `Director.handle`'s proof, whose search runs out before it opens them all. `weigh` and
+// `count` are left out, since that proof is shorter with their claims.
+pub inline fn Crate.handle(edit self, now: Duration, event: Event, plan: Plan) -> Exit? {
+  proved require plan.tuning.is_valid() and record_agrees(self, plan) and is_orderly(self)
+  claim record_agrees(self, plan)
+  claim @record.run == old @record.run and @record.tags() == (old @record).tags()
+  claim if result is some(exit) {
+    @record.adds_exit(old @record, exit.verdict) and @record.keeps_sales_of(old @record)
+  } else {
+    identical(@record, old @record)
+  }
+
+  claim @cutoff(plan.truck) == old @cutoff(plan.truck)
+    or (result is some(exit) and not is_one_marked(exit.verdict, exit.head, plan.roll))
 
   // A reply counts only if an alarm has been shown, so a bumped button can't lose track of a lamb.
   was_alarmed = @alarm(plan.tuning) is not none
@@ -188,7 +203,7 @@ fn Crate.timing_fault(self, now: Duration, tuning: Tuning) -> Alarm? {
 // loaded.
 fn Crate.is_open_and_empty(self) -> Bool { @phase is :admitting and @scale.load is :empty }
 
-fn Crate.note_weight(edit self, weight: Grams, tuning: Tuning) {
+inline fn Crate.note_weight(edit self, weight: Grams, tuning: Tuning) {
   @scale.add(@now, weight, tuning)
   if @is_open_and_empty() { @heard = :nothing }
   if not @is_selling() { return }
@@ -200,7 +215,7 @@ fn Crate.note_weight(edit self, weight: Grams, tuning: Tuning) {
   }
 }
 
-fn Crate.hear(edit self, read: TagRead, tuning: Tuning) {
+inline fn Crate.hear(edit self, read: TagRead, tuning: Tuning) {
   if @is_open_and_empty() { return }
 
   // A released animal's own tag fades as it walks away.
@@ -215,7 +230,7 @@ fn Crate.hear(edit self, read: TagRead, tuning: Tuning) {
   }
 }
 
-fn Crate.note_switches(edit self, switches: Switches) {
+inline fn Crate.note_switches(edit self, switches: Switches) {
   is_entry_forced = @known.is_entry_shut and not switches.is_entry_shut
   is_exit_forced = @known.is_exit_shut and not switches.is_exit_shut
 
@@ -235,7 +250,7 @@ pub fn Release.expects(self, pen: Pen) -> Bool {
   pen == @verdict.pen and @passes < if pen is :sale { 1 } else { max_head }
 }
 
-fn Crate.note_pass(edit self, pen: Pen) {
+inline fn Crate.note_pass(edit self, pen: Pen) {
   if edit @phase is :releasing(release) | :closing_exit(release) | :halted(_, some(release))
       and release.expects(pen) {
     release.passes += 1
@@ -247,14 +262,14 @@ fn Crate.note_pass(edit self, pen: Pen) {
   }
 }
 
-fn Crate.report_stray(edit self) {
+inline fn Crate.report_stray(edit self) {
   @strays = Size.of(@strays + 1) else panic("fewer than 2^56 animals pass through a crate")
   @halt(:stray_in_sale_pen)
 }
 
 // Moves on to the next phase, if this one is over.
-fn Crate.advance(edit self, plan: Plan) -> Exit? {
-  proved require plan.tuning.is_valid()
+inline fn Crate.advance(edit self, plan: Plan) -> Exit? {
+  proved require plan.tuning.is_valid() and record_agrees(self, plan) and is_orderly(self)
 
   is_enclosed = @is_enclosed()
   is_empty = @scale.is_empty(plan.tuning)
@@ -282,7 +297,9 @@ fn Crate.advance(edit self, plan: Plan) -> Exit? {
 }
 
 fn Crate.weigh(edit self, number: u8, plan: Plan) {
-  proved require plan.tuning.is_valid()
+  proved require plan.tuning.is_valid() and record_agrees(self, plan)
+  proved require @phase is :weighing(_) and is_orderly(self)
+  claim record_agrees(self, plan)
 
   weight = @scale.steady_weight(plan.tuning)
   is_out_of_time = @now - @phase_began >= plan.tuning.weigh_time
@@ -305,15 +322,18 @@ fn Crate.weigh(edit self, number: u8, plan: Plan) {
   @open_exit(verdict, number)
 }
 
-fn Crate.begin(edit self, phase: Phase) { (@phase, @phase_began) = (phase, @now) }
+inline fn Crate.begin(edit self, phase: Phase) { (@phase, @phase_began) = (phase, @now) }
 
-fn Crate.halt(edit self, alarm: Alarm) {
+inline fn Crate.halt(edit self, alarm: Alarm) {
   shown = if @phase is :halted(earlier, _) { earlier.or_worse(alarm) } else { alarm }
   @begin(:halted(shown, @release()))
 }
 
 // Starts again on the shepherd's word, and counts the release that they confirmed, if any.
-fn Crate.restart(edit self, confirmed: Release?, plan: Plan) -> Exit? {
+inline fn Crate.restart(edit self, confirmed: Release?, plan: Plan) -> Exit? {
+  proved require follows_roll(@record, plan.roll) and holds_places(self, plan.truck)
+  proved require confirmed is not some(release) or can_be_noted(release.verdict, @record, plan.roll)
+
   // The shepherd may have moved animals about, so the scale has to show its load afresh.
   @scale = Scale.new(@now)
   @strays = 0
@@ -323,28 +343,49 @@ fn Crate.restart(edit self, confirmed: Release?, plan: Plan) -> Exit? {
   @count(release, max(release.passes, 1), plan)
 }
 
-fn Crate.open_entry(edit self) {
+inline fn Crate.open_entry(edit self) {
   @known.is_entry_shut = false
   @heard = :nothing
   @begin(:admitting)
 }
 
-fn Crate.close_entry(edit self) {
+inline fn Crate.close_entry(edit self) {
   @scale.start_animal()
   @begin(:closing_entry)
 }
 
-fn Crate.start_weighing(edit self, number: u8) {
+inline fn Crate.start_weighing(edit self, number: u8) {
   @scale.start_weighing()
   @begin(:weighing(number))
 }
 
-fn Crate.open_exit(edit self, verdict: Verdict, weighings: u8) {
+inline fn Crate.open_exit(edit self, verdict: Verdict, weighings: u8) {
   @known.is_exit_shut = false
   @begin(:releasing(Release { verdict, weighings }))
 }
 
 fn Crate.count(edit self, release: Release, head: u8, plan: Plan) -> Exit {
+  proved require follows_roll(@record, plan.roll)
+    and can_be_noted(release.verdict, @record, plan.roll)
+  proved require holds_places(self, plan.truck)
+  claim if is_one_marked(release.verdict, head, plan.roll) {
+    @cutoff(plan.truck) == old @cutoff(plan.truck)
+  }
+
+  claim result == Exit { verdict: release.verdict, weighings: release.weighings, head }
+  claim identical(self, Crate {
+    ..old self,
+    phase: :securing,
+    phase_began: @now,
+    counts: @counts,
+    record: @record,
+    forecast: @forecast,
+  })
+
+  claim follows_roll(@record, plan.roll) and @record.keeps_sales_of(old @record)
+  claim @record.sales() == (old @record).sales() + Int(release.verdict.pen is :sale)
+  claim if release.verdict is Verdict { pen: :sale, tag: some(tag), .. } { @record.is_sold(tag) }
+
   @counts.add(release.verdict.pen, head)
   @record.note(release.verdict, @places_left(plan.truck))
   if @record.run == 1 { @forecast.learn(release.verdict, head, plan.roll) }

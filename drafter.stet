@@ -4,7 +4,8 @@
 must only panic explicitly
 
 import ./agreement {
-  agrees_with_witness, could_sell, emptying_agrees, outside_agrees, overload_agrees, run_agrees,
+  answer_agrees, could_sell, emptying_agrees, gates_agree, load_agrees, outside_agrees,
+  overload_agrees, passes_agree, record_agrees, run_agrees, tags_agree,
 }
 import ./alarm { Alarm }
 import ./crate { Counts, Crate, Event, Exit, Gates, Plan }
@@ -38,7 +39,12 @@ pub data Answer {
 // Sorts one mob for one truck, in one or more runs.
 pub type Director { plan: Plan, crate: Crate, witness: ProofOnly<Witness> }
   claim @plan.tuning.is_valid()
-  claim agrees_with_witness(@crate, @witness, @plan.tuning)
+  claim answer_agrees(@crate, @witness, @plan.tuning)
+  claim gates_agree(@crate, @witness)
+  claim load_agrees(@crate, @witness, @plan.tuning)
+  claim passes_agree(@crate, @witness)
+  claim tags_agree(@crate, @witness, @plan.tuning)
+  claim record_agrees(@crate, @plan)
   claim if could_sell(@crate) {
     overload_agrees(@crate.scale, @witness.readings, @plan.tuning)
   }
@@ -63,6 +69,9 @@ pub type Director { plan: Plan, crate: Crate, witness: ProofOnly<Witness> }
     @crate.forecast.expected == @witness.lambs_expected()
       and @crate.forecast.seen == @witness.lambs_counted
   }
+
+  // **Record.** It has the roll's tags, in order.
+  claim @crate.record.tags() == @witness.roll.map(animal => animal.tag)
 
   // **Marks.** Only an animal that the roll has for sale is sent to the sale pen, and only once.
   claim if @crate.release() is some(release) and release.verdict.pen is :sale {
@@ -177,6 +186,13 @@ export fn Director.new(roll: [Animal], truck: Truck, tuning: Tuning, now: Durati
     }
   }
 
+  // **Record.** Sorting starts in run 1, with no exits and nobody waiting.
+  claim if succeeds {
+    result.crate.record.run == 1
+      and result.crate.record.given_up.is_empty()
+      and every animal in roll { result.entry(animal.tag) == Entry { tag: animal.tag } }
+  }
+
   if not truck.is_valid() { fail :bad_truck }
   if not tuning.is_valid() { fail :bad_tuning }
   by_tag = Roll.new(roll) catch duplicate { fail BadPlan.duplicate_tag(duplicate.tag) }
@@ -228,7 +244,7 @@ export fn Director.handle(edit self, now: Duration, event: Event) -> Answer {
         == (animal.mark is :for_sale
           and @plan.truck.min_weight <= weight <= @plan.truck.max_weight
           and old @cutoff() is some(lightest)
-          and ((old @entry(tag))?.waiting_weight() else weight) >= lightest)
+          and (@crate.record.waiting_weight(tag) else weight) >= lightest)
   }
 
   // **Cutoff.** It moves only when an animal that could have been for sale is counted.
@@ -305,10 +321,6 @@ export fn Director.handle(edit self, now: Duration, event: Event) -> Answer {
   }
 
   // **Marks.** Each sale is of one animal, whose tag is remembered.
-  claim every tag: Tag {
-    if (old @crate).record.is_sold(tag) { @crate.record.is_sold(tag) }
-  }
-
   claim if result.exit is some(exit) and exit.verdict.pen is :sale {
     exit.head == 1 and exit.verdict.tag is some(tag) and @crate.record.is_sold(tag)
   }
@@ -317,6 +329,30 @@ export fn Director.handle(edit self, now: Duration, event: Event) -> Answer {
   claim if result.exit is some(exit) and exit.verdict.pen is :sale {
     (@witness.heard_only(exit.verdict.tag, @plan.tuning) and not @witness.saw_two(@plan.tuning))
       or (event is :confirm_exit and (old @witness).warns_of_sale_pen())
+  }
+
+  // **Record.** A counted exit replaces the entry of the tag that it names, and changes no other.
+  claim @crate.record.run == old @crate.record.run
+  claim if result.exit is some(exit) {
+    @crate.record.adds_exit(old @crate.record, exit.verdict)
+      and @crate.record.keeps_sales_of(old @crate.record)
+  } else {
+    identical(@crate.record, old @crate.record)
+  }
+
+  // **Later runs.** A waiting lamb goes to the sale pen or the paddock only near its recorded
+  // weight.
+  claim if not was_pending
+      and @pending() is some(verdict)
+      and verdict.pen is not :check
+      and @crate.record.waiting_weight(verdict.tag) is some(recorded) {
+    verdict.weight is some(weight)
+      and (Int(weight) - recorded).abs() <= @plan.tuning.max_weight_change
+  }
+
+  // After each sale, there's still a place for every waiting lamb that's heavier.
+  claim if @crate.record.run > 1 and result.exit is some(exit) and exit.verdict.pen is :sale {
+    (old @crate.record).heavier_than(exit.verdict) <= @plan.truck.places - @counts().sale
   }
 
   exit = @crate.handle(now, event, @plan)
@@ -334,6 +370,31 @@ export fn Director.handle(edit self, now: Duration, event: Event) -> Answer {
 // Begins the next run, and returns its number. `places` is the truck's places in all, including
 // those that are filled. The gates and any alarm stay as they are.
 export fn Director.begin_run(edit self, places: u32) -> Size fails Refusal {
+  claim fails == (old @pending() is not none or places < old @counts().sale)
+  claim if fails { identical(self, old self) }
+
+  // Only the places, the run's number and who is waiting change.
+  claim if succeeds {
+    result == old @crate.record.run + 1
+      and result == @crate.record.run
+      and identical(@plan, Plan { ..old @plan, truck: Truck { ..old @plan.truck, places } })
+      and identical(@witness, Witness { ..old @witness, truck: @plan.truck })
+      and identical(@crate, Crate { ..old @crate, record: @crate.record })
+      and identical(@crate.record.given_up, old @crate.record.given_up)
+  }
+
+  // **Later runs.** Every lamb that was turned away waits, unless it was given up on.
+  claim if succeeds {
+    every tag: Tag {
+      @entry(tag) == (old self).entry(tag).map(entry => Entry {
+        ..entry,
+        is_waiting: entry.was_turned_away() and not @crate.record.given_up.has(tag),
+      })
+    }
+  }
+
+  claim @crate.record.keeps_sales_of(old @crate.record)
+
   if @pending() is not none { fail :exit_pending }
   if places < @counts().sale { fail :too_few_places }
 
@@ -345,6 +406,24 @@ export fn Director.begin_run(edit self, places: u32) -> Size fails Refusal {
 
 // Stops waiting for this lamb, in this run and later ones, until it's turned away again.
 export fn Director.give_up(edit self, tag: Tag) fails Refusal {
+  claim succeeds == (old @pending() is none and (old self).entry(tag)?.is_waiting == true)
+  claim if fails { identical(self, old self) }
+
+  // **Later runs.** That lamb stops waiting, and nothing else changes.
+  claim identical(@plan, old @plan) and identical(@witness, old @witness)
+  claim identical(@crate, Crate { ..old @crate, record: @crate.record })
+  claim @crate.record.run == old @crate.record.run
+  claim if succeeds {
+    every other: Tag {
+      @crate.record.given_up.has(other)
+          == ((old self).crate.record.given_up.has(other) or other == tag)
+        and @entry(other) == (old self).entry(other)
+          .map(entry => Entry { ..entry, is_waiting: entry.is_waiting and other != tag })
+    }
+  }
+
+  claim @crate.record.keeps_sales_of(old @crate.record)
+
   if @pending() is not none { fail :exit_pending }
   if not @crate.record.give_up(tag) { fail :not_waiting }
 }
@@ -356,12 +435,25 @@ export fn Director.pending(self) -> Verdict? { @crate.release()?.verdict }
 export fn Director.counts(self) -> Counts { @crate.counts }
 
 // Returns what became of this animal, or none if it isn't on the roll.
-export fn Director.entry(self, tag: Tag) -> Entry? { @crate.record.entries.get(tag) }
+export fn Director.entry(self, tag: Tag) -> Entry? {
+  claim (result is not none) == @witness.roll.any(animal => animal.tag == tag)
+
+  @crate.record.entries.get(tag)
+}
 
 // Returns every animal's entry, in the roll's order.
-export fn Director.entries(self) -> List<Entry> { @crate.record.entries.values() }
+export fn Director.entries(self) -> List<Entry> {
+  claim result.map(entry => entry.tag) == @witness.roll.map(animal => animal.tag)
+  claim every entry in result { @entry(entry.tag) == entry }
 
-// Returns the lightest weight that would be sold now, or none if the truck is full.
+  // **Record.** It shows as many lambs sold as were counted.
+  claim result.count(entry => entry.is_sold()) == @counts().sale
+
+  @crate.record.entries.values()
+}
+
+// Returns the lightest weight that would be sold now, or none if the truck is full. For a waiting
+// lamb, that's its recorded weight.
 export fn Director.cutoff(self) -> Grams? {
   claim (result is none) == (@counts().sale == @plan.truck.places)
 
@@ -371,6 +463,15 @@ export fn Director.cutoff(self) -> Grams? {
       and places_left > 0
       and @witness.lambs_expected() - @witness.lambs_counted <= places_left {
     result == @plan.truck.min_weight
+  }
+
+  // **Later runs.** It's the nth heaviest waiting weight, or the bottom one if fewer are waiting.
+  claim if @crate.record.run > 1 and result is some(cutoff) {
+    if @crate.record.waiting() < places_left {
+      cutoff == @plan.truck.min_weight
+    } else {
+      @crate.record.is_nth_heaviest(cutoff, places_left)
+    }
   }
 
   @crate.cutoff(@plan.truck)

@@ -31,7 +31,7 @@ fn Entry.turned_away_at(self) -> Grams? {
   if verdict.reason is :below_cutoff | :truck_full { verdict.weight } else { none }
 }
 
-pub fn Entry.waiting_weight(self) -> Grams? {
+fn Entry.waiting_weight(self) -> Grams? {
   if @is_waiting { @turned_away_at() } else { none }
 }
 
@@ -57,26 +57,83 @@ pub type Record {
   pub readonly waitlist: Waitlist = Waitlist.new(),
 }
   claim @run >= 1
-  claim every tag, entry in @entries {
-    entry.tag == tag
-      and (entry.latest is not some(latest) or latest.verdict.is_coherent())
-      and (not entry.is_waiting
-        or (entry.was_turned_away() and not @given_up.has(tag) and @run > 1))
-  }
+  claim are_coherent(@entries, @given_up, @run)
   claim lists_the_waiting(@waitlist, @entries)
 
-spec fn lists_the_waiting(waitlist: Waitlist, entries: Map<Tag, Entry>) -> Bool {
-  (every lamb: Lamb {
-    waitlist.has(lamb) == (entries.get(lamb.1)?.waiting_weight() == lamb.0)
-  })
-    and every weight: Int {
-      waitlist.count_from(weight) == waiting_from(entries.values(), weight)
-    }
+spec fn are_coherent(entries: Map<Tag, Entry>, given_up: Set<Tag>, run: Int) -> Bool {
+  opaque
+  every tag, entry in entries {
+    entry.tag == tag
+      and (entry.latest is not some(latest) or latest.verdict.is_coherent())
+      and (not entry.is_waiting or (entry.was_turned_away() and not given_up.has(tag) and run > 1))
+  }
 }
 
-pub spec fn Record.sales(self) -> Int { @entries.values().count(entry => entry.is_sold()) }
+spec fn lists_the_waiting(waitlist: Waitlist, entries: Map<Tag, Entry>) -> Bool {
+  opaque
+  has_each = every lamb: Lamb {
+    waitlist.has(lamb) == (entries.get(lamb.1)?.waiting_weight() == lamb.0)
+  }
 
-pub spec fn Record.tags(self) -> [Tag] { @entries.values().map(entry => entry.tag) }
+  has_each and every weight: Int {
+    waitlist.count_from(weight) == waiting_from(entries.values(), weight)
+  }
+}
+
+pub spec fn Record.sales(self) -> Int {
+  opaque
+  @entries.values().count(entry => entry.is_sold())
+}
+
+pub spec fn Record.tags(self) -> [Tag] {
+  opaque
+  @entries.values().map(entry => entry.tag)
+}
+
+pub spec fn Record.waiting(self) -> Int {
+  opaque
+  @entries.values().count(entry => entry.is_waiting)
+}
+
+pub spec fn Record.is_nth_heaviest(self, weight: Int, n: Int) -> Bool {
+  opaque
+  waiting_from(@entries.values(), weight + 1) < n <= waiting_from(@entries.values(), weight)
+}
+
+// Whether this is `before`, but for the entry of the tag that this verdict names.
+pub spec fn Record.adds_exit(self, before: Record, verdict: Verdict) -> Bool {
+  opaque
+  every tag: Tag {
+    if verdict.tag == tag and before.entries.has(tag) {
+      @entries.get(tag) == Entry { tag, latest: Outcome { verdict, run: before.run } }
+        and not @given_up.has(tag)
+    } else {
+      @entries.get(tag) == before.entries.get(tag)
+        and @given_up.has(tag) == before.given_up.has(tag)
+    }
+  }
+}
+
+// Whether every entry that was sold in `before` is unchanged.
+pub spec fn Record.keeps_sales_of(self, before: Record) -> Bool {
+  opaque
+  every tag, entry in before.entries {
+    if entry.is_sold() { @entries.get(tag) == entry }
+  }
+}
+
+// Returns how many waiting lambs are heavier than the one that got this verdict. That goes by its
+// recorded weight if it's waiting too.
+pub spec fn Record.heavier_than(self, verdict: Verdict) -> Int {
+  opaque
+  own = if verdict.tag is some(tag) and @entries.get(tag) is some(entry) and entry.is_waiting {
+    entry.latest?.verdict.weight
+  } else {
+    verdict.weight
+  }
+
+  waiting_from(@entries.values(), (own else 0) + 1)
+}
 
 pub fn Record.new(roll: [Animal]) -> Record {
   proved require not has_duplicate(roll)
@@ -95,22 +152,32 @@ pub fn Record.is_sold(self, tag: Tag) -> Bool {
 }
 
 // Returns the lamb's recorded weight, or none if it isn't waiting.
-pub fn Record.waiting_weight(self, tag: Tag?) -> Grams? { @entries.get(try tag)?.waiting_weight() }
+pub fn Record.waiting_weight(self, tag: Tag?) -> Grams? {
+  claim result
+    == if tag is some(named) and @entries.get(named) is some(entry) and entry.is_waiting {
+      entry.latest?.verdict.weight
+    } else {
+      none
+    }
+
+  @entries.get(try tag)?.waiting_weight()
+}
+
+// Returns the recorded weight of the lamb that would take the last place, or none if no lamb would.
+pub fn Record.cutoff(self) -> Grams? {
+  claim (result is none) == (@waitlist.places == 0 or @waiting() < @waitlist.places)
+  claim if result is some(weight) { @is_nth_heaviest(weight, @waitlist.places) }
+
+  prove @waiting() == waiting_from(@entries.values(), Grams.min_value())
+  prove @waiting() == @waitlist.count_from(Grams.min_value())
+  @waitlist.cutoff()
+}
 
 // Takes account of a counted exit, after which the truck has this many places left.
 pub fn Record.note(edit self, verdict: Verdict, places_left: u32) {
   proved require verdict.is_coherent()
   claim @run == old @run and @waitlist.places == places_left and @tags() == (old self).tags()
-  claim every tag: Tag {
-    if verdict.tag == tag and (old @entries).has(tag) {
-      @entries.get(tag) == Entry { tag, latest: Outcome { verdict, run: @run } }
-        and not @given_up.has(tag)
-    } else {
-      @entries.get(tag) == (old @entries).get(tag)
-        and @given_up.has(tag) == (old @given_up).has(tag)
-    }
-  }
-
+  claim @adds_exit(old self, verdict)
   claim @sales()
     == (old self).sales()
       + if verdict.tag is some(tag) and (old @entries).has(tag) {

@@ -62,6 +62,7 @@ pub fn judge(
   tuning: Tuning,
 ) -> Verdict {
   proved require tuning.is_valid()
+  claim result.is_coherent()
   claim result.tag == evidence.heard.identity() and result.weight == evidence.weight
 
   // A lamb is sold exactly when everything about it is in order.

@@ -24,6 +24,7 @@ pub type Waitlist {
   claim @held.size == @places or (@held.size < @places and @spare.size == 0)
 
 spec fn are_split(held: Lambs, spare: Lambs) -> Bool {
+  opaque
   held.is_valid() and spare.is_valid() and every heavy in held.entries() {
     every light in spare.entries() { light.key < heavy.key }
   }
@@ -37,6 +38,7 @@ pub spec fn Waitlist.has(self, lamb: Lamb) -> Bool { @held.has(lamb) or @spare.h
 
 // Returns how many of the lambs weigh at least this.
 pub spec fn Waitlist.count_from(self, weight: Int) -> Int {
+  opaque
   count_from(@held, weight) + count_from(@spare, weight)
 }
 
