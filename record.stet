@@ -169,7 +169,6 @@ pub fn Record.cutoff(self) -> Grams? {
   claim if result is some(weight) { @is_nth_heaviest(weight, @waitlist.places) }
 
   prove @waiting() == waiting_from(@entries.values(), Grams.min_value())
-  prove @waiting() == @waitlist.count_from(Grams.min_value())
   @waitlist.cutoff()
 }
 

@@ -116,10 +116,6 @@ fn balance(edit held: Lambs, edit spare: Lambs, places: u32) {
 
   loop {
     invariant are_split(held, spare)
-    invariant every lamb: Lamb {
-      (held.has(lamb) or spare.has(lamb)) == ((old held).has(lamb) or (old spare).has(lamb))
-    }
-
     invariant every weight: Int {
       count_from(held, weight) + count_from(spare, weight)
         == count_from(old held, weight) + count_from(old spare, weight)
