@@ -1,6 +1,7 @@
 # drafter
 A library for C that works the gates of a weighing crate. It sorts sheep into three pens, and shifts
-the sale cutoff as it goes, to fill a truck with the heaviest suitable lambs.
+the sale cutoff as it goes, to fill a truck with the heaviest suitable lambs. It keeps a record of each
+animal, so it can also weigh the mob first, and pick exactly the heaviest on another run.
 
 | Pen | Who goes there |
 |-|-|
@@ -22,6 +23,8 @@ That sorts 24 simulated lambs for a truck with 6 places, and prints lines like t
    1024  77.6 kg  2 to check    weight_of_two    no places left
 sale 6, paddock 16, check 2
 ```
+`out/yard --weigh-first 24 6` weighs them all and then drafts. It ends by listing the lambs sold,
+their total weight, and the roll's tags that no exit named.
 
 ## Call it from your yard
 Start from [hosts/c/yard.c](hosts/c/yard.c), and put your own hardware behind
@@ -46,10 +49,50 @@ grams, and times in microseconds.
 No reading can stop the program. A value that's no case of its enum, or a time beyond ±2^60, aborts
 it. [NOTES.md](NOTES.md) has the finer rules.
 
+## Read the record
+`drafter_Director_entry` gives one animal's entry, or none if its tag isn't on the roll.
+`drafter_Director_entries` gives them all in the roll's order, in a list that you free with
+`drafter_drop_EntryList`. An entry's `latest` has the verdict and the run of the latest counted exit
+that named that tag. With none, the animal either never came or was never identified, so look for it
+in the check pen. `is_waiting` says whether this run still expects a lamb that an earlier one turned
+away.
+
+## Weigh first, or top up a truck
+Run 1 has to guess the weights that are still to come. In a later run, the places are held for the
+heaviest of the lambs that were turned away, whatever order they come in. To weigh first:
+1. Make the director with 0 places, and run the mob through. Nothing is sold.
+2. Run the check pen through, so that those lambs have recorded weights too.
+3. Call `drafter_Director_begin_run` with the truck's places, and run the paddock through.
+4. If places are left, run the check pen through again.
+
+To top up a truck that any run left short, begin another with the truck's places in all, including
+those that are filled. If a lamb is still waiting once the paddock and the check pen have been
+through, it's missing, and would go on holding a place. So give up on it first:
+```c
+drafter_EntryList entries = drafter_Director_entries(&director);
+for (size_t at = 0; at < entries.size; at++) {
+  if (entries.data[at].is_waiting) drafter_Director_give_up(&director, entries.data[at].tag);
+}
+drafter_drop_EntryList(&entries);
+
+// 190 are on the truck, so this run has 10 places to fill from the paddock.
+drafter_IntOrRefusal run = drafter_Director_begin_run(&director, 200);
+```
+Both calls are refused while an exit is pending, so check each result's `kind`. Go on sending events
+between runs, or the crate halts with `scale_silent`.
+
+**When to run the check pen through:**
+- **Before you begin the run that drafts.** Places are held only for lambs that were weighed and
+  turned away before then. If the truck has places left, first begin a run whose places are just the
+  sale count, so that the check pen is only weighed.
+- **Before you give up on a lamb.** One whose tag wasn't read is in there, and still waiting.
+- **At once, for a heavy lamb that's sent there under its tag while you draft.** It has stopped
+  waiting, so its place goes to a lighter lamb unless it comes back before the truck is full.
+
 ## Allow for missing lambs
 A muster seldom brings in every lamb, and a place that's held for one that never comes stays empty.
-So the cutoff is worked out as if the roll had fewer lambs for sale, by `missing_percent` of them,
-rounded down. That's a whole number from 0 to 100, and 2 by default.
+So run 1's cutoff is worked out as if the roll had fewer lambs for sale, by `missing_percent` of
+them, rounded down. That's a whole number from 0 to 100, and 2 by default. Later runs don't use it.
 
 Set it to the largest share that your musters miss, and err on the high side. Too high a figure
 makes the load a little lighter, but **the truck can still be short if more are missing** than it
@@ -64,12 +107,13 @@ lambs are sold. With 600 lambs on the roll and 200 places, 100 simulated days ga
 | 10 | 0.9% | 0 | 0 | 0 |
 
 ## What's proved
-These hold for every sequence of events, and any tuning that's accepted. The claims are in
-[drafter.stet](drafter.stet), and [witness.stet](witness.stet) defines their terms from the events
-and the answers. A released drafter.h lists them as proved. One from `stet build` doesn't, since a
-build tries no proofs.
+These hold for every sequence of events, new runs and giving up, and any tuning that's accepted. The
+claims are in [drafter.stet](drafter.stet). [witness.stet](witness.stet) defines their terms from the
+events and the answers, and [record.stet](record.stet) those about entries. A released drafter.h lists
+them as proved. One from `stet build` doesn't, since a build tries no proofs.
 - **Marks.** The sale gate is only ordered open for a tag that's for sale on the roll that you gave,
-  and that hasn't been sold already. The roll, the truck and the tuning never change.
+  and that hasn't been sold already. The roll, the truck and the tuning never change, but for the
+  places that a new run is given.
 - **Identity.** For as long as it's ordered open, that tag has been read clearly twice with the
   entry shut, and every other tag since the crate last stood open and empty has been faint. A
   verdict for any pen names a tag only on those terms, and never one that had itself read faintly
@@ -81,15 +125,29 @@ build tries no proofs.
   `confirm_exit`, after such an alarm, can then count the sale.
 - **Weights.** A verdict's weight is within half of `steady_band`, rounded up, of the scale's latest
   readings. There were at least three of those, over `settle_time`, with both gates shut.
-- **Cutoff.** A lamb that's sold is within the buyer's limits, within `max_weight_change` of any last
-  weight, and no lighter than what `drafter_Director_cutoff` gave just before its release. An animal
-  goes to the paddock only if it's marked, outside those limits or below that cutoff, or the truck is
-  full. The cutoff moves only when an exit is counted, and not for one animal that was identified as
-  marked.
-- **Missing lambs.** The lambs that are still expected are those for sale on the roll, less
-  `missing_percent` of them, less every animal counted that wasn't identified as marked. While a
-  place is left and there's room for all of those, the cutoff is the buyer's bottom weight. The other
-  rules here hold at every `missing_percent`.
+- **Cutoff.** A lamb that's sold is within the buyer's limits, within `max_weight_change` of any
+  last weight, and no lighter than what `drafter_Director_cutoff` gave just before its release. An
+  animal goes to the paddock only if it's marked, outside those limits or below that cutoff, or the
+  truck is full. A waiting lamb is held to the cutoff by its recorded weight, and goes to either pen
+  only within `max_weight_change` of that. An event moves the cutoff only when an exit is counted,
+  and not for one animal that was identified as marked.
+- **Record.** It has the roll's tags in order, and each starts with no exit. A counted exit becomes
+  the entry of the roll tag that it names, with the run's number, and nothing else changes a
+  verdict. So it shows as sold exactly the lambs that were counted into the sale pen. They're as
+  many as the sale count, and a sold entry never changes.
+- **Waiting lambs.** As a run begins, they're exactly those whose entries say `below_cutoff` or
+  `truck_full`, less any that were given up on since that exit. A lamb stops waiting just when an
+  exit names it or it's given up on. A run is refused just when an exit is pending or the places are
+  fewer than the sale count, and giving up just when an exit is pending or that tag isn't waiting. A
+  refusal changes nothing, and neither call touches the counts, the gates or an alarm.
+- **Later runs.** With n places left, the cutoff is the nth heaviest recorded weight of the waiting
+  lambs, or the buyer's bottom weight if fewer are waiting. After each sale, a place is left for
+  every waiting lamb that's heavier than the one sold. That goes by a waiting lamb's recorded
+  weight, and any other's new one.
+- **Missing lambs.** In run 1, the lambs that are still expected are those for sale on the roll,
+  less `missing_percent` of them, less every animal counted that wasn't identified as marked. While
+  a place is left and there's room for all of those, the cutoff is the buyer's bottom weight. The
+  other rules here hold at every `missing_percent`.
 - **Interlock.** The entry or the exit is ordered open only while the other's latest switch report
   says that it's shut, with no order to open it then or since.
 - **Empty crate.** A shut entry is ordered open only once the scale has read empty for `clear_time`.
@@ -118,15 +176,16 @@ source, and not the C that calls it.
 
 **Only tested:** that animals keep moving or else an alarm is raised, that a steady weight is found
 when there is one, that a jolt isn't taken for a pair, reweighing, each verdict's reason, when the
-other alarms are raised, which tunings and trucks are valid, the C caller, that `missing_percent` acts
-just as a shorter roll would, and how good the cutoff is. On mobs of 400 to 600 in random order, with
-none missing, the tests' trucks of 40 to 250 places are all full. They're within 2% of the best load
-in hindsight at the default `missing_percent`, and within 1.5% at 0. The default also fills them with
-up to 2% of 600 missing. A truck with only a few places can be further off, and NOTES.md says what a
-sorted mob costs.
+other alarms are raised, which tunings and trucks are valid, the C caller, the reason that a refusal
+gives, that weighing first gives exactly the best load when the weights don't change, that
+`missing_percent` acts just as a shorter roll would, and how good run 1's cutoff is. On mobs of 400
+to 600 in random order, with none missing, the tests' trucks of 40 to 250 places are all full.
+They're within 2% of the best load in hindsight at the default `missing_percent`, and within 1.5%
+at 0. The default also fills them with up to 2% of 600 missing. A truck with only a few places can be
+further off, and NOTES.md says what a sorted mob costs.
 
 **Checked at run time:** that the enums and times from C are in range, and that fewer than 2^56
-animals are counted.
+animals are counted, or runs begun.
 
 **What the sensors can hide:** the proofs are about orders and events, and not about sheep. A gate
 takes time to shut, so an animal can still get out after an alarm. A second lamb gets past if its
