@@ -1,7 +1,10 @@
 # Notes
 
 ## Open questions
-None.
+- **Should there be a way to take a lamb back off the truck?** The ticket on marks lets any roll
+  animal be marked keep or withhold. For a lamb that's sold, or released for sale and not yet
+  counted, that would break rules 1, 10 and 12, so those two changes are refused. A pending sale can
+  be canceled and the lamb then marked, but nothing undoes one that has been counted.
 
 ## Rules that always hold
 1. An animal marked to keep or withhold never goes to the sale pen.
@@ -21,6 +24,9 @@ None.
 11. In a later run, no lamb is sold by taking a place that a heavier waiting lamb needs.
 12. However many runs are begun, no marked, doubtful or unsuitable animal is sold, and the truck is
     never oversold.
+13. Changing marks before any animal has come gives just the same day as a roll that had those marks
+    from the start.
+14. Changing one animal's mark changes no other animal's entry, and no pen's count.
 
 ## Other rules
 The owner has settled these:
@@ -46,12 +52,13 @@ The owner has settled these:
 - **The counts are of exits,** so an animal that's run through again is counted again. Within run 1,
   the cutoff also takes it for a new lamb.
 - **An entry** in the record has the verdict and the run of the latest counted exit that named its
-  tag. A canceled exit, or one with no tag, changes no entry.
+  tag, and the animal's present mark. A canceled exit, or one with no tag, changes no entry.
 - **The next run** is given the truck's places in all. It's refused while an exit is pending, or with
   fewer places than the sale count. The counts, the record, the gates and any alarm carry on.
-- **The waiting lambs** are those whose entries say `below_cutoff` or `truck_full` as a run begins.
-  One stops waiting when an exit that names it is counted, into any pen. If it's turned away again,
-  it waits from the next run.
+- **The waiting lambs** are those that are for sale, and whose entries say `below_cutoff` or
+  `truck_full`, as a run begins. One stops waiting when an exit that names it is counted, into any
+  pen, or it's marked keep or withhold. If it's turned away again, or marked for sale again, it waits
+  from the next run.
 - **The cutoff after run 1,** with n places left, is the nth heaviest recorded weight among the
   waiting lambs, or the buyer's bottom weight if fewer are waiting.
 - **A waiting lamb is held to the cutoff by its recorded weight,** since lambs empty out in the yards.
@@ -59,9 +66,17 @@ The owner has settled these:
   `max_weight_change` from the recorded one. Any other animal is held to the cutoff by its new weight.
 - **A lamb that's given up on** keeps its verdict, and doesn't wait in any run until it has been
   turned away again. Giving up is refused while an exit is pending, or if that tag isn't waiting.
+- **A new mark** counts from then on, in this run and later ones, even for an animal that's being
+  weighed. A tag that isn't on the roll is refused. Setting the mark that an animal already has is
+  accepted, and changes nothing.
+- **The number of lambs for sale,** which run 1's cutoff depends on, follows a new mark only if no
+  exit has named that animal yet. `missing_percent` is then taken off the new number.
 
 The rest:
-- The roll lists just the mob in the race, and can't change while it's sorted.
+- The roll lists just the mob in the race. Only its marks can change while it's sorted.
+- An animal that has been released to the paddock or the check pen can be given any mark, and keeps
+  its verdict. Run 1's cutoff goes by the mark that it has when its exit is counted.
+- A lamb that was given up on stays so, however its mark changes.
 - Run 1's cutoff is worked out as if the roll had fewer lambs for sale, by `missing_percent` of them,
   rounded down. Any that come after that many are sold if they're suitable and a place is left.
 - While the places are few and hardly any lambs have been seen, run 1's cutoff is the buyer's top
