@@ -190,7 +190,9 @@ export fn Director.new(roll: [Animal], truck: Truck, tuning: Tuning, now: Durati
   claim if succeeds {
     result.crate.record.run == 1
       and result.crate.record.given_up.is_empty()
-      and every animal in roll { result.entry(animal.tag) == Entry { tag: animal.tag } }
+      and every animal in roll {
+        result.entry(animal.tag) == Entry { tag: animal.tag, mark: animal.mark }
+      }
   }
 
   if not truck.is_valid() { fail :bad_truck }

@@ -2,7 +2,7 @@
 
 must only panic explicitly
 
-import ./roll { Animal, has_duplicate }
+import ./roll { Animal, Mark, has_duplicate }
 import ./tags { Tag }
 import ./tuning { Grams }
 import ./verdict { Verdict }
@@ -17,6 +17,8 @@ pub data Entry {
   latest: Outcome? = none,
   // Whether an earlier run turned it away for want of a place, and this run still expects it.
   is_waiting: Bool = false,
+  // Its present mark, which may not be the one that the verdict went by.
+  mark: Mark,
 }
 
 pub fn Entry.is_sold(self) -> Bool {
@@ -104,8 +106,9 @@ pub spec fn Record.is_nth_heaviest(self, weight: Int, n: Int) -> Bool {
 pub spec fn Record.adds_exit(self, before: Record, verdict: Verdict) -> Bool {
   opaque
   every tag: Tag {
-    if verdict.tag == tag and before.entries.has(tag) {
-      @entries.get(tag) == Entry { tag, latest: Outcome { verdict, run: before.run } }
+    if verdict.tag == tag and before.entries.get(tag) is some(entry) {
+      @entries.get(tag)
+          == Entry { tag, latest: Outcome { verdict, run: before.run }, mark: entry.mark }
         and not @given_up.has(tag)
     } else {
       @entries.get(tag) == before.entries.get(tag)
@@ -140,11 +143,16 @@ pub fn Record.new(roll: [Animal]) -> Record {
   claim result.run == 1 and result.given_up.is_empty() and result.sales() == 0
   claim result.tags() == roll.map(animal => animal.tag)
   claim every tag: Tag {
-    result.entries.get(tag)
-      == if roll.any(animal => animal.tag == tag) { some(Entry { tag }) } else { none }
+    result.entries.has(tag) == roll.any(animal => animal.tag == tag)
   }
 
-  Record { entries: Map.of(roll, animal => (animal.tag, Entry { tag: animal.tag })) }
+  claim every animal in roll {
+    result.entries.get(animal.tag) == Entry { tag: animal.tag, mark: animal.mark }
+  }
+
+  Record {
+    entries: Map.of(roll, animal => (animal.tag, Entry { tag: animal.tag, mark: animal.mark })),
+  }
 }
 
 pub fn Record.is_sold(self, tag: Tag) -> Bool {
@@ -193,7 +201,7 @@ pub fn Record.note(edit self, verdict: Verdict, places_left: u32) {
   tag = verdict.tag else return
   edit entry = @entries.get(tag) else return
   if entry.waiting_weight() is some(weight) { @waitlist.remove((weight, tag)) }
-  entry = Entry { tag, latest: Outcome { verdict, run: @run } }
+  entry = Entry { tag, latest: Outcome { verdict, run: @run }, mark: entry.mark }
   @given_up.swap_remove(tag)
 }
 

@@ -56,6 +56,7 @@ fn Model.entries(self) -> List<Entry> {
     tag: row.animal.tag,
     latest: row.latest,
     is_waiting: row.waiting is not none,
+    mark: row.animal.mark,
   })
 }
 

@@ -2,14 +2,14 @@
 
 import ./bench { Bench, lambs_for_sale }
 import /record { Entry, Outcome }
-import /roll { Animal }
+import /roll { Animal, Mark }
 import /tags { Tag }
 import /tuning { Grams }
 import /verdict { Reason, Verdict }
 
-fn in_run_1(tag: Tag, reason: Reason, weight: Grams?) -> Entry {
+fn in_run_1(tag: Tag, reason: Reason, weight: Grams?, mark: Mark = :for_sale) -> Entry {
   verdict = Verdict { pen: reason.pen, reason, tag, weight }
-  Entry { tag, latest: Outcome { verdict, run: 1 } }
+  Entry { tag, latest: Outcome { verdict, run: 1 }, mark }
 }
 
 test "the entries are in the roll's order, whatever order the animals come in" {
@@ -21,14 +21,18 @@ test "the entries are in the roll's order, whatever order the animals come in" {
   var bench = Bench.ready_for(roll, 2)
   expect bench.sort(20, 42_000) == :selected
   expect bench.sort(10, 50_000) == :marked_keep
-  expect bench.director.entries()
-    == [Entry { tag: 30 }, in_run_1(10, :marked_keep, 50_000), in_run_1(20, :selected, 42_000)]
+  expect bench.director.entries() == [
+    Entry { tag: 30, mark: :for_sale },
+    in_run_1(10, :marked_keep, 50_000, :keep),
+    in_run_1(20, :selected, 42_000),
+  ]
 }
 
 test "a tag that isn't on the roll has no entry, even after it has been through" {
   var bench = Bench.ready_for(lambs_for_sale(1), 1)
   expect bench.sort(99, 42_000) == :not_on_roll
-  expect bench.director.entry(99) is none and bench.director.entries() == [Entry { tag: 1 }]
+  expect bench.director.entry(99) is none
+    and bench.director.entries() == [Entry { tag: 1, mark: :for_sale }]
 }
 
 test "an entry has the latest exit that named its tag, into any pen" {
@@ -46,12 +50,12 @@ test "an exit is recorded only once it's counted" {
   bench.weigh(1, 42_000)
   if each(false, true) { bench.send(:passed(:sale)) }
   bench.send(:stop)
-  expect bench.director.entry(1) == Entry { tag: 1 }
+  expect bench.director.entry(1) == Entry { tag: 1, mark: :for_sale }
 
   is_confirmed = each(false, true)
   bench.send(if is_confirmed { :confirm_exit } else { :cancel_exit })
   expect bench.director.entry(1)
-    == if is_confirmed { in_run_1(1, :selected, 42_000) } else { Entry { tag: 1 } }
+    == if is_confirmed { in_run_1(1, :selected, 42_000) } else { Entry { tag: 1, mark: :for_sale } }
 }
 
 test "a sold entry stays as it is when its tag turns up again" {

@@ -4,7 +4,7 @@ import random
 import ./bench { Bench, lambs_for_sale }
 import /crate { Counts }
 import /record { Entry, Outcome }
-import /roll { Animal }
+import /roll { Animal, Mark }
 import /tags { Tag }
 import /tuning { Grams }
 import /verdict { Reason, Verdict }
@@ -31,9 +31,9 @@ fn Bench.waiting(self) -> List<Tag> {
   @director.entries().filter(entry => entry.is_waiting).map(entry => entry.tag)
 }
 
-fn entry_of(tag: Tag, reason: Reason, weight: Grams, run: Size) -> Entry {
+fn entry_of(tag: Tag, reason: Reason, weight: Grams, run: Size, mark: Mark = :for_sale) -> Entry {
   verdict = Verdict { pen: reason.pen, reason, tag, weight }
-  Entry { tag, latest: Outcome { verdict, run } }
+  Entry { tag, latest: Outcome { verdict, run }, mark }
 }
 
 test "a run with no places only weighs" {
@@ -44,10 +44,11 @@ test "a run with no places only weighs" {
     entry_of(3, :truck_full, 44_000, 1),
     entry_of(4, :too_light, 33_000, 1),
     entry_of(5, :truck_full, 46_000, 1),
-    entry_of(6, :marked_withhold, 52_000, 1),
-    Entry { tag: 7 },
+    entry_of(6, :marked_withhold, 52_000, 1, :withhold),
+    Entry { tag: 7, mark: :for_sale },
   ]
-  expect bench.director.entry(7) == Entry { tag: 7 } and bench.director.entry(99) is none
+  expect bench.director.entry(7) == Entry { tag: 7, mark: :for_sale }
+    and bench.director.entry(99) is none
 }
 
 test "the next run sells the heaviest" {
@@ -60,8 +61,8 @@ test "the next run sells the heaviest" {
     entry_of(3, :below_cutoff, 44_000, 2),
     entry_of(4, :too_light, 33_000, 2),
     entry_of(5, :selected, 46_000, 2),
-    entry_of(6, :marked_withhold, 52_000, 2),
-    Entry { tag: 7 },
+    entry_of(6, :marked_withhold, 52_000, 2, :withhold),
+    Entry { tag: 7, mark: :for_sale },
   ]
   expect bench.director.counts() == Counts { sale: 2, paddock: 10, check: 0 }
 }
