@@ -11,7 +11,7 @@ import ./alarm { Alarm }
 import ./crate { Counts, Crate, Event, Exit, Gates, Plan }
 import ./forecast { expected_lambs }
 import ./record { Entry, Record }
-import ./roll { Animal, Roll, has_duplicate }
+import ./roll { Animal, Mark, Roll, has_duplicate }
 import ./tags { Tag }
 import ./truck { Truck }
 import ./tuning { Grams, Tuning }
@@ -22,7 +22,7 @@ import ./witness { Witness, reads_empty }
 pub type BadPlan = bad_truck | bad_tuning | duplicate_tag(Tag)
 
 // Why a call was refused. It then changed nothing.
-pub type Refusal = exit_pending | too_few_places | not_waiting
+pub type Refusal = exit_pending | too_few_places | not_waiting | not_on_roll | already_sold
 
 // What to do after an event.
 pub data Answer {
@@ -428,6 +428,20 @@ export fn Director.give_up(edit self, tag: Tag) fails Refusal {
 
   if @pending() is not none { fail :exit_pending }
   if not @crate.record.give_up(tag) { fail :not_waiting }
+}
+
+// Changes this animal's mark from now on, even if it's being weighed. It's too late to keep or
+// withhold a lamb that's sold, or whose exit to the sale pen is pending.
+export fn Director.set_mark(edit self, tag: Tag, mark: Mark) fails Refusal {
+  entry = @entry(tag) else fail :not_on_roll
+  if entry.mark == mark { return }
+  if entry.is_sold() { fail :already_sold }
+  if @pending() is some(verdict) and verdict.pen is :sale and verdict.tag == tag {
+    fail :exit_pending
+  }
+
+  @plan.roll.set_mark(tag, mark)
+  @crate.record.set_mark(tag, mark)
 }
 
 // Returns the exit that has been ordered and not yet confirmed. If there's one during an alarm, ask

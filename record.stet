@@ -227,6 +227,13 @@ pub fn Record.give_up(edit self, tag: Tag) -> Bool {
   true
 }
 
+pub fn Record.set_mark(edit self, tag: Tag, mark: Mark) {
+  proved require @entries.has(tag)
+
+  edit entry = @entries[tag]
+  entry.mark = mark
+}
+
 pub fn Record.begin_run(edit self, places_left: u32) {
   claim @run == old @run + 1 and @waitlist.places == places_left
   claim identical(@given_up, old @given_up)

@@ -52,6 +52,12 @@ pub fn Roll.new(animals: [Animal]) -> Roll fails DuplicateTag {
 
 pub fn Roll.find(self, tag: Tag) -> Animal? { @animals.get(tag) }
 
+pub fn Roll.set_mark(edit self, tag: Tag, mark: Mark) {
+  proved require @find(tag) is not none
+
+  @animals[tag].mark = mark
+}
+
 test "each animal is found by its tag" {
   ewe_lamb = Animal { tag: 1, mark: :keep }
   wether = Animal { tag: 2, mark: :for_sale, last_weight: 40_000 }

@@ -160,6 +160,21 @@ static void a_lamb_waits_from_the_next_run_until_it_is_given_up_on(void) {
   drafter_drop_Director(&director);
 }
 
+static void a_lamb_can_be_withheld_until_it_is_released_for_sale(void) {
+  assert(draft((drafter_Animal){.tag = 7, .mark = drafter_Mark_for_sale}) == drafter_Pen_sale);
+  drafter_NothingOrRefusal marked = drafter_Director_set_mark(&director, 8, drafter_Mark_withhold);
+  assert(marked.kind == drafter_NothingOrRefusal_failed && marked.failed == drafter_Refusal_not_on_roll);
+  marked = drafter_Director_set_mark(&director, 7, drafter_Mark_withhold);
+  assert(marked.kind == drafter_NothingOrRefusal_failed && marked.failed == drafter_Refusal_exit_pending);
+  assert(drafter_Director_entry(&director, 7).value.mark == drafter_Mark_for_sale);
+
+  send((drafter_Event){.kind = drafter_Event_stop});
+  send((drafter_Event){.kind = drafter_Event_cancel_exit});
+  assert(drafter_Director_set_mark(&director, 7, drafter_Mark_withhold).kind == drafter_NothingOrRefusal_ok);
+  assert(drafter_Director_entry(&director, 7).value.mark == drafter_Mark_withhold);
+  drafter_drop_Director(&director);
+}
+
 int main(void) {
   bad_plans_are_refused();
   an_animal_whose_mark_was_left_out_is_kept();
@@ -169,4 +184,5 @@ int main(void) {
   a_sale_that_is_canceled_after_the_beam_leaves_a_stray();
   a_wild_reading_does_not_stop_the_program();
   a_lamb_waits_from_the_next_run_until_it_is_given_up_on();
+  a_lamb_can_be_withheld_until_it_is_released_for_sale();
 }

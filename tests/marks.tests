@@ -1,0 +1,100 @@
+// An animal's mark can change during the day.
+
+import ./bench { Bench, lambs_for_sale }
+import /crate { Counts }
+import /record { Entry, Outcome }
+import /roll { Animal, Mark }
+import /tags { Tag }
+import /tuning { Grams }
+import /verdict { Reason, Verdict }
+
+fn in_run_1(tag: Tag, reason: Reason, weight: Grams, mark: Mark) -> Entry {
+  verdict = Verdict { pen: reason.pen, reason, tag, weight }
+  Entry { tag, latest: Outcome { verdict, run: 1 }, mark }
+}
+
+test "animals are sorted by their new marks" {
+  var roll = lambs_for_sale(3)
+  (roll[1].mark, roll[2].mark) = (:withhold, :keep)
+  var bench = Bench.ready_for(roll, 3)
+  bench.director.set_mark(1, :withhold)
+  bench.director.set_mark(2, :for_sale)
+  bench.director.set_mark(3, :keep)
+  expect bench.director.set_mark(99, each(Mark.all)) fails :not_on_roll
+  expect bench.director.entries() == [
+    Entry { tag: 1, mark: :withhold },
+    Entry { tag: 2, mark: :for_sale },
+    Entry { tag: 3, mark: :keep },
+  ]
+  expect bench.sort_all([45_000, 45_000, 45_000]) == [:marked_withhold, :selected, :marked_keep]
+}
+
+test "a mark can change while its lamb is being weighed, or during a halt" {
+  var bench = Bench.ready_for(lambs_for_sale(1), 1)
+  bench.shut_in(45_000)
+  bench.read_twice(1)
+  bench.hold(45_000, 300ms)
+  bench.director.set_mark(1, :keep)
+  bench.hold(45_000, 400ms)
+  expect bench.gates() == :exit_open(:paddock)
+  bench.leave(:paddock)
+
+  bench.send(:stop)
+  bench.director.set_mark(1, :for_sale)
+  expect bench.director.entry(1) == in_run_1(1, :marked_keep, 45_000, :for_sale)
+  bench.send(:tick)
+  expect bench.alarm() == :stopped
+
+  bench.send(:resume)
+  bench = bench.started()
+  expect bench.sort(1, 45_000) == :selected
+}
+
+test "a lamb that's released for sale can be marked only once its exit is canceled" {
+  var bench = Bench.ready_for(lambs_for_sale(2), 2)
+  mark = each(Mark.keep, Mark.withhold)
+  bench.weigh(1, 45_000)
+  if each(false, true) { bench.send(:passed(:sale)) }
+  for _ in 0..2 {
+    expect bench.director.set_mark(1, mark) fails :exit_pending
+    expect bench.director.entry(1)?.mark == :for_sale
+    bench.director.set_mark(1, :for_sale)
+    bench.send(:stop)
+  }
+
+  bench.send(:cancel_exit)
+  bench.director.set_mark(1, mark)
+  expect bench.director.entry(1) == Entry { tag: 1, mark } and bench.director.counts() == Counts {}
+}
+
+test "another animal can be marked while a sale is pending" {
+  var bench = Bench.ready_for(lambs_for_sale(2), 2)
+  bench.weigh(1, 45_000)
+  bench.director.set_mark(2, :keep)
+  bench.leave(:sale)
+  expect bench.director.entries()
+    == [in_run_1(1, :selected, 45_000, :for_sale), Entry { tag: 2, mark: :keep }]
+}
+
+test "an animal that's released to another pen can be marked, and keeps its verdict" {
+  (was, weight, reason): (Mark, Grams, Reason) = each(
+    (Mark.for_sale, Grams(45_000), Reason.truck_full),
+    (Mark.for_sale, Grams(70_000), Reason.weight_of_two),
+    (Mark.withhold, Grams(45_000), Reason.marked_withhold),
+  )
+  var bench = Bench.ready_for([Animal { tag: 1, mark: was }], 0)
+  mark = each(Mark.all)
+  bench.weigh(1, weight)
+  bench.director.set_mark(1, mark)
+  bench.leave(reason.pen)
+  expect bench.director.entry(1) == in_run_1(1, reason, weight, mark)
+}
+
+test "a lamb that's sold stays for sale" {
+  var bench = Bench.ready_for(lambs_for_sale(1), 1)
+  _ = bench.sort(1, 45_000)
+  if each(false, true) { _ = bench.director.begin_run(2) }
+  expect bench.director.set_mark(1, each(Mark.keep, Mark.withhold)) fails :already_sold
+  bench.director.set_mark(1, :for_sale)
+  expect bench.director.entry(1) == in_run_1(1, :selected, 45_000, :for_sale)
+}
