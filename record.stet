@@ -232,6 +232,10 @@ pub fn Record.set_mark(edit self, tag: Tag, mark: Mark) {
 
   edit entry = @entries[tag]
   entry.mark = mark
+  if mark is not :for_sale and entry.waiting_weight() is some(weight) {
+    entry.is_waiting = false
+    @waitlist.remove((weight, tag))
+  }
 }
 
 pub fn Record.begin_run(edit self, places_left: u32) {
@@ -241,13 +245,14 @@ pub fn Record.begin_run(edit self, places_left: u32) {
   claim every tag: Tag {
     @entries.get(tag) == (old @entries).get(tag).map(entry => Entry {
       ..entry,
-      is_waiting: entry.was_turned_away() and not @given_up.has(tag),
+      is_waiting: entry.mark is :for_sale and entry.was_turned_away() and not @given_up.has(tag),
     })
   }
 
   @run = Size.of(@run + 1) else panic("fewer than 2^56 runs are begun")
   for tag, edit entry in @entries {
-    if not entry.is_waiting and not @given_up.has(tag) and entry.turned_away_at() is some(weight) {
+    if entry.is_waiting or entry.mark is not :for_sale or @given_up.has(tag) { continue }
+    if entry.turned_away_at() is some(weight) {
       entry.is_waiting = true
       @waitlist.add((weight, tag))
     }

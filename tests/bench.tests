@@ -57,6 +57,10 @@ pub fn Bench.alarm(self) -> Alarm? { @answer?.alarm }
 
 pub fn Bench.strays(self) -> Size { @answer?.strays else 0 }
 
+pub fn Bench.waiting(self) -> List<Tag> {
+  @director.entries().filter(entry => entry.is_waiting).map(entry => entry.tag)
+}
+
 pub fn Bench.send(edit self, event: Event) {
   answer = @director.handle(@now, event)
   if answer.exit is some(exit) { @exits.push(exit) }

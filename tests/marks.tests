@@ -98,3 +98,63 @@ test "a lamb that's sold stays for sale" {
   bench.director.set_mark(1, :for_sale)
   expect bench.director.entry(1) == in_run_1(1, :selected, 45_000, :for_sale)
 }
+
+// Weighs four lambs, of which lamb 2 has this mark, and begins run 2 with two places.
+fn drafting(mark: Mark = :for_sale) -> Bench {
+  var roll = lambs_for_sale(4)
+  roll[1].mark = mark
+  var bench = Bench.ready_for(roll, 0)
+  _ = bench.sort_all([40_000, 48_000, 44_000, 46_000])
+  _ = bench.director.begin_run(2)
+  bench
+}
+
+test "a marked lamb stops waiting at once, and waits again from the run after it's for sale" {
+  var bench = drafting()
+  mark = each(Mark.keep, Mark.withhold)
+  expect bench.director.cutoff() == 46_000
+  bench.director.set_mark(2, mark)
+  expect bench.director.entry(2) == in_run_1(2, :truck_full, 48_000, mark)
+  expect bench.waiting() == [1, 3, 4] and bench.director.cutoff() == 44_000
+
+  expect bench.director.begin_run(2) == 3 and bench.director.cutoff() == 44_000
+  bench.director.set_mark(2, :for_sale)
+  expect bench.waiting() == [1, 3, 4] and bench.director.cutoff() == 44_000
+
+  expect bench.director.begin_run(2) == 4
+  expect bench.waiting() == [1, 2, 3, 4] and bench.director.cutoff() == 46_000
+}
+
+test "no place is held for a lamb that was weighed as withheld, but it can take one" {
+  var bench = drafting(:withhold)
+  expect bench.director.cutoff() == 44_000
+  bench.director.set_mark(2, :for_sale)
+  if each(false, true) { _ = bench.director.begin_run(2) }
+  expect bench.waiting() == [1, 3, 4] and bench.director.cutoff() == 44_000
+  expect bench.sort(2, 48_000) == :selected and bench.director.cutoff() == 46_000
+}
+
+test "a waiting lamb that's marked for sale goes on waiting" {
+  var bench = drafting()
+  bench.director.set_mark(2, :for_sale)
+  expect bench.waiting() == [1, 2, 3, 4] and bench.director.cutoff() == 46_000
+}
+
+test "a lamb that was given up on stays so, however it's marked" {
+  var bench = drafting()
+  bench.director.give_up(2)
+  bench.director.set_mark(2, :keep)
+  bench.director.set_mark(2, :for_sale)
+  _ = bench.director.begin_run(2)
+  expect bench.waiting() == [1, 3, 4]
+}
+
+test "a lamb that's marked as it's turned away doesn't wait in the next run" {
+  var bench = drafting()
+  bench.weigh(1, 40_000)
+  bench.director.set_mark(1, :keep)
+  bench.leave(:paddock)
+  _ = bench.director.begin_run(2)
+  expect bench.director.entry(1)?.latest?.verdict.reason == :below_cutoff
+  expect bench.waiting() == [2, 3, 4]
+}

@@ -27,10 +27,6 @@ fn drafting() -> Bench {
   bench
 }
 
-fn Bench.waiting(self) -> List<Tag> {
-  @director.entries().filter(entry => entry.is_waiting).map(entry => entry.tag)
-}
-
 fn entry_of(tag: Tag, reason: Reason, weight: Grams, run: Size, mark: Mark = :for_sale) -> Entry {
   verdict = Verdict { pen: reason.pen, reason, tag, weight }
   Entry { tag, latest: Outcome { verdict, run }, mark }
