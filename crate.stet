@@ -92,8 +92,8 @@ pub data Crate {
   strays: Size = 0,
 }
 
-pub fn Crate.new(now: Duration, expected: Size, take record: Record) -> Crate {
-  Crate { phase_began: now, now, scale: Scale.new(now), forecast: Forecast.new(expected), record }
+pub fn Crate.new(now: Duration, take forecast: Forecast, take record: Record) -> Crate {
+  Crate { phase_began: now, now, scale: Scale.new(now), forecast, record }
 }
 
 pub fn Crate.gates(self) -> Gates {

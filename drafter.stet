@@ -9,7 +9,7 @@ import ./agreement {
 }
 import ./alarm { Alarm }
 import ./crate { Counts, Crate, Event, Exit, Gates, Plan }
-import ./forecast { expected_lambs }
+import ./forecast { Forecast }
 import ./record { Entry, Record }
 import ./roll { Animal, Mark, Roll, has_duplicate }
 import ./tags { Tag }
@@ -202,7 +202,7 @@ export fn Director.new(roll: [Animal], truck: Truck, tuning: Tuning, now: Durati
 
   Director {
     plan: Plan { roll: by_tag, truck, tuning },
-    crate: Crate.new(now, expected_lambs(for_sale, tuning.missing_percent), Record.new(roll)),
+    crate: Crate.new(now, Forecast.new(for_sale, tuning.missing_percent), Record.new(roll)),
     witness: proof_only(Witness { roll, truck, tuning }),
   }
 }
@@ -440,6 +440,10 @@ export fn Director.set_mark(edit self, tag: Tag, mark: Mark) fails Refusal {
   if entry.is_sold() { fail :already_sold }
   if @pending() is some(verdict) and verdict.pen is :sale and verdict.tag == tag {
     fail :exit_pending
+  }
+
+  if entry.latest is none {
+    @crate.forecast.change_mark(entry.mark, mark, @plan.tuning.missing_percent)
   }
 
   @plan.roll.set_mark(tag, mark)

@@ -2,7 +2,7 @@
 
 must only panic explicitly
 
-import ./roll { Roll }
+import ./roll { Mark, Roll }
 import ./truck { Truck }
 import ./tuning { Grams }
 import ./verdict { Verdict }
@@ -12,7 +12,9 @@ import ./verdict { Verdict }
 const caution = 3.0
 
 pub type Forecast {
-  // How many of the animals that the roll has for sale are expected to turn up.
+  // How many animals the roll has for sale. One that an exit has named counts by its mark then.
+  pub readonly for_sale: Size,
+  // How many of those are expected to turn up.
   pub readonly expected: Size,
   // How many of those have left. It includes every animal that wasn't known to be marked, so that
   // no place is held for a lamb that has already gone by without being recognized.
@@ -22,13 +24,26 @@ pub type Forecast {
 }
 
 // Nobody can know how many lambs the muster missed, so the tuning says what share to allow for.
-pub fn expected_lambs(for_sale: Size, missing_percent: Int) -> Size {
+fn expected_lambs(for_sale: Size, missing_percent: Int) -> Size {
   proved require 0 <= missing_percent <= 100
 
   for_sale - for_sale * missing_percent / 100
 }
 
-pub fn Forecast.new(expected: Size) -> Forecast { Forecast { expected } }
+pub fn Forecast.new(for_sale: Size, missing_percent: Int) -> Forecast {
+  proved require 0 <= missing_percent <= 100
+
+  Forecast { for_sale, expected: expected_lambs(for_sale, missing_percent) }
+}
+
+// Takes account of a new mark on an animal that no exit has named yet.
+pub fn Forecast.change_mark(edit self, from: Mark, to: Mark, missing_percent: Int) {
+  proved require 0 <= missing_percent <= 100
+
+  @for_sale = Size.of(@for_sale + Int(to is :for_sale) - Int(from is :for_sale))
+    else panic("an animal that's still to come is counted by its present mark")
+  @expected = expected_lambs(@for_sale, missing_percent)
+}
 
 // Takes account of `head` animals that left the crate with this verdict.
 pub fn Forecast.learn(edit self, verdict: Verdict, head: u32, roll: Roll) {

@@ -13,7 +13,7 @@ fn leaving(reason: Reason, weight: Grams?) -> Verdict {
 
 // Returns a forecast that has seen twenty lambs, of 35 to 54 kg.
 fn after_twenty(expected: Size) -> Forecast {
-  var forecast = Forecast.new(expected)
+  var forecast = Forecast.new(expected, 0)
   for at in 0..20 {
     forecast.learn(leaving(:below_cutoff, i32(35_000 + at * 7 % 20 * 1_000)), 1, marks)
   }
@@ -23,7 +23,7 @@ fn after_twenty(expected: Size) -> Forecast {
 
 // Returns the weights that are sold when a mob arrives in this order.
 fn sell(mob: [Grams], places: u32, expected: Size) -> List<Grams> {
-  var forecast = Forecast.new(expected), sold = List<Grams>()
+  var forecast = Forecast.new(expected, 0), sold = List<Grams>()
   for weight in mob {
     reason: Reason = match forecast.cutoff(lorry, u32(places - sold.size)) {
       _ if weight < lorry.min_weight => :too_light
@@ -50,7 +50,7 @@ fn random_mob(seed: Int, head: Size, mean: Int) -> List<Grams> {
 fn total(weights: [Grams]) -> Int { weights.sum(weight => Int(weight)) }
 
 test "a few places aren't given to the first lambs that come" {
-  expect Forecast.new(500).cutoff(lorry, 100) == 60_000
+  expect Forecast.new(500, 0).cutoff(lorry, 100) == 60_000
 }
 
 test "the cutoff falls as places outnumber lambs, and rises as they run out" {
@@ -66,7 +66,7 @@ test "the cutoff drops to the bottom once bad luck could leave a place empty" {
   // At a share of a half, 36 more lambs give 18 suitable ones, less three deviations of 3.
   (to_come, places_left, cutoff) =
     each((37, u32(9), 44_000), (37, u32(10), 34_000), (36, u32(9), 34_000))
-  var forecast = Forecast.new(19 + to_come)
+  var forecast = Forecast.new(19 + to_come, 0)
   for at in 0..9 {
     forecast.learn(leaving(:below_cutoff, i32(40_000 + at * 1_000)), 1, marks)
   }

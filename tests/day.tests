@@ -130,6 +130,32 @@ test "allowing for missing lambs is the same as leaving that many off the roll" 
   expect allowing.exits == knowing.exits
 }
 
+test "changing marks before any animal has come gives the same day as a roll that had them" {
+  (seed, missing_percent) = (each(0..3), each(0, 2, 33))
+  lambs = random_mob(seed)
+  var marked = ready_to_draft(lambs, Tuning { missing_percent })
+  var rng = random.new(seed)
+  mismarked = lambs.map(lamb => Lamb { ..lamb, mark: Mark.all[rng.below(3)] })
+  var changed = ready_to_draft(mismarked, Tuning { missing_percent })
+  for lamb in lambs {
+    changed.director.set_mark(lamb.tag, Mark.all[rng.below(3)])
+    changed.director.set_mark(lamb.tag, lamb.mark)
+  }
+
+  // The lamb behind has a tag that's never sold, since a sold one would halt the crate.
+  stranger: Tag = 9999
+  for places in [u32(120), u32(140)] {
+    for lamb in lambs {
+      if marked.director.entry(lamb.tag)?.is_sold() == true { continue }
+      expect changed.director.cutoff() == marked.director.cutoff()
+      expect changed.draft(lamb, stranger) == marked.draft(lamb, stranger)
+    }
+
+    expect changed.director.begin_run(places) == marked.director.begin_run(places)
+    expect changed.exits == marked.exits and changed.director.entries() == marked.director.entries()
+  }
+}
+
 // Raw events seldom get an animal as far as the exit, so the other steps are larger.
 type Step = raw(Event) | jump(i16) | weigh(Bool) | leave(Pen) | wait
 

@@ -5,7 +5,7 @@ import /crate { Counts }
 import /record { Entry, Outcome }
 import /roll { Animal, Mark }
 import /tags { Tag }
-import /tuning { Grams }
+import /tuning { Grams, Tuning }
 import /verdict { Reason, Verdict }
 
 fn in_run_1(tag: Tag, reason: Reason, weight: Grams, mark: Mark) -> Entry {
@@ -157,4 +157,41 @@ test "a lamb that's marked as it's turned away doesn't wait in the next run" {
   _ = bench.director.begin_run(2)
   expect bench.director.entry(1)?.latest?.verdict.reason == :below_cutoff
   expect bench.waiting() == [2, 3, 4]
+}
+
+test "run 1 holds no places for lambs that are marked before they come" {
+  var bench = Bench.ready_for(lambs_for_sale(100), 2)
+  expect bench.sort(1, 40_000) == :below_cutoff
+  cutoff = bench.director.cutoff()
+  bench.director.set_mark(1, :keep)
+  expect bench.director.cutoff() == cutoff
+
+  for tag in 4..=100 { bench.director.set_mark(Tag(tag), :keep) }
+  expect bench.director.cutoff() == 34_000
+  expect bench.sort(2, 35_000) == :selected and bench.sort(3, 36_000) == :selected
+}
+
+type Stage = in_race | released | counted
+
+test "run 1's cutoff follows a new mark only until an exit that names the animal is counted" {
+  (was, mark, stage) = (each(Mark.all), each(Mark.all), each(Stage.all))
+  var roll = lambs_for_sale(30)
+  roll[0].mark = was
+  var changed = Bench.ready_for(roll, 8, Tuning { missing_percent: 10 })
+  roll[0].mark = if stage is :counted { was } else { mark }
+  var unchanged = Bench.ready_for(roll, 8, Tuning { missing_percent: 10 })
+
+  // At this weight, it goes to the check pen whatever its mark.
+  _ = unchanged.sort(1, 70_000)
+  if stage is :in_race { changed.director.set_mark(1, mark) }
+  changed.weigh(1, 70_000)
+  if stage is :released { changed.director.set_mark(1, mark) }
+  changed.leave(:check)
+  if stage is :counted { changed.director.set_mark(1, mark) }
+
+  for tag in 2..=30 {
+    weight = Grams(35_000 + tag * 7 % 20 * 1_000)
+    expect changed.director.cutoff() == unchanged.director.cutoff()
+    expect changed.sort(Tag(tag), weight) == unchanged.sort(Tag(tag), weight)
+  }
 }
