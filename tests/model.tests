@@ -1,9 +1,10 @@
-// Compares the record and later runs with a slow, plain reading of their rules.
+// Compares the record, later runs and changes of mark with a slow, plain reading of their rules.
 
 import random
 import ./bench { Bench, lambs_for_sale }
+import /drafter { Refusal }
 import /record { Entry, Outcome }
-import /roll { Animal }
+import /roll { Animal, Mark }
 import /tags { Tag }
 import /tuning { Grams, Tuning }
 import /verdict { Reason, Verdict }
@@ -32,6 +33,7 @@ fn Model.reason(self, row: Row, weight: Grams) -> Reason {
     if ((earlier else weight) - weight).abs() > 8_000 { return :weight_mismatch }
   }
 
+  if row.animal.mark is :keep { return :marked_keep }
   if row.animal.mark is :withhold { return :marked_withhold }
   if weight < 34_000 { return :too_light }
   if weight > 55_000 { return :too_heavy }
@@ -43,12 +45,25 @@ fn Model.begin_run(edit self, places: Int) {
   (@places, @run) = (places, @run + 1)
   for edit row in @rows {
     is_turned_away = row.latest?.verdict.reason is some(:below_cutoff | :truck_full)
-    row.waiting = if is_turned_away and not row.is_given_up {
+    row.waiting = if is_turned_away and row.animal.mark is :for_sale and not row.is_given_up {
       row.latest?.verdict.weight
     } else {
       none
     }
   }
+}
+
+// Returns why the change is refused, if it is.
+fn Model.set_mark(edit self, at: Size, mark: Mark, pending: Verdict?) -> Refusal? {
+  edit row = @rows[at]
+  if mark is not :for_sale {
+    if row.latest?.verdict.reason == :selected { return :already_sold }
+    if pending?.reason == :selected and pending?.tag == row.animal.tag { return :exit_pending }
+    row.waiting = none
+  }
+
+  row.animal.mark = mark
+  none
 }
 
 fn Model.entries(self) -> List<Entry> {
@@ -67,13 +82,27 @@ fn Bench.release(edit self, tag: Tag, weight: Grams) -> Verdict {
   @director.pending() else panic("the animal wasn't released")
 }
 
+// Gives one animal a random mark, which is most often for sale.
+fn mark_both(edit bench: Bench, edit model: Model, at: Size, edit rng: random.Rng) {
+  mark = if rng.chance(0.5) { Mark.for_sale } else { Mark.all[rng.below(3)] }
+  expected = model.set_mark(at, mark, bench.director.pending())
+  var refusal: Refusal? = none
+  bench.director.set_mark(Tag(at + 1), mark) catch e { refusal = e }
+  expect refusal == expected
+}
+
 test "the record, the cutoff and each verdict agree with the model, over many runs" {
   var rng = random.new(each(0..40)), roll = lambs_for_sale(20)
   (roll[0].mark, roll[1].last_weight) = (:withhold, 40_000)
   var bench = Bench.ready_for(roll, 0, Tuning { missing_percent: rng.below(101) })
   var model = Model { rows: roll.map(animal => Row { animal }) }
+  changes_marks = each(false, true)
 
   for _ in 0..150 {
+    if changes_marks and rng.chance(0.3) {
+      mark_both(edit bench, edit model, rng.below(roll.size), edit rng)
+    }
+
     at = rng.below(roll.size)
     (row, tag) = (model.rows[at], roll[at].tag)
     match rng.below(12) {
@@ -97,13 +126,21 @@ test "the record, the cutoff and each verdict agree with the model, over many ru
         reason = model.reason(row, weight)
         verdict = Verdict { pen: reason.pen, reason, tag, weight }
         expect bench.release(tag, weight) == verdict
+        if changes_marks and rng.chance(0.3) {
+          marked = if rng.chance(0.5) { at } else { rng.below(roll.size) }
+          mark_both(edit bench, edit model, marked, edit rng)
+        }
+
         if step == 2 {
           bench.send(:stop)
           bench.send(:cancel_exit)
           bench = bench.started()
         } else {
           bench.leave(verdict.pen)
-          model.rows[at] = Row { animal: row.animal, latest: Outcome { verdict, run: model.run } }
+          model.rows[at] = Row {
+            animal: model.rows[at].animal,
+            latest: Outcome { verdict, run: model.run },
+          }
         }
       }
     }
