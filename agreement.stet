@@ -139,12 +139,12 @@ pub spec fn is_one_marked(verdict: Verdict, head: Int, roll: Roll) -> Bool {
   head == 1 and verdict.tag is some(tag) and roll.find(tag)?.mark is some(:keep | :withhold)
 }
 
-// Just the roll's tags have entries, and only a lamb that's for sale can come to wait.
+// Just the roll's tags have entries, with the roll's marks, and a lamb that's sold is for sale.
 pub spec fn follows_roll(record: Record, roll: Roll) -> Bool {
   opaque
   every tag: Tag {
-    record.entries.has(tag) == (roll.find(tag) is not none)
-      and (record.entries.get(tag)?.was_turned_away() != true or roll.find(tag)?.mark == :for_sale)
+    record.entries.get(tag)?.mark == roll.find(tag)?.mark
+      and (not record.is_sold(tag) or roll.find(tag)?.mark == :for_sale)
   }
 }
 
@@ -153,7 +153,7 @@ pub spec fn can_be_noted(verdict: Verdict, record: Record, roll: Roll) -> Bool {
   is_for_sale = verdict.tag is some(tag) and roll.find(tag)?.mark == :for_sale
   verdict.is_coherent()
     and (verdict.tag is not some(named) or not record.is_sold(named))
-    and (is_for_sale or verdict.reason is not :selected | :below_cutoff | :truck_full)
+    and (is_for_sale or verdict.reason is not :selected)
     and (record.run == 1
       or verdict.pen is not :sale
       or record.heavier_than(verdict) < record.waitlist.places)

@@ -4,8 +4,8 @@
 must only panic explicitly
 
 import ./agreement {
-  answer_agrees, could_sell, emptying_agrees, gates_agree, load_agrees, outside_agrees,
-  overload_agrees, passes_agree, record_agrees, run_agrees, tags_agree,
+  answer_agrees, could_sell, emptying_agrees, follows_roll, gates_agree, load_agrees,
+  outside_agrees, overload_agrees, passes_agree, record_agrees, run_agrees, tags_agree,
 }
 import ./alarm { Alarm }
 import ./crate { Counts, Crate, Event, Exit, Gates, Plan }
@@ -57,7 +57,7 @@ pub type Director { plan: Plan, crate: Crate, witness: ProofOnly<Witness> }
   }
 
   // **Plan.** The roll, the truck and the tuning are still the ones that it was made with, but for
-  // the places that the latest run was given.
+  // the marks that have been set, and the places that the latest run was given.
   claim @plan.truck == @witness.truck and @plan.tuning == @witness.tuning
   claim every animal in @witness.roll { @plan.roll.find(animal.tag) == animal }
   claim every tag: Tag {
@@ -65,13 +65,15 @@ pub type Director { plan: Plan, crate: Crate, witness: ProofOnly<Witness> }
   }
 
   // **Missing lambs.** Run 1's forecast counts down from the lambs that the tuning says to expect.
+  claim @crate.forecast.for_sale == @witness.lambs_for_sale
   claim if @crate.record.run == 1 {
     @crate.forecast.expected == @witness.lambs_expected()
       and @crate.forecast.seen == @witness.lambs_counted
   }
 
-  // **Record.** It has the roll's tags, in order.
+  // **Record.** It has the roll's tags, in order, and their present marks.
   claim @crate.record.tags() == @witness.roll.map(animal => animal.tag)
+  claim every animal in @witness.roll { @crate.record.entries.get(animal.tag)?.mark == animal.mark }
 
   // **Marks.** Only an animal that the roll has for sale is sent to the sale pen, and only once.
   claim if @crate.release() is some(release) and release.verdict.pen is :sale {
@@ -172,7 +174,7 @@ export fn Director.new(roll: [Animal], truck: Truck, tuning: Tuning, now: Durati
       and result.plan.tuning == tuning
       and result.counts() == Counts {}
       and result.pending() is none
-      and identical(result.witness, Witness { roll, truck, tuning })
+      and identical(result.witness, Witness.new(roll, truck, tuning))
   }
 
   // **Marks.** The director's roll is the one that it was given.
@@ -203,7 +205,7 @@ export fn Director.new(roll: [Animal], truck: Truck, tuning: Tuning, now: Durati
   Director {
     plan: Plan { roll: by_tag, truck, tuning },
     crate: Crate.new(now, Forecast.new(for_sale, tuning.missing_percent), Record.new(roll)),
-    witness: proof_only(Witness { roll, truck, tuning }),
+    witness: proof_only(Witness.new(roll, truck, tuning)),
   }
 }
 
@@ -435,6 +437,29 @@ export fn Director.give_up(edit self, tag: Tag) fails Refusal {
 // Changes this animal's mark from now on, even if it's being weighed. It's too late to keep or
 // withhold a lamb that's sold, or whose exit to the sale pen is pending.
 export fn Director.set_mark(edit self, tag: Tag, mark: Mark) fails Refusal {
+  spec before = (old self).entry(tag)
+  spec is_going = old @pending() is some(verdict) and verdict.pen is :sale and verdict.tag == tag
+  claim fails
+    == (before is none
+      or (mark is not :for_sale and (is_going or (old self).crate.record.is_sold(tag))))
+  claim if fails or before?.mark == mark { identical(self, old self) }
+
+  // **New marks.** That animal has the mark, and stops waiting unless it's for sale. No other entry
+  // changes, and nor do the counts, the gates, an alarm or a pending exit.
+  claim if succeeds {
+    before is some(entry)
+      and identical(@witness, (old @witness).after_marking(entry, mark))
+      and @crate.record.changes_mark(old @crate.record, tag, mark)
+  }
+
+  claim identical(@crate, Crate { ..old @crate, record: @crate.record, forecast: @crate.forecast })
+  claim @crate.record.run == old @crate.record.run
+  claim identical(@crate.record.given_up, old @crate.record.given_up)
+  claim @crate.record.keeps_sales_of(old @crate.record)
+
+  // In run 1, the cutoff takes no notice of an animal that an exit has named.
+  claim if @crate.record.run == 1 and before?.latest is not none { @cutoff() == old @cutoff() }
+
   entry = @entry(tag) else fail :not_on_roll
   if entry.mark == mark { return }
   if entry.is_sold() { fail :already_sold }
@@ -448,6 +473,8 @@ export fn Director.set_mark(edit self, tag: Tag, mark: Mark) fails Refusal {
 
   @plan.roll.set_mark(tag, mark)
   @crate.record.set_mark(tag, mark)
+  prove follows_roll(@crate.record, @plan.roll)
+  @witness = proof_only(@witness.after_marking(entry, mark))
 }
 
 // Returns the exit that has been ordered and not yet confirmed. If there's one during an alarm, ask
@@ -467,6 +494,11 @@ export fn Director.entry(self, tag: Tag) -> Entry? {
 export fn Director.entries(self) -> List<Entry> {
   claim result.map(entry => entry.tag) == @witness.roll.map(animal => animal.tag)
   claim every entry in result { @entry(entry.tag) == entry }
+
+  // **Marks.** No animal that's marked to keep or withhold is on the truck, or has a place held.
+  claim every entry in result {
+    if entry.is_sold() or entry.is_waiting { @witness.is_for_sale(entry.tag) }
+  }
 
   // **Record.** It shows as many lambs sold as were counted.
   claim result.count(entry => entry.is_sold()) == @counts().sale

@@ -67,7 +67,11 @@ spec fn are_coherent(entries: Map<Tag, Entry>, given_up: Set<Tag>, run: Int) -> 
   every tag, entry in entries {
     entry.tag == tag
       and (entry.latest is not some(latest) or latest.verdict.is_coherent())
-      and (not entry.is_waiting or (entry.was_turned_away() and not given_up.has(tag) and run > 1))
+      and (not entry.is_waiting
+        or (entry.mark is :for_sale
+          and entry.was_turned_away()
+          and not given_up.has(tag)
+          and run > 1))
   }
 }
 
@@ -114,6 +118,17 @@ pub spec fn Record.adds_exit(self, before: Record, verdict: Verdict) -> Bool {
       @entries.get(tag) == before.entries.get(tag)
         and @given_up.has(tag) == before.given_up.has(tag)
     }
+  }
+}
+
+// Whether this is `before`, but that this tag has this mark, and waits only if that's for sale.
+pub spec fn Record.changes_mark(self, before: Record, tag: Tag, mark: Mark) -> Bool {
+  every other: Tag {
+    @entries.get(other) == before.entries.get(other).map(entry => if other == tag {
+      Entry { ..entry, mark, is_waiting: entry.is_waiting and mark is :for_sale }
+    } else {
+      entry
+    })
   }
 }
 
@@ -229,6 +244,13 @@ pub fn Record.give_up(edit self, tag: Tag) -> Bool {
 
 pub fn Record.set_mark(edit self, tag: Tag, mark: Mark) {
   proved require @entries.has(tag)
+  claim @run == old @run and @waitlist.places == old @waitlist.places
+  claim identical(@given_up, old @given_up)
+  claim @tags() == (old self).tags() and @sales() == (old self).sales()
+  claim @changes_mark(old self, tag, mark)
+  claim every verdict: Verdict {
+    if verdict.tag != tag { @heavier_than(verdict) <= (old self).heavier_than(verdict) }
+  }
 
   edit entry = @entries[tag]
   entry.mark = mark

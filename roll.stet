@@ -54,6 +54,10 @@ pub fn Roll.find(self, tag: Tag) -> Animal? { @animals.get(tag) }
 
 pub fn Roll.set_mark(edit self, tag: Tag, mark: Mark) {
   proved require @find(tag) is not none
+  claim every other: Tag {
+    @find(other) == (old self).find(other)
+      .map(animal => if other == tag { Animal { ..animal, mark } } else { animal })
+  }
 
   @animals[tag].mark = mark
 }

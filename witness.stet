@@ -4,7 +4,8 @@
 import ./alarm { Alarm }
 import ./crate { Event, Gates }
 import ./drafter { Answer }
-import ./roll { Animal }
+import ./record { Entry }
+import ./roll { Animal, Mark }
 import ./tags { Tag, TagRead }
 import ./truck { Truck }
 import ./tuning { Grams, Tuning }
@@ -15,10 +16,12 @@ pub data Hearing { read: TagRead, was_entry_shut: Bool }
 pub data Reading { at: Duration, weight: Grams, were_gates_shut: Bool }
 
 pub spec data Witness {
-  // What the director was made with, and the places of the latest run. No event changes these.
+  // What the director was made with, but for the latest marks and places. No event changes these.
   roll: List<Animal>,
   truck: Truck,
   tuning: Tuning,
+  // How many lambs the roll has for sale, leaving out new marks on animals that an exit had named.
+  lambs_for_sale: Int,
   // The latest answer.
   gates: Gates = :shut,
   alarm: Alarm? = none,
@@ -44,6 +47,24 @@ pub spec data Witness {
   lambs_counted: Int = 0,
 }
 
+pub spec fn Witness.new(roll: [Animal], truck: Truck, tuning: Tuning) -> Witness {
+  Witness { roll, truck, tuning, lambs_for_sale: roll.count(animal => animal.mark is :for_sale) }
+}
+
+// Returns what's known after this animal, whose entry was this, was given this mark.
+pub spec fn Witness.after_marking(self, entry: Entry, mark: Mark) -> Witness {
+  change = Int(mark is :for_sale) - Int(entry.mark is :for_sale)
+  Witness {
+    ..self,
+    roll: with_mark(@roll, entry.tag, mark),
+    lambs_for_sale: @lambs_for_sale + if entry.latest is none { change } else { 0 },
+  }
+}
+
+pub spec fn with_mark(roll: [Animal], tag: Tag, mark: Mark) -> [Animal] {
+  roll.map(animal => if animal.tag == tag { Animal { ..animal, mark } } else { animal })
+}
+
 // Returns what's known after this event was given this answer.
 pub spec fn Witness.after(self, now: Duration, event: Event, answer: Answer) -> Witness {
   was_admitting = @gates is :entry_open
@@ -67,6 +88,7 @@ pub spec fn Witness.after(self, now: Duration, event: Event, answer: Answer) -> 
     roll: @roll,
     truck: @truck,
     tuning: @tuning,
+    lambs_for_sale: @lambs_for_sale,
     gates: answer.gates,
     alarm: answer.alarm,
     strays: answer.strays,
@@ -124,10 +146,9 @@ pub spec fn Witness.is_marked(self, tag: Tag?) -> Bool {
   @roll.any(animal => animal.tag == tag and animal.mark is :keep | :withhold)
 }
 
-// Returns how many lambs the roll has for sale, less the tuning's share of them, rounded down.
+// Returns how many lambs are for sale, less the tuning's share of them, rounded down.
 pub spec fn Witness.lambs_expected(self) -> Int {
-  for_sale = @roll.count(animal => animal.mark is :for_sale)
-  for_sale - (for_sale * @tuning.missing_percent).floor_div(100)
+  @lambs_for_sale - (@lambs_for_sale * @tuning.missing_percent).floor_div(100)
 }
 
 // Whether the gates are ordered shut, with an alarm that doesn't end by itself.
