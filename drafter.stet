@@ -10,8 +10,8 @@ import ./agreement {
 import ./alarm { Alarm }
 import ./crate { Counts, Crate, Event, Exit, Gates, Plan }
 import ./forecast { Forecast }
-import ./record { Entry, Record }
-import ./roll { Animal, Mark, Roll, has_duplicate }
+import ./record { Entry, Record, fresh_records_go_by_roll }
+import ./roll { Animal, Mark, Roll, has_duplicate, rolls_go_by_animals, with_mark }
 import ./tags { Tag }
 import ./truck { Truck }
 import ./tuning { Grams, Tuning }
@@ -529,4 +529,36 @@ export fn Director.cutoff(self) -> Grams? {
   }
 
   @crate.cutoff(@plan.truck)
+}
+
+// **New marks.** A new director whose mark is changed is the very one that a roll with that mark
+// would have made. So that goes for any number of changes, and the rest of the day is the same.
+// This is only here to be proved.
+fn marking_first_is_like_a_marked_roll(
+  roll: [Animal],
+  truck: Truck,
+  tuning: Tuning,
+  now: Duration,
+  at: Size,
+  mark: Mark,
+) -> ProofOnly<Bool> {
+  require at < roll.size
+  claim if succeeds { result }
+
+  proof maps_go_by_entries()
+  var changed = Director.new(roll, truck, tuning, now)
+  prove changed.plan.roll.lists(roll) and changed.crate.record.is_fresh(roll)
+  changed.set_mark(roll[at].tag, mark)
+  var marked_roll = copy roll
+  marked_roll[at].mark = mark
+  marked = Director.new(marked_roll, truck, tuning, now)
+  prove identical(with_mark(roll, roll[at].tag, mark), marked_roll)
+  prove identical(changed.witness, marked.witness)
+  prove identical(changed.crate.forecast, marked.crate.forecast)
+  prove changed.plan.roll.lists(marked_roll) and marked.plan.roll.lists(marked_roll)
+  prove changed.crate.record.is_fresh(marked_roll) and marked.crate.record.is_fresh(marked_roll)
+  proof rolls_go_by_animals(changed.plan.roll, marked.plan.roll, marked_roll)
+  proof fresh_records_go_by_roll(changed.crate.record, marked.crate.record, marked_roll)
+  prove identical(changed.crate, marked.crate)
+  proof_only(identical(changed, marked))
 }

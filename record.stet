@@ -2,7 +2,7 @@
 
 must only panic explicitly
 
-import ./roll { Animal, Mark, has_duplicate }
+import ./roll { Animal, Mark, has_duplicate, with_mark }
 import ./tags { Tag }
 import ./tuning { Grams }
 import ./verdict { Verdict }
@@ -153,8 +153,30 @@ pub spec fn Record.heavier_than(self, verdict: Verdict) -> Int {
   waiting_from(@entries.values(), (own else 0) + 1)
 }
 
+// Whether this is the record of a day that has only just started, with this roll.
+pub spec fn Record.is_fresh(self, roll: [Animal]) -> Bool {
+  @run == 1
+    and identical(@given_up, Set())
+    and identical(@waitlist, Waitlist.new())
+    and identical(
+      @entries.entry_list(),
+      roll.map(animal => MapEntry {
+        key: animal.tag,
+        value: Entry { tag: animal.tag, mark: animal.mark },
+      }),
+    )
+}
+
+pub proof fn fresh_records_go_by_roll(one: Record, other: Record, roll: [Animal]) {
+  require one.is_fresh(roll) and other.is_fresh(roll)
+  claim identical(one, other)
+
+  maps_go_by_entries()
+}
+
 pub fn Record.new(roll: [Animal]) -> Record {
   proved require not has_duplicate(roll)
+  claim result.is_fresh(roll)
   claim result.run == 1 and result.given_up.is_empty() and result.sales() == 0
   claim result.tags() == roll.map(animal => animal.tag)
   claim every tag: Tag {
@@ -248,6 +270,10 @@ pub fn Record.set_mark(edit self, tag: Tag, mark: Mark) {
   claim identical(@given_up, old @given_up)
   claim @tags() == (old self).tags() and @sales() == (old self).sales()
   claim @changes_mark(old self, tag, mark)
+  claim every roll: [Animal] {
+    if (old self).is_fresh(roll) { @is_fresh(with_mark(roll, tag, mark)) }
+  }
+
   claim every verdict: Verdict {
     if verdict.tag != tag { @heavier_than(verdict) <= (old self).heavier_than(verdict) }
   }

@@ -24,9 +24,29 @@ pub spec fn has_duplicate(animals: [Animal]) -> Bool {
   any at, animal in animals { animals[..at].any(earlier => earlier.tag == animal.tag) }
 }
 
+pub spec fn with_mark(roll: [Animal], tag: Tag, mark: Mark) -> [Animal] {
+  roll.map(animal => if animal.tag == tag { Animal { ..animal, mark } } else { animal })
+}
+
+// Whether the roll has just these animals, in this order.
+pub spec fn Roll.lists(self, animals: [Animal]) -> Bool {
+  identical(
+    @animals.entry_list(),
+    animals.map(animal => MapEntry { key: animal.tag, value: animal }),
+  )
+}
+
+pub proof fn rolls_go_by_animals(one: Roll, other: Roll, animals: [Animal]) {
+  require one.lists(animals) and other.lists(animals)
+  claim identical(one, other)
+
+  maps_go_by_entries()
+}
+
 // A tag that's listed twice is refused, since one entry could hide the other's mark.
 pub fn Roll.new(animals: [Animal]) -> Roll fails DuplicateTag {
   claim fails == has_duplicate(animals)
+  claim if succeeds { result.lists(animals) }
   claim if succeeds {
     every animal in animals { result.find(animal.tag) == animal }
   }
@@ -39,6 +59,7 @@ pub fn Roll.new(animals: [Animal]) -> Roll fails DuplicateTag {
 
   var by_tag = Map<Tag, Animal>()
   for at, animal in animals {
+    invariant Roll { animals: by_tag }.lists(animals[..at])
     invariant every tag: Tag {
       by_tag.has(tag) == animals[..at].any(earlier => earlier.tag == tag)
     }
@@ -54,6 +75,10 @@ pub fn Roll.find(self, tag: Tag) -> Animal? { @animals.get(tag) }
 
 pub fn Roll.set_mark(edit self, tag: Tag, mark: Mark) {
   proved require @find(tag) is not none
+  claim every animals: [Animal] {
+    if (old self).lists(animals) { @lists(with_mark(animals, tag, mark)) }
+  }
+
   claim every other: Tag {
     @find(other) == (old self).find(other)
       .map(animal => if other == tag { Animal { ..animal, mark } } else { animal })

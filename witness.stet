@@ -5,7 +5,7 @@ import ./alarm { Alarm }
 import ./crate { Event, Gates }
 import ./drafter { Answer }
 import ./record { Entry }
-import ./roll { Animal, Mark }
+import ./roll { Animal, Mark, with_mark }
 import ./tags { Tag, TagRead }
 import ./truck { Truck }
 import ./tuning { Grams, Tuning }
@@ -59,10 +59,6 @@ pub spec fn Witness.after_marking(self, entry: Entry, mark: Mark) -> Witness {
     roll: with_mark(@roll, entry.tag, mark),
     lambs_for_sale: @lambs_for_sale + if entry.latest is none { change } else { 0 },
   }
-}
-
-pub spec fn with_mark(roll: [Animal], tag: Tag, mark: Mark) -> [Animal] {
-  roll.map(animal => if animal.tag == tag { Animal { ..animal, mark } } else { animal })
 }
 
 // Returns what's known after this event was given this answer.
