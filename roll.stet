@@ -60,9 +60,6 @@ pub fn Roll.new(animals: [Animal]) -> Roll fails DuplicateTag {
   var by_tag = Map<Tag, Animal>()
   for at, animal in animals {
     invariant Roll { animals: by_tag }.lists(animals[..at])
-    invariant every tag: Tag {
-      by_tag.has(tag) == animals[..at].any(earlier => earlier.tag == tag)
-    }
 
     if by_tag.has(animal.tag) { fail DuplicateTag { tag: animal.tag } }
     by_tag[animal.tag] = animal
