@@ -28,6 +28,19 @@ static drafter_Answer hold(int32_t weight, int readings) {
   return answer;
 }
 
+// Takes an animal from the open entry as far as an open exit.
+static drafter_Pen weigh(uint64_t tag, int32_t weight) {
+  assert(hold(weight, 3).gates.kind == drafter_Gates_shut);
+  send(both_shut);
+  drafter_Event read = {.kind = drafter_Event_tag_read, .tag_read = {.tag = tag, .strength = 80}};
+  send(read);
+  send(read);
+
+  drafter_Gates gates = hold(weight, 7).gates;
+  assert(gates.kind == drafter_Gates_exit_open);
+  return gates.exit_open;
+}
+
 // Makes a director for one animal, and takes that as far as an open exit.
 static drafter_Pen draft_for(drafter_Animal animal, uint32_t places) {
   drafter_Truck lorry = truck;
@@ -38,15 +51,7 @@ static drafter_Pen draft_for(drafter_Animal animal, uint32_t places) {
 
   send(both_shut);
   assert(hold(0, 10).gates.kind == drafter_Gates_entry_open);
-  assert(hold(42000, 3).gates.kind == drafter_Gates_shut);
-  send(both_shut);
-  drafter_Event read = {.kind = drafter_Event_tag_read, .tag_read = {.tag = animal.tag, .strength = 80}};
-  send(read);
-  send(read);
-
-  drafter_Gates gates = hold(42000, 7).gates;
-  assert(gates.kind == drafter_Gates_exit_open);
-  return gates.exit_open;
+  return weigh(animal.tag, 42000);
 }
 
 static drafter_Pen draft(drafter_Animal animal) { return draft_for(animal, truck.places); }
@@ -175,6 +180,44 @@ static void a_lamb_can_be_withheld_until_it_is_released_for_sale(void) {
   drafter_drop_Director(&director);
 }
 
+// This is more than the whole flock of a large station.
+enum { large_mob = 100000 };
+
+static int32_t weight_of(uint64_t tag) { return 35000 + (int32_t)(tag * 20000 / large_mob); }
+
+static void set_mark(uint64_t tag, drafter_Mark mark) {
+  assert(drafter_Director_set_mark(&director, tag, mark).kind == drafter_NothingOrRefusal_ok);
+}
+
+static void every_mark_in_a_large_mob_can_change(void) {
+  static drafter_Animal roll[large_mob];
+  for (uint64_t tag = 0; tag < large_mob; tag++) roll[tag].tag = tag;
+  drafter_Truck no_places = truck;
+  no_places.places = 0;
+  drafter_DirectorOrBadPlan made = make(roll, large_mob, no_places);
+  assert(made.kind == drafter_DirectorOrBadPlan_ok);
+  director = made.ok;
+
+  send(both_shut);
+  hold(0, 10);
+  for (uint64_t tag = 0; tag < large_mob; tag++) {
+    set_mark(tag, drafter_Mark_for_sale);
+    assert(weigh(tag, weight_of(tag)) == drafter_Pen_paddock);
+    send((drafter_Event){.kind = drafter_Event_passed, .passed = drafter_Pen_paddock});
+    hold(0, 9);
+    send(both_shut);
+    hold(0, 1);
+  }
+
+  assert(drafter_Director_begin_run(&director, 1).kind == drafter_IntOrRefusal_ok);
+  for (uint64_t tag = large_mob; tag-- > 0;) {
+    assert(drafter_Director_cutoff(&director).value == weight_of(tag));
+    set_mark(tag, drafter_Mark_withhold);
+  }
+  assert(drafter_Director_cutoff(&director).value == 34000);
+  drafter_drop_Director(&director);
+}
+
 int main(void) {
   bad_plans_are_refused();
   an_animal_whose_mark_was_left_out_is_kept();
@@ -185,4 +228,5 @@ int main(void) {
   a_wild_reading_does_not_stop_the_program();
   a_lamb_waits_from_the_next_run_until_it_is_given_up_on();
   a_lamb_can_be_withheld_until_it_is_released_for_sale();
+  every_mark_in_a_large_mob_can_change();
 }
