@@ -55,7 +55,28 @@ it. [NOTES.md](NOTES.md) has the finer rules.
 `drafter_drop_EntryList`. An entry's `latest` has the verdict and the run of the latest counted exit
 that named that tag. With none, the animal either never came or was never identified, so look for it
 in the check pen. `is_waiting` says whether this run still expects a lamb that an earlier one turned
-away.
+away. `mark` is the animal's present mark, which may not be the one that its verdict went by.
+
+## Change a mark
+`drafter_Director_set_mark` marks a roll animal to keep, withhold or for sale. The new mark counts
+from then on, even if that animal is being weighed. Always check the result:
+```c
+drafter_NothingOrRefusal marked = drafter_Director_set_mark(&director, 1012, drafter_Mark_withhold);
+if (marked.kind != drafter_NothingOrRefusal_ok) {
+  // Nothing has changed. Show the shepherd why, from marked.failed.
+}
+```
+| Refusal | Why | What to do |
+|-|-|-|
+| `not_on_roll` | The roll doesn't have that tag | Check the tag |
+| `exit_pending` | That lamb has been released for sale | Send `stop` at once. When it's out of the sale pen, send `cancel_exit`, and mark it again |
+| `already_sold` | That lamb has been counted into the sale pen | Take it out by hand. The record and the sale count still include it |
+
+Setting the mark that an animal already has is always accepted. A waiting lamb that's marked keep or
+withhold stops waiting at once, and the cutoff moves to suit. Marking a lamb for sale doesn't make it
+wait in this run, and one whose entry says `marked_keep` or `marked_withhold` won't wait in the next.
+It can still be sold when it comes. Run 1 expects more or fewer lambs to suit a new mark, unless an
+exit has already named that animal.
 
 ## Weigh first, or top up a truck
 Run 1 has to guess the weights that are still to come. In a later run, the places are held for the
@@ -107,13 +128,19 @@ lambs are sold. With 600 lambs on the roll and 200 places, 100 simulated days ga
 | 10 | 0.9% | 0 | 0 | 0 |
 
 ## What's proved
-These hold for every sequence of events, new runs and giving up, and any tuning that's accepted. The
-claims are in [drafter.stet](drafter.stet). [witness.stet](witness.stet) defines their terms from the
-events and the answers, and [record.stet](record.stet) those about entries. A released drafter.h lists
-them as proved. One from `stet build` doesn't, since a build tries no proofs.
-- **Marks.** The sale gate is only ordered open for a tag that's for sale on the roll that you gave,
-  and that hasn't been sold already. The roll, the truck and the tuning never change, but for the
-  places that a new run is given.
+These hold for every sequence of events, new runs, giving up and new marks, and any tuning that's
+accepted. The claims are in [drafter.stet](drafter.stet). [witness.stet](witness.stet) defines their
+terms from the events and the answers, and [record.stet](record.stet) those about entries. A released
+drafter.h lists those on each call as proved. One from `stet build` doesn't, since a build tries no
+proofs.
+- **Marks.** The sale gate is only ordered open for a roll tag whose present mark is for sale, and
+  that hasn't been sold already. Every lamb that's sold or waiting is for sale. The roll, the truck
+  and the tuning never change, but for the marks that you set and the places that a new run is given.
+- **New marks.** A change is refused just when the tag isn't on the roll, or it would keep or withhold
+  a lamb that's sold or whose sale is pending. A refusal changes nothing, and nor does setting the
+  same mark. No other animal's entry changes, and nor do the counts, the gates, an alarm or a pending
+  exit. Changing marks before the first event or other call gives the very director that a roll with
+  those marks would have.
 - **Identity.** For as long as it's ordered open, that tag has been read clearly twice with the
   entry shut, and every other tag since the crate last stood open and empty has been faint. A
   verdict for any pen names a tag only on those terms, and never one that had itself read faintly
@@ -131,23 +158,25 @@ them as proved. One from `stet build` doesn't, since a build tries no proofs.
   truck is full. A waiting lamb is held to the cutoff by its recorded weight, and goes to either pen
   only within `max_weight_change` of that. An event moves the cutoff only when an exit is counted,
   and not for one animal that was identified as marked.
-- **Record.** It has the roll's tags in order, and each starts with no exit. A counted exit becomes
-  the entry of the roll tag that it names, with the run's number, and nothing else changes a
-  verdict. So it shows as sold exactly the lambs that were counted into the sale pen. They're as
-  many as the sale count, and a sold entry never changes.
-- **Waiting lambs.** As a run begins, they're exactly those whose entries say `below_cutoff` or
-  `truck_full`, less any that were given up on since that exit. A lamb stops waiting just when an
-  exit names it or it's given up on. A run is refused just when an exit is pending or the places are
-  fewer than the sale count, and giving up just when an exit is pending or that tag isn't waiting. A
-  refusal changes nothing, and neither call touches the counts, the gates or an alarm.
+- **Record.** It has the roll's tags in order, with their present marks, and each starts with no
+  exit. A counted exit becomes the entry of the roll tag that it names, with the run's number, and
+  nothing else changes a verdict. So it shows as sold exactly the lambs that were counted into the
+  sale pen. They're as many as the sale count, and a sold entry never changes.
+- **Waiting lambs.** As a run begins, they're exactly those for sale whose entries say `below_cutoff`
+  or `truck_full`, less any that were given up on since that exit. None starts waiting at any other
+  time. A lamb stops waiting just when an exit names it, it's given up on, or it's marked keep or
+  withhold. A run is refused just when an exit is pending or the places are fewer than the sale
+  count, and giving up just when an exit is pending or that tag isn't waiting. A refusal changes
+  nothing, and neither call touches the counts, the gates or an alarm.
 - **Later runs.** With n places left, the cutoff is the nth heaviest recorded weight of the waiting
   lambs, or the buyer's bottom weight if fewer are waiting. After each sale, a place is left for
   every waiting lamb that's heavier than the one sold. That goes by a waiting lamb's recorded
   weight, and any other's new one.
 - **Missing lambs.** In run 1, the lambs that are still expected are those for sale on the roll,
-  less `missing_percent` of them, less every animal counted that wasn't identified as marked. While
-  a place is left and there's room for all of those, the cutoff is the buyer's bottom weight. The
-  other rules here hold at every `missing_percent`.
+  less `missing_percent` of them, less every animal counted that wasn't identified as marked. The
+  number for sale follows a new mark just when no exit has named that animal, and otherwise the
+  cutoff stays as it was. While a place is left and there's room for all that are expected, the
+  cutoff is the buyer's bottom weight. The other rules here hold at every `missing_percent`.
 - **Interlock.** The entry or the exit is ordered open only while the other's latest switch report
   says that it's shut, with no order to open it then or since.
 - **Empty crate.** A shut entry is ordered open only once the scale has read empty for `clear_time`.
@@ -177,15 +206,16 @@ source, and not the C that calls it.
 **Only tested:** that animals keep moving or else an alarm is raised, that a steady weight is found
 when there is one, that a jolt isn't taken for a pair, reweighing, each verdict's reason, when the
 other alarms are raised, which tunings and trucks are valid, the C caller, the reason that a refusal
-gives, that weighing first gives exactly the best load when the weights don't change, that
+gives, that changing marks once the entry has opened, but before any animal has come, is like a roll
+that had them, that weighing first gives exactly the best load when the weights don't change, that
 `missing_percent` acts just as a shorter roll would, and how good run 1's cutoff is. On mobs of 400
 to 600 in random order, with none missing, the tests' trucks of 40 to 250 places are all full.
-They're within 2% of the best load in hindsight at the default `missing_percent`, and within 1.5%
-at 0. The default also fills them with up to 2% of 600 missing. A truck with only a few places can be
+They're within 2% of the best load in hindsight at the default `missing_percent`, and within 1.5% at
+0. The default also fills them with up to 2% of 600 missing. A truck with only a few places can be
 further off, and NOTES.md says what a sorted mob costs.
 
-**Checked at run time:** that the enums and times from C are in range, and that fewer than 2^56
-animals are counted, or runs begun.
+**Checked at run time:** that the enums and times from C are in range, that fewer than 2^56
+animals are counted, or runs begun, and that new marks leave the number for sale from 0 to 2^56.
 
 **What the sensors can hide:** the proofs are about orders and events, and not about sheep. A gate
 takes time to shut, so an animal can still get out after an alarm. A second lamb gets past if its
