@@ -138,26 +138,28 @@ proofs.
   and the tuning never change, but for the marks that you set and the places that a new run is given.
 - **New marks.** A change is refused just when the tag isn't on the roll, or it would keep or withhold
   a lamb that's sold or whose sale is pending. A refusal changes nothing, and nor does setting the
-  same mark. No other animal's entry changes, and nor do the counts, the gates, an alarm or a pending
-  exit. Changing marks before the first event or other call gives the very director that a roll with
-  those marks would have.
-- **Identity.** For as long as it's ordered open, that tag has been read clearly twice with the
-  entry shut, and every other tag since the crate last stood open and empty has been faint. A
-  verdict for any pen names a tag only on those terms, and never one that had itself read faintly
-  with the entry shut.
-- **Pairs.** Nor has the scale shown a second animal since the entry was ordered shut, either by the
-  weight of two or by still holding one after the sale pen's beam. [NOTES.md](NOTES.md) defines both.
-- **Doubt on the way out.** If another tag or such a second animal turns up before the lamb is
-  counted, the gates are ordered shut, and an alarm sends the shepherd to the sale pen. Only
-  `confirm_exit`, after such an alarm, can then count the sale.
-- **Weights.** A verdict's weight is within half of `steady_band`, rounded up, of the scale's latest
-  readings. There were at least three of those, over `settle_time`, with both gates shut.
-- **Cutoff.** A lamb that's sold is within the buyer's limits, within `max_weight_change` of any
-  last weight, and no lighter than what `drafter_Director_cutoff` gave just before its release. An
-  animal goes to the paddock only if it's marked, outside those limits or below that cutoff, or the
-  truck is full. A waiting lamb is held to the cutoff by its recorded weight, and goes to either pen
-  only within `max_weight_change` of that. An event moves the cutoff only when an exit is counted,
-  and not for one animal that was identified as marked.
+  same mark. Otherwise that animal gets the mark, and no other entry changes, nor the counts, the
+  gates, an alarm or a pending exit. Changing marks before the first event or other call is just the
+  same as starting with a roll that had them.
+- **Identity.** An animal is released under a tag, to any pen, only if that tag has been read clearly
+  twice since the entry shut, and not once faintly. Every other tag since the crate last stood open
+  and empty must have been faint.
+- **Pairs.** The sale gate is ordered open only while the scale has shown no second animal since the
+  entry was ordered shut. It shows one by the weight of two, or by still holding an animal after the
+  sale pen's beam. [NOTES.md](NOTES.md) defines both.
+- **Doubt on the way out.** If the scale shows a second animal while a sale is pending, or another
+  tag is read and isn't faint, the gates are ordered shut, and an alarm sends the shepherd to the sale
+  pen. Only `confirm_exit`, after such an alarm, can then count the sale.
+- **Weights.** A verdict's weight is within half of `steady_band`, rounded up, of the scale's last
+  readings before the release. There were at least three of those, over `settle_time`, with both gates
+  shut. A lamb that's sold is within the buyer's limits, and within `max_weight_change` of any last
+  weight. A waiting lamb that's further than that from its recorded weight can go only to the check
+  pen.
+- **Cutoff.** A lamb is sold only if it's no lighter than what `drafter_Director_cutoff` gave just
+  before its release. That goes by a waiting lamb's recorded weight, and any other's new one. An
+  animal goes to the paddock only if it's marked, outside the buyer's limits or below that cutoff, or
+  the truck is full. An event moves the cutoff only when an exit is counted, and not for one animal
+  that was identified as marked.
 - **Record.** It has the roll's tags in order, with their present marks, and each starts with no
   exit. A counted exit becomes the entry of the roll tag that it names, with the run's number, and
   nothing else changes a verdict. So it shows as sold exactly the lambs that were counted into the
@@ -170,28 +172,27 @@ proofs.
   nothing, and neither call touches the counts, the gates or an alarm.
 - **Later runs.** With n places left, the cutoff is the nth heaviest recorded weight of the waiting
   lambs, or the buyer's bottom weight if fewer are waiting. After each sale, a place is left for
-  every waiting lamb that's heavier than the one sold. That goes by a waiting lamb's recorded
-  weight, and any other's new one.
-- **Missing lambs.** In run 1, the lambs that are still expected are those for sale on the roll,
-  less `missing_percent` of them, less every animal counted that wasn't identified as marked. The
-  number for sale follows a new mark just when no exit has named that animal, and otherwise the
-  cutoff stays as it was. While a place is left and there's room for all that are expected, the
-  cutoff is the buyer's bottom weight. The other rules here hold at every `missing_percent`.
+  every waiting lamb that's heavier than the one sold, by the weights that the cutoff goes by.
+- **Missing lambs.** In run 1, the cutoff is the buyer's bottom weight while a place is left and
+  there's room for all the lambs that are still expected. Those are the roll's lambs for sale, less
+  `missing_percent` of them, less every animal counted that wasn't identified as marked. A new mark
+  changes the number for sale if no exit has named that animal, and otherwise leaves run 1's cutoff
+  as it was. The other rules here hold at every `missing_percent`.
 - **Interlock.** The entry or the exit is ordered open only while the other's latest switch report
   says that it's shut, with no order to open it then or since.
 - **Empty crate.** A shut entry is ordered open only once the scale has read empty for `clear_time`.
   No animal is released while its latest reading is empty.
 - **Counts.** A count changes only when a pending exit is confirmed. That takes a beam at the right
-  pen and no other, a scale that has been empty for that long and a shut exit, or else the
-  shepherd's word during an alarm. It adds the animals that the beam saw, up to one for the sale pen
-  or four for another, or else one.
+  pen and no other, a scale that has been empty for `clear_time` and a shut exit, or else the
+  shepherd's word during an alarm. It adds one for a sale. For another pen it adds the animals that
+  the beam saw, up to four, or one if it saw none.
 - **Places.** The sale count never passes the truck's places. The sale gate opens only with a place
   free, and no gate opens again until that lamb is counted or the shepherd cancels its exit.
-- **Strays.** Any other beam at the sale pen raises `stray_in_sale_pen` and adds one to `strays`, at
-  once. So does canceling a sale that the beam saw, which leaves the crate halted with nothing
-  pending. Nothing else raises the number, and only the shepherd's reply lowers it, to 0. It's above
-  0 exactly while that alarm shows. Every animal that the sale beam sees is counted as sold or
-  reported as a stray before any gate is next ordered open.
+- **Strays.** Every animal that the sale beam sees is counted as sold or reported as a stray before
+  any gate is next ordered open. Only the first one seen during a pending sale has a place. Any other
+  adds one to `strays` at once. So does canceling a sale that the beam saw, which leaves the crate
+  halted with nothing pending. Nothing else raises the number, and only the shepherd's reply lowers
+  it, to 0. `stray_in_sale_pen` shows exactly while it's above 0.
 - **Halts.** `stop` orders the gates shut. Only the shepherd's reply ends a halt: `confirm_exit` or
   `cancel_exit` if an exit is pending, and otherwise `resume`. Until then no alarm about the sale pen
   gives way to a lesser one.
@@ -203,24 +204,33 @@ proofs.
 check pen only for a good reason. They take the shepherd's replies as true. They're about the Stet
 source, and not the C that calls it.
 
-**Only tested:** that animals keep moving or else an alarm is raised, that a steady weight is found
-when there is one, that a jolt isn't taken for a pair, reweighing, each verdict's reason, when the
-other alarms are raised, which tunings and trucks are valid, the C caller, the reason that a refusal
-gives, that changing marks once the entry has opened, but before any animal has come, is like a roll
-that had them, that weighing first gives exactly the best load when the weights don't change, that
-`missing_percent` acts just as a shorter roll would, and how good run 1's cutoff is. On mobs of 400
-to 600 in random order, with none missing, the tests' trucks of 40 to 250 places are all full.
-They're within 2% of the best load in hindsight at the default `missing_percent`, and within 1.5% at
-0. The default also fills them with up to 2% of 600 missing. A truck with only a few places can be
-further off, and NOTES.md says what a sorted mob costs.
+**Only tested:**
+- That animals keep moving or else an alarm is raised, and that a steady weight is found when there
+  is one. Each has a known bug, in [REVIEWS.md](REVIEWS.md): an entry that won't open raises no alarm,
+  and a restless lamb's short steady spell can be missed.
+- Reweighing, that a jolt isn't taken for a pair, and when the other alarms are raised, including the
+  one for a sold tag that turns up again.
+- The reason that a verdict or a refusal gives, which tunings and trucks are valid, and the C caller.
+- That changing marks once the entry has opened, but before any animal has come, is like a roll that
+  had them, and that `missing_percent` acts just as a shorter roll would.
+- That weighing first gives exactly the best load when the weights don't change.
+- How good run 1's cutoff is. On mobs of 400 to 600 in random order, with none missing, the tests'
+  trucks of 40 to 250 places are all full. They're within 2% of the best load in hindsight at the
+  default `missing_percent`, and within 1.5% at 0. The default also fills them with up to 2% of 600
+  missing. A truck with only a few places can be further off, and NOTES.md says what a sorted mob
+  costs.
 
 **Checked at run time:** that the enums and times from C are in range, that fewer than 2^56
 animals are counted, or runs begun, and that new marks leave the number for sale from 0 to 2^56.
 
-**What the sensors can hide:** the proofs are about orders and events, and not about sheep. A gate
-takes time to shut, so an animal can still get out after an alarm. A second lamb gets past if its
-tag is never read, a steady weight suits the first, and it leaves either ahead of the first or close
-behind. It then raises an alarm, unless the two go through the beam as one. An untagged lamb can be
-sold as the one behind if that one's tag reads clearly, and never faintly, and their weights are
-alike. That raises an alarm when the tag's owner is identified in the crate. Giving each animal's
-`last_weight` makes both less likely.
+**What the sensors can hide:** the proofs are about orders and events, and not about sheep or gates.
+- A gate takes time to shut, so an animal can still get out after an alarm.
+- A limit switch that's stuck at "shut" is believed, so both gates can then be open with no alarm.
+- A second lamb gets past if its tag is read faintly or not at all, their steady weight suits the
+  first, and it leaves either ahead of the first or close behind. It then raises an alarm, unless the
+  two go through the beam as one.
+- An untagged lamb can be sold as the one behind, if that one's tag reads clearly and their weights
+  are alike. A faint read of that tag prevents this only between the entry shutting and the release.
+  An alarm is raised when the tag's owner is identified in the crate.
+
+Giving each animal's `last_weight` makes the last two less likely.
