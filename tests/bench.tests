@@ -1,4 +1,5 @@
-// A director on a test bench, where the test plays each sensor by hand.
+// A director on a test bench, where the test plays each sensor by hand. Only the report that a gate
+// has opened is sent for it.
 
 import /alarm { Alarm }
 import /crate { Event, Exit, Gates, Switches }
@@ -22,6 +23,8 @@ pub data Bench {
   now: Duration = 0s,
   answer: Answer? = none,
   exits: List<Exit> = [],
+  // Whether a gate's switch says open as soon as that gate is ordered open.
+  reports_opening: Bool = true,
 }
 
 // Returns a director that has had no events.
@@ -63,8 +66,12 @@ pub fn Bench.waiting(self) -> List<Tag> {
 
 pub fn Bench.send(edit self, event: Event) {
   answer = @director.handle(@now, event)
+  is_opening = @gates() is :shut and answer.gates is not :shut
   if answer.exit is some(exit) { @exits.push(exit) }
   @answer = answer
+  if is_opening and @reports_opening {
+    @report(answer.gates is not :entry_open, answer.gates is :entry_open)
+  }
 }
 
 pub fn Bench.report(edit self, is_entry_shut: Bool, is_exit_shut: Bool) {

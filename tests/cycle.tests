@@ -49,7 +49,7 @@ test "a lamb is shut in, weighed, released and counted" {
 }
 
 test "a switch that hadn't yet moved isn't taken for a shut entry" {
-  var bench = Bench.ready()
+  var bench = Bench { ..Bench.new(), reports_opening: each(false, true) }.started()
   bench.report(true, true)
   bench.hold(42_000, 300ms)
   bench.read_twice(1)

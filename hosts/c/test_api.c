@@ -8,6 +8,8 @@
 static const drafter_Truck truck = {.places = 1, .min_weight = 34000, .max_weight = 55000};
 static const drafter_Event both_shut = {.kind = drafter_Event_switches,
                                         .switches = {.is_entry_shut = true, .is_exit_shut = true}};
+static const drafter_Event entry_open = {.kind = drafter_Event_switches, .switches = {.is_exit_shut = true}};
+static const drafter_Event exit_open = {.kind = drafter_Event_switches, .switches = {.is_entry_shut = true}};
 
 static drafter_Director director;
 static drafter_Duration now;
@@ -30,6 +32,7 @@ static drafter_Answer hold(int32_t weight, int readings) {
 
 // Takes an animal from the open entry as far as an open exit.
 static drafter_Pen weigh(uint64_t tag, int32_t weight) {
+  send(entry_open);
   assert(hold(weight, 3).gates.kind == drafter_Gates_shut);
   send(both_shut);
   drafter_Event read = {.kind = drafter_Event_tag_read, .tag_read = {.tag = tag, .strength = 80}};
@@ -38,6 +41,7 @@ static drafter_Pen weigh(uint64_t tag, int32_t weight) {
 
   drafter_Gates gates = hold(weight, 7).gates;
   assert(gates.kind == drafter_Gates_exit_open);
+  send(exit_open);
   return gates.exit_open;
 }
 
