@@ -33,13 +33,17 @@ pub fn Bench.new(places: u32 = 3) -> Bench {
   Bench { director: Director.new(mob, truck, Tuning {}, 0s) }
 }
 
-// Returns a director whose entry is open.
+// The same for any roll, with a buyer who takes 34 to 55 kg.
+pub fn Bench.new_for(roll: [Animal], places: u32, tuning: Tuning = Tuning {}) -> Bench {
+  truck = Truck { places, min_weight: 34_000, max_weight: 55_000 }
+  Bench { director: Director.new(roll, truck, tuning, 0s) }
+}
+
+// These return a director whose entry is open.
 pub fn Bench.ready(places: u32 = 3) -> Bench { Bench.new(places).started() }
 
-// The same for any roll, with a buyer who takes 34 to 55 kg.
 pub fn Bench.ready_for(roll: [Animal], places: u32, tuning: Tuning = Tuning {}) -> Bench {
-  truck = Truck { places, min_weight: 34_000, max_weight: 55_000 }
-  Bench { director: Director.new(roll, truck, tuning, 0s) }.started()
+  Bench.new_for(roll, places, tuning).started()
 }
 
 // Shows a new director a shut and empty crate, so that it opens the entry.

@@ -1,0 +1,113 @@
+// A gate can fail to move, and its limit switch can stick.
+
+import ./bench { Bench, lambs_for_sale }
+import /crate { Counts, Event }
+import /tags { Tag }
+import /tuning { Grams }
+import /verdict { Pen }
+
+// The switch that says shut whatever its gate was told. The other follows its gate's order.
+type Stuck = neither | entry | exit
+
+// Polls the scale and the switches ten times a second, and reads this tag each time.
+fn Bench.poll(edit self, stuck: Stuck, weight: Grams, time: Duration, tag: Tag? = none) {
+  for _ in 0..time / 100ms {
+    gates = @gates()
+    @hold(weight, 100ms)
+    @report(
+      stuck is :entry or gates is not :entry_open,
+      stuck is :exit or gates is not :exit_open(_),
+    )
+    if tag is some(read) { @read_twice(read) }
+  }
+}
+
+// Polls until a gate has just been ordered open.
+fn Bench.poll_until_open(edit self, stuck: Stuck, weight: Grams, tag: Tag? = none) {
+  for _ in 0..20 {
+    if @gates() is :shut { @poll(stuck, weight, 100ms, tag) }
+  }
+
+  expect @gates() is not :shut
+}
+
+// Returns a bench whose entry has just been ordered open, and hasn't been seen to move.
+fn just_opened(places: u32 = 2) -> Bench {
+  var bench = Bench.new_for(lambs_for_sale(2), places)
+  bench.reports_opening = false
+  bench.poll_until_open(:neither, 0)
+  bench
+}
+
+// Takes a lamb of 45 kg from the open entry as far as the order to open the exit.
+fn Bench.admit(edit self, tag: Tag) {
+  @poll(:exit, 45_000, 300ms, tag)
+  @poll_until_open(:exit, 45_000, tag)
+}
+
+test "with the exit's switch stuck, nothing is counted or let in without the shepherd" {
+  var bench = just_opened()
+  for sold in 0..2 {
+    bench.admit(Tag(sold + 1))
+    expect bench.gates() == :exit_open(:sale)
+    bench.poll(:exit, 45_000, 1s)
+    bench.send(:passed(:sale))
+    bench.poll(:exit, 0, 8900ms)
+    expect bench.gates() == :shut and bench.director.counts() == Counts { sale: sold }
+
+    bench.poll(:exit, 0, 1m)
+    expect bench.gates() == :shut and bench.director.counts() == Counts { sale: sold }
+    bench.send(:confirm_exit)
+    expect bench.alarm() is none and bench.director.counts() == Counts { sale: sold + 1 }
+    bench.poll(:exit, 0, 1s)
+    expect bench.gates() == :entry_open
+  }
+}
+
+test "with the entry's switch stuck, nothing is weighed or let out without the shepherd" {
+  var bench = just_opened()
+  bench.poll(:entry, 0, 1s)
+  bench.poll(:entry, 45_000, 8900ms, 1)
+  expect bench.gates() == :shut
+
+  bench.poll(:entry, 45_000, 1m, 1)
+  expect bench.gates() == :shut
+  bench.send(:resume)
+  bench.poll(:entry, 45_000, 1s, 1)
+  expect bench.gates() == :exit_open(:check)
+  expect bench.director.pending()?.reason == :found_in_crate
+}
+
+test "a switch that says open only after the order to shut is late, and not forced" {
+  var bench = just_opened()
+  bench.poll(:entry, 45_000, 2s, 1)
+  bench.report(false, true)
+  bench.hold(45_000, 2s)
+  expect bench.gates() == :shut and bench.alarm() is none
+  bench.poll(:neither, 45_000, 1s, 1)
+  expect bench.gates() == :exit_open(:sale)
+}
+
+test "a reply that's ignored doesn't have a stuck switch believed" {
+  var bench = just_opened()
+  bench.admit(1)
+  bench.send(:passed(:sale))
+  bench.poll(:exit, 0, 2s)
+  bench.send(each(Event.resume, Event.confirm_exit, Event.cancel_exit))
+  bench.poll(:exit, 0, 1m)
+  bench.send(:resume)
+  bench.poll(:exit, 0, 2s)
+  expect bench.gates() == :shut and bench.director.counts() == Counts {}
+}
+
+test "canceling an exit has a stuck switch believed, from its next report" {
+  var bench = just_opened(places: 0)
+  bench.admit(1)
+  bench.send(:stop)
+  bench.poll(:exit, 0, 1s)
+  bench.send(:cancel_exit)
+  bench.hold(0, 2s)
+  expect bench.gates() == :shut
+  bench.report(true, true)
+  expect bench.gates() == :entry_open
+}
