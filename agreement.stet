@@ -17,6 +17,7 @@ pub spec fn answer_agrees(crate: Crate, witness: Witness, tuning: Tuning) -> Boo
   crate.gates() == witness.gates
     and crate.alarm(tuning) == witness.alarm
     and crate.strays == witness.strays
+    and (crate.release() is not none) == witness.is_exit_pending
 }
 
 pub spec fn gates_agree(crate: Crate, witness: Witness) -> Bool {

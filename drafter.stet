@@ -117,7 +117,7 @@ pub type Director { plan: Plan, crate: Crate, witness: ProofOnly<Witness> }
         and not @witness.saw_two(@plan.tuning))
   }
 
-  // **Interlock.** A gate is ordered open only while the other's switch says that it's shut.
+  // **Interlock.** A gate is ordered open only while the other is known to be shut.
   claim if @witness.gates is :entry_open { @witness.is_exit_shut and not @witness.is_entry_shut }
   claim if @witness.gates is :exit_open(_) { @witness.is_entry_shut and not @witness.is_exit_shut }
   claim if @crate.phase is :weighing(_) { @witness.is_entry_shut and @witness.is_exit_shut }
@@ -215,6 +215,12 @@ export fn Director.handle(edit self, now: Duration, event: Event) -> Answer {
   claim identical(@plan, old @plan)
   claim if result.gates is :exit_open(pen) { @pending()?.pen == pen }
 
+  // **Interlock.** No gate is newly ordered open until each that was has said open and then shut,
+  // or the shepherd has replied and it has then said shut.
+  claim if result.gates is not :shut and result.gates != old @witness.gates {
+    (old @witness).is_entry_shut_after(event) and (old @witness).is_exit_shut_after(event)
+  }
+
   // **Empty crate.** The entry opens only on an empty crate, and the exit never does.
   spec was_pending = old @pending() is not none
   claim if result.gates is :entry_open and old @witness.gates is not :entry_open {
@@ -272,6 +278,7 @@ export fn Director.handle(edit self, now: Duration, event: Event) -> Answer {
       and ((event is :confirm_exit and was_alarmed)
         or (exit.head == @witness.passes_into(exit.verdict.pen)
           and exit.head == @witness.passes.size
+          and @witness.is_entry_shut
           and @witness.is_exit_shut
           and @witness.saw_empty_scale(@plan.tuning)))
   }

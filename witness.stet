@@ -26,7 +26,14 @@ pub spec data Witness {
   gates: Gates = :shut,
   alarm: Alarm? = none,
   strays: Size = 0,
-  // Whether the gate's latest switch report said shut, with no order to open then or since.
+  // Whether the exit has been ordered open, with no count or cancellation since.
+  is_exit_pending: Bool = false,
+  // Whether the gate has been ordered open, and since then its switch hasn't said open, nor has the
+  // shepherd replied.
+  is_entry_due: Bool = false,
+  is_exit_due: Bool = false,
+  // Whether the gate's latest switch report said shut when it wasn't due to open, with no order to
+  // open then or since.
   is_entry_shut: Bool = false,
   is_exit_shut: Bool = false,
   last_reading: Reading? = none,
@@ -67,6 +74,9 @@ pub spec fn Witness.after(self, now: Duration, event: Event, answer: Answer) -> 
   was_releasing = @gates is :exit_open(_)
   is_admitting = answer.gates is :entry_open
   is_releasing = answer.gates is :exit_open(_)
+  is_reply = @is_reply(event)
+  says_entry_open = event is :switches(report) and not report.is_entry_shut
+  says_exit_open = event is :switches(report) and not report.is_exit_shut
   new_readings: List<Reading> = if event is :weight(weight) {
     [Reading { at: now, weight, were_gates_shut: @is_entry_shut and @is_exit_shut }]
   } else {
@@ -88,12 +98,13 @@ pub spec fn Witness.after(self, now: Duration, event: Event, answer: Answer) -> 
     gates: answer.gates,
     alarm: answer.alarm,
     strays: answer.strays,
-    is_entry_shut: not was_admitting
-      and not is_admitting
-      and if event is :switches(report) { report.is_entry_shut } else { @is_entry_shut },
-    is_exit_shut: not was_releasing
-      and not is_releasing
-      and if event is :switches(report) { report.is_exit_shut } else { @is_exit_shut },
+    is_exit_pending: is_releasing or (@is_exit_pending and answer.exit is none and not is_reply),
+    is_entry_due: (is_admitting and not was_admitting)
+      or (@is_entry_due and not is_reply and not says_entry_open),
+    is_exit_due: (is_releasing and not was_releasing)
+      or (@is_exit_due and not is_reply and not says_exit_open),
+    is_entry_shut: not is_admitting and @is_entry_shut_after(event),
+    is_exit_shut: not is_releasing and @is_exit_shut_after(event),
     last_reading,
     micros_empty: if event is not :weight(_) {
       @micros_empty
@@ -129,6 +140,25 @@ pub spec fn Witness.after(self, now: Duration, event: Event, answer: Answer) -> 
       @lambs_counted
     },
   }
+}
+
+// Whether this is the shepherd's reply to the alarm that's showing, and not one that's ignored.
+pub spec fn Witness.is_reply(self, event: Event) -> Bool {
+  @alarm is not none
+    and if @is_exit_pending { event is :confirm_exit | :cancel_exit } else { event is :resume }
+}
+
+// Whether the gate is known to be shut once this event is in, and before it's answered.
+pub spec fn Witness.is_entry_shut_after(self, event: Event) -> Bool {
+  @gates is not :entry_open
+    and not @is_entry_due
+    and if event is :switches(report) { report.is_entry_shut } else { @is_entry_shut }
+}
+
+pub spec fn Witness.is_exit_shut_after(self, event: Event) -> Bool {
+  @gates is not :exit_open(_)
+    and not @is_exit_due
+    and if event is :switches(report) { report.is_exit_shut } else { @is_exit_shut }
 }
 
 // Whether the roll lists this tag, and nowhere marks it to keep or withhold.
