@@ -27,6 +27,8 @@
 13. Changing marks before any animal has come gives just the same day as a roll that had those marks
     from the start.
 14. Changing one animal's mark changes no other animal's entry, and no pen's count.
+15. Once a gate is ordered open, the other stays shut until the first has reported open and then
+    shut, or the shepherd replies.
 
 ## Other rules
 The owner has settled these:
@@ -38,6 +40,9 @@ The owner has settled these:
   to look at it).
 - **An exit is confirmed** by a beam across the pen's mouth, together with an empty scale and a shut
   exit. If those fail, the shepherd says where the animal went.
+- **A gate that was ordered open** isn't known to be shut until its switch has said open, and then
+  shut. Until then no gate is newly ordered open, and nothing is weighed or counted. The shepherd's
+  reply to any alarm has the switches believed afresh.
 - **A pair** is a scale that has been over `max_single_weight` for `settle_time` in all since the
   entry was ordered shut, steady or not. Only the time between two such readings in a row counts. A
   heavy lamb that keeps jumping may go to the check pen, which is the safer mistake.
@@ -108,5 +113,7 @@ The rest:
   the lamb may be back in the crate. Its place is freed, and it can be run through again and sold.
 - `confirm_exit` counts the animals that the beam saw, or one if it saw none.
 - The shepherd's replies are ignored unless the previous answer had an alarm.
+- After a reply, a switch that wasn't being believed is believed from its next report. A reply that's
+  ignored changes nothing.
 - Nothing is saved. After a restart, make a director with the places that are left, and a roll of the
   animals that haven't been sorted.

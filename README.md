@@ -178,12 +178,14 @@ proofs.
   `missing_percent` of them, less every animal counted that wasn't identified as marked. A new mark
   changes the number for sale if no exit has named that animal, and otherwise leaves run 1's cutoff
   as it was. The other rules here hold at every `missing_percent`.
-- **Interlock.** The entry or the exit is ordered open only while the other's latest switch report
-  says that it's shut, with no order to open it then or since.
+- **Interlock.** A gate is newly ordered open only when both are known to be shut, and that order
+  lasts only while the other still is. A gate is known to be shut when its latest switch report says
+  so, with no order to open it then or since. If it has been ordered open, that report has to follow
+  one that said open, or the shepherd's reply to an alarm. "Shut" means this in the other rules too.
 - **Empty crate.** A shut entry is ordered open only once the scale has read empty for `clear_time`.
   No animal is released while its latest reading is empty.
 - **Counts.** A count changes only when a pending exit is confirmed. That takes a beam at the right
-  pen and no other, a scale that has been empty for `clear_time` and a shut exit, or else the
+  pen and no other, a scale that has been empty for `clear_time` and both gates shut, or else the
   shepherd's word during an alarm. It adds one for a sale. For another pen it adds the animals that
   the beam saw, up to four, or one if it saw none.
 - **Places.** The sale count never passes the truck's places. The sale gate opens only with a place
@@ -225,7 +227,10 @@ animals are counted, or runs begun, and that new marks leave the number for sale
 
 **What the sensors can hide:** the proofs are about orders and events, and not about sheep or gates.
 - A gate takes time to shut, so an animal can still get out after an alarm.
-- A limit switch that's stuck at "shut" is believed, so both gates can then be open with no alarm.
+- A faulty limit switch can still leave both gates open with no alarm. One that has said open is
+  believed as soon as it says shut, even if its gate is still moving or is held ajar. One that's
+  stuck at "shut" is believed at the start and after each reply, until its gate is next ordered open,
+  and it hides a gate that opens by itself. So see that both gates are shut before you reply.
 - A second lamb gets past if its tag is read faintly or not at all, their steady weight suits the
   first, and it leaves either ahead of the first or close behind. It then raises an alarm, unless the
   two go through the beam as one.

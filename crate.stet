@@ -8,6 +8,7 @@ import ./agreement {
 }
 import ./alarm { Alarm }
 import ./forecast { Forecast }
+import ./gate { Gate }
 import ./record { Record }
 import ./roll { Roll }
 import ./scale { Scale }
@@ -81,8 +82,8 @@ pub data Crate {
   phase: Phase = :securing,
   phase_began: Duration,
   now: Duration,
-  // A gate is known to be shut only if its switch has said so since it was last ordered open.
-  known: Switches = Switches { is_entry_shut: false, is_exit_shut: false },
+  entry: Gate = :maybe_open,
+  exit: Gate = :maybe_open,
   scale: Scale,
   heard: Heard = :nothing,
   forecast: Forecast,
@@ -135,7 +136,7 @@ pub fn Crate.alarm(self, tuning: Tuning) -> Alarm? {
   }
 }
 
-fn Crate.is_enclosed(self) -> Bool { @known.is_entry_shut and @known.is_exit_shut }
+fn Crate.is_enclosed(self) -> Bool { @entry is :shut and @exit is :shut }
 
 pub fn Crate.places_left(self, truck: Truck) -> u32 {
   u32.of(truck.places - @counts.sale) else panic("the truck isn't oversold")
@@ -183,6 +184,7 @@ pub inline fn Crate.handle(edit self, now: Duration, event: Event, plan: Plan) -
       // The sale beam saw this lamb go in, and now it has no place on the truck.
       @begin(:halted(:stray_in_sale_pen, none))
       @report_stray()
+      @believe_switches()
     }
     :confirm_exit => if was_alarmed and @release() is some(release) {
       return @restart(release, plan)
@@ -221,7 +223,7 @@ inline fn Crate.hear(edit self, read: TagRead, tuning: Tuning) {
   // A released animal's own tag fades as it walks away.
   if @release() is not none and read.strength < tuning.faint_below { return }
   was_identified = @heard.identity() is not none
-  @heard = @heard.after(read, @known.is_entry_shut, tuning)
+  @heard = @heard.after(read, @entry is :shut, tuning)
   if @is_selling() and @heard is :several { @halt(:second_tag) }
 
   // If this animal is the tag's owner, then another was sold under its name.
@@ -231,16 +233,15 @@ inline fn Crate.hear(edit self, read: TagRead, tuning: Tuning) {
 }
 
 inline fn Crate.note_switches(edit self, switches: Switches) {
-  is_entry_forced = @known.is_entry_shut and not switches.is_entry_shut
-  is_exit_forced = @known.is_exit_shut and not switches.is_exit_shut
-
-  // A gate that has been ordered open may not have left its switch yet.
-  @known = Switches {
-    is_entry_shut: switches.is_entry_shut and @gates() is not :entry_open,
-    is_exit_shut: switches.is_exit_shut and @gates() is not :exit_open(_),
-  }
-
+  is_entry_forced = @entry is :shut and not switches.is_entry_shut
+  is_exit_forced = @exit is :shut and not switches.is_exit_shut
+  @entry = @entry.after_report(switches.is_entry_shut, @gates() is :entry_open)
+  @exit = @exit.after_report(switches.is_exit_shut, @gates() is :exit_open(_))
   if is_entry_forced or is_exit_forced { @halt(:gate_forced) }
+}
+
+inline fn Crate.believe_switches(edit self) {
+  (@entry, @exit) = (@entry.after_reply(), @exit.after_reply())
 }
 
 // No crate holds more than this, so a beam that reports more is faulty or is seeing other animals.
@@ -337,6 +338,7 @@ inline fn Crate.restart(edit self, confirmed: Release?, plan: Plan) -> Exit? {
   // The shepherd may have moved animals about, so the scale has to show its load afresh.
   @scale = Scale.new(@now)
   @strays = 0
+  @believe_switches()
   @begin(:securing)
 
   release = try confirmed
@@ -344,7 +346,7 @@ inline fn Crate.restart(edit self, confirmed: Release?, plan: Plan) -> Exit? {
 }
 
 inline fn Crate.open_entry(edit self) {
-  @known.is_entry_shut = false
+  @entry = :due_to_open
   @heard = :nothing
   @begin(:admitting)
 }
@@ -360,7 +362,7 @@ inline fn Crate.start_weighing(edit self, number: u8) {
 }
 
 inline fn Crate.open_exit(edit self, verdict: Verdict, weighings: u8) {
-  @known.is_exit_shut = false
+  @exit = :due_to_open
   @begin(:releasing(Release { verdict, weighings }))
 }
 
