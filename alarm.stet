@@ -2,8 +2,9 @@
 
 must only panic explicitly
 
-// The first four say that something is overdue. They leave the gates alone, and end by themselves
-// if it happens after all. The rest halt the crate with its gates shut, until the shepherd answers.
+// The first four and `gate_not_opening` say that something is overdue. They leave the gates alone,
+// and end by themselves if it happens after all. The rest halt the crate with its gates shut, until
+// the shepherd answers. C sees these as numbers, so a new one goes last.
 pub table Alarm      | advice: Str {
   gate_jammed        | "a gate won't shut"
   animal_not_leaving | "the animal won't leave the crate"
@@ -20,6 +21,7 @@ pub table Alarm      | advice: Str {
   sold_tag_in_crate  | "this lamb's tag has been sold already: check the sale pen for a stranger"
   second_weight      | "the scale showed two animals as a lamb left for the sale pen: check who went"
   animal_left_behind | "an animal is in the crate after a lamb went to the sale pen: check who went"
+  gate_not_opening   | "a gate hasn't been seen to open: check the gate and its switch"
 }
 
 // An animal that's known to be wrongly in the sale pen comes first, and then one that may be.

@@ -182,6 +182,7 @@ pub spec fn Witness.is_halted(self) -> Bool {
   @gates is :shut
     and @alarm is some(alarm)
     and alarm is not :gate_jammed | :animal_not_leaving | :exit_not_seen | :scale_not_clear
+      | :gate_not_opening
 }
 
 // Whether the gates are ordered shut, with an alarm that sends the shepherd to the sale pen.

@@ -1,6 +1,7 @@
 // A gate can fail to move, and its limit switch can stick.
 
 import ./bench { Bench, lambs_for_sale }
+import /alarm { Alarm }
 import /crate { Counts, Event }
 import /tags { Tag }
 import /tuning { Grams }
@@ -53,10 +54,14 @@ test "with the exit's switch stuck, nothing is counted or let in without the she
     bench.poll(:exit, 45_000, 1s)
     bench.send(:passed(:sale))
     bench.poll(:exit, 0, 8900ms)
-    expect bench.gates() == :shut and bench.director.counts() == Counts { sale: sold }
+    expect bench.gates() == :shut and bench.alarm() is none
 
-    bench.poll(:exit, 0, 1m)
-    expect bench.gates() == :shut and bench.director.counts() == Counts { sale: sold }
+    for time in [100ms, 1m] {
+      bench.poll(:exit, 0, time)
+      expect bench.gates() == :shut and bench.alarm() == :gate_not_opening
+      expect bench.director.counts() == Counts { sale: sold }
+    }
+
     bench.send(:confirm_exit)
     expect bench.alarm() is none and bench.director.counts() == Counts { sale: sold + 1 }
     bench.poll(:exit, 0, 1s)
@@ -68,10 +73,13 @@ test "with the entry's switch stuck, nothing is weighed or let out without the s
   var bench = just_opened()
   bench.poll(:entry, 0, 1s)
   bench.poll(:entry, 45_000, 8900ms, 1)
-  expect bench.gates() == :shut
+  expect bench.gates() == :shut and bench.alarm() is none
 
-  bench.poll(:entry, 45_000, 1m, 1)
-  expect bench.gates() == :shut
+  for time in [100ms, 1m] {
+    bench.poll(:entry, 45_000, time, 1)
+    expect bench.gates() == :shut and bench.alarm() == :gate_not_opening
+  }
+
   bench.send(:resume)
   bench.poll(:entry, 45_000, 1s, 1)
   expect bench.gates() == :exit_open(:check)
@@ -110,4 +118,51 @@ test "canceling an exit has a stuck switch believed, from its next report" {
   expect bench.gates() == :shut
   bench.report(true, true)
   expect bench.gates() == :entry_open
+}
+
+test "an entry that won't open is reported until it does, and an empty race never is" {
+  var bench = just_opened()
+  bench.poll(:entry, 0, 9900ms)
+  expect bench.alarm() is none
+  for time in [100ms, 4900ms] {
+    bench.poll(:entry, 0, time)
+    expect bench.gates() == :entry_open and bench.alarm() == :gate_not_opening
+  }
+
+  for time in [100ms, 1h] {
+    bench.poll(:neither, 0, time)
+    expect bench.gates() == :entry_open and bench.alarm() is none
+  }
+}
+
+test "an exit that won't open is reported in place of the other overdue alarms" {
+  (weight, other) = each(
+    (Grams(45_000), Alarm.animal_not_leaving),
+    (Grams(5_000), Alarm.scale_not_clear),
+    (Grams(0), Alarm.exit_not_seen),
+  )
+  var bench = just_opened(places: 0)
+  bench.admit(1)
+  bench.poll(:exit, weight, 9900ms)
+  expect bench.alarm() is none
+  bench.poll(:exit, weight, 100ms)
+  expect bench.gates() == :exit_open(:paddock) and bench.alarm() == :gate_not_opening
+  bench.poll(:neither, weight, 100ms)
+  expect bench.alarm() == other
+}
+
+test "a gate that won't open is never reported in place of a halt" {
+  var bench = just_opened()
+  bench.poll(:entry, 0, each(1s, 11s))
+  bench.send(:stop)
+  bench.poll(:entry, 0, 1m)
+  expect bench.alarm() == :stopped
+
+  // The wait starts again with the next order.
+  bench.send(:resume)
+  bench.poll_until_open(:entry, 0)
+  bench.poll(:entry, 0, 9900ms)
+  expect bench.alarm() is none
+  bench.poll(:entry, 0, 100ms)
+  expect bench.alarm() == :gate_not_opening
 }
