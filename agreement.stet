@@ -23,8 +23,8 @@ pub spec fn answer_agrees(crate: Crate, witness: Witness, tuning: Tuning) -> Boo
 pub spec fn gates_agree(crate: Crate, witness: Witness) -> Bool {
   (crate.entry is :shut) == witness.is_entry_shut
     and (crate.exit is :shut) == witness.is_exit_shut
-    and (crate.entry is :due_to_open) == witness.is_entry_due
-    and (crate.exit is :due_to_open) == witness.is_exit_due
+    and (crate.entry is :due_to_open) == (witness.entry_due_since is not none)
+    and (crate.exit is :due_to_open) == (witness.exit_due_since is not none)
 }
 
 // A scale that was started afresh has no load until its next reading.

@@ -221,6 +221,11 @@ export fn Director.handle(edit self, now: Duration, event: Event) -> Answer {
     (old @witness).is_entry_shut_after(event) and (old @witness).is_exit_shut_after(event)
   }
 
+  // **Alarms.** A gate that isn't seen to open always calls the shepherd, unless a halt already
+  // has.
+  claim (result.alarm == :gate_not_opening)
+    == (@witness.is_opening_overdue(now) and not @witness.is_halted())
+
   // **Empty crate.** The entry opens only on an empty crate, and the exit never does.
   spec was_pending = old @pending() is not none
   claim if result.gates is :entry_open and old @witness.gates is not :entry_open {

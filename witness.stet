@@ -28,10 +28,9 @@ pub spec data Witness {
   strays: Size = 0,
   // Whether the exit has been ordered open, with no count or cancellation since.
   is_exit_pending: Bool = false,
-  // Whether the gate has been ordered open, and since then its switch hasn't said open, nor has the
-  // shepherd replied.
-  is_entry_due: Bool = false,
-  is_exit_due: Bool = false,
+  // When the gate was ordered open, until its switch says open or the shepherd replies.
+  entry_due_since: Duration? = none,
+  exit_due_since: Duration? = none,
   // Whether the gate's latest switch report said shut when it wasn't due to open, with no order to
   // open then or since.
   is_entry_shut: Bool = false,
@@ -99,10 +98,20 @@ pub spec fn Witness.after(self, now: Duration, event: Event, answer: Answer) -> 
     alarm: answer.alarm,
     strays: answer.strays,
     is_exit_pending: is_releasing or (@is_exit_pending and answer.exit is none and not is_reply),
-    is_entry_due: (is_admitting and not was_admitting)
-      or (@is_entry_due and not is_reply and not says_entry_open),
-    is_exit_due: (is_releasing and not was_releasing)
-      or (@is_exit_due and not is_reply and not says_exit_open),
+    entry_due_since: if is_admitting and not was_admitting {
+      now
+    } else if is_reply or says_entry_open {
+      none
+    } else {
+      @entry_due_since
+    },
+    exit_due_since: if is_releasing and not was_releasing {
+      now
+    } else if is_reply or says_exit_open {
+      none
+    } else {
+      @exit_due_since
+    },
     is_entry_shut: not is_admitting and @is_entry_shut_after(event),
     is_exit_shut: not is_releasing and @is_exit_shut_after(event),
     last_reading,
@@ -151,14 +160,20 @@ pub spec fn Witness.is_reply(self, event: Event) -> Bool {
 // Whether the gate is known to be shut once this event is in, and before it's answered.
 pub spec fn Witness.is_entry_shut_after(self, event: Event) -> Bool {
   @gates is not :entry_open
-    and not @is_entry_due
+    and @entry_due_since is none
     and if event is :switches(report) { report.is_entry_shut } else { @is_entry_shut }
 }
 
 pub spec fn Witness.is_exit_shut_after(self, event: Event) -> Bool {
   @gates is not :exit_open(_)
-    and not @is_exit_due
+    and @exit_due_since is none
     and if event is :switches(report) { report.is_exit_shut } else { @is_exit_shut }
+}
+
+// Whether either gate's switch has had all its time to say open, and hasn't.
+pub spec fn Witness.is_opening_overdue(self, now: Duration) -> Bool {
+  (@entry_due_since is some(entry) and now - entry >= @tuning.patience)
+    or (@exit_due_since is some(exit) and now - exit >= @tuning.patience)
 }
 
 // Whether the roll lists this tag, and nowhere marks it to keep or withhold.
