@@ -43,6 +43,9 @@ The owner has settled these:
 - **A gate that was ordered open** isn't known to be shut until its switch has said open, and then
   shut. Until then no gate is newly ordered open, and nothing is weighed or counted. The shepherd's
   reply to any alarm has the switches believed afresh.
+- **A switch that hasn't said open** `patience` after its gate was ordered open raises
+  `gate_not_opening`, even if the gate has since been ordered shut. That ends by itself if the switch
+  says open. It shows in place of the other overdue alarms, but never in place of a halt.
 - **A pair** is a scale that has been over `max_single_weight` for `settle_time` in all since the
   entry was ordered shut, steady or not. Only the time between two such readings in a row counts. A
   heavy lamb that keeps jumping may go to the check pen, which is the safer mistake.

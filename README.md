@@ -198,7 +198,9 @@ proofs.
 - **Halts.** `stop` orders the gates shut. Only the shepherd's reply ends a halt: `confirm_exit` or
   `cancel_exit` if an exit is pending, and otherwise `resume`. Until then no alarm about the sale pen
   gives way to a lesser one.
-- **Overdue alarms.** `gate_jammed` shows only while a gate isn't known to be shut,
+- **Overdue alarms.** Unless the crate is halted, `gate_not_opening` shows exactly while a gate was
+  ordered open at least `patience` ago, and since then its switch hasn't said open, nor has the
+  shepherd replied. `gate_jammed` shows only while a gate isn't known to be shut,
   `animal_not_leaving` only with an animal on the scale, and `exit_not_seen` only with an empty scale
   and no beam.
 
@@ -207,9 +209,9 @@ check pen only for a good reason. They take the shepherd's replies as true. They
 source, and not the C that calls it.
 
 **Only tested:**
-- That animals keep moving or else an alarm is raised, and that a steady weight is found when there
-  is one. Each has a known bug, in [REVIEWS.md](REVIEWS.md): an entry that won't open raises no alarm,
-  and a restless lamb's short steady spell can be missed.
+- That animals keep moving or else an alarm is raised. An empty race behind an open entry raises none.
+- That a steady weight is found when there is one. That has a known bug, in [REVIEWS.md](REVIEWS.md):
+  a restless lamb's short steady spell can be missed.
 - Reweighing, that a jolt isn't taken for a pair, and when the other alarms are raised, including the
   one for a sold tag that turns up again.
 - The reason that a verdict or a refusal gives, which tunings and trucks are valid, and the C caller.

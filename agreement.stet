@@ -2,6 +2,7 @@
 // to the next, and no rule is stated in their terms. None of this is built.
 
 import ./crate { Crate, Plan }
+import ./gate { Gate }
 import ./record { Record }
 import ./roll { Roll }
 import ./scale { Scale, Stopwatch, load_of }
@@ -23,8 +24,12 @@ pub spec fn answer_agrees(crate: Crate, witness: Witness, tuning: Tuning) -> Boo
 pub spec fn gates_agree(crate: Crate, witness: Witness) -> Bool {
   (crate.entry is :shut) == witness.is_entry_shut
     and (crate.exit is :shut) == witness.is_exit_shut
-    and (crate.entry is :due_to_open) == (witness.entry_due_since is not none)
-    and (crate.exit is :due_to_open) == (witness.exit_due_since is not none)
+    and due_since(crate.entry) == witness.entry_due_since
+    and due_since(crate.exit) == witness.exit_due_since
+}
+
+spec fn due_since(gate: Gate) -> Duration? {
+  if gate is :due_to_open(ordered) { ordered } else { none }
 }
 
 // A scale that was started afresh has no load until its next reading.

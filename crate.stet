@@ -117,8 +117,11 @@ pub fn Crate.release(self) -> Release? {
 fn Crate.is_selling(self) -> Bool { @release() is some(release) and release.verdict.pen is :sale }
 
 pub fn Crate.alarm(self, tuning: Tuning) -> Alarm? {
+  claim if @phase is :halted(alarm, _) { result == alarm }
+
   match @phase {
     :halted(alarm, _) => alarm
+    _ if @entry.is_overdue(@now, tuning) or @exit.is_overdue(@now, tuning) => :gate_not_opening
     :admitting if @scale.is_stuck(tuning) => :scale_not_clear
     _ if @now - @phase_began < tuning.patience => none
     // The race may be empty for any length of time, and weighings have their own limit.
@@ -346,7 +349,7 @@ inline fn Crate.restart(edit self, confirmed: Release?, plan: Plan) -> Exit? {
 }
 
 inline fn Crate.open_entry(edit self) {
-  @entry = :due_to_open
+  @entry = :due_to_open(@now)
   @heard = :nothing
   @begin(:admitting)
 }
@@ -362,7 +365,7 @@ inline fn Crate.start_weighing(edit self, number: u8) {
 }
 
 inline fn Crate.open_exit(edit self, verdict: Verdict, weighings: u8) {
-  @exit = :due_to_open
+  @exit = :due_to_open(@now)
   @begin(:releasing(Release { verdict, weighings }))
 }
 

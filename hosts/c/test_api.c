@@ -96,6 +96,18 @@ static void the_shepherd_confirms_an_exit_that_the_beam_missed(void) {
   drafter_drop_Director(&director);
 }
 
+static void an_entry_that_will_not_open_calls_the_shepherd(void) {
+  director = make(NULL, 0, truck).ok;
+  send(both_shut);
+  assert(hold(0, 9).gates.kind == drafter_Gates_entry_open);
+  assert(!hold(0, 99).alarm.is_some);
+  drafter_Answer answer = hold(0, 1);
+  assert(answer.alarm.is_some && answer.alarm.value == drafter_Alarm_gate_not_opening);
+  assert(memcmp(drafter_Alarm_message(answer.alarm.value).data, "a gate hasn't been seen to open", 31) == 0);
+  assert(!send(entry_open).alarm.is_some);
+  drafter_drop_Director(&director);
+}
+
 static void doubt_about_a_sale_shows_over_the_stop_button(void) {
   drafter_Animal lamb = {.tag = 1, .mark = drafter_Mark_for_sale};
   drafter_Event stop = {.kind = drafter_Event_stop};
@@ -226,6 +238,7 @@ int main(void) {
   bad_plans_are_refused();
   an_animal_whose_mark_was_left_out_is_kept();
   the_shepherd_confirms_an_exit_that_the_beam_missed();
+  an_entry_that_will_not_open_calls_the_shepherd();
   doubt_about_a_sale_shows_over_the_stop_button();
   the_sale_gate_shuts_on_a_lamb_that_is_left_behind();
   a_sale_that_is_canceled_after_the_beam_leaves_a_stray();
