@@ -1,7 +1,9 @@
 // A lamb may stand still for only a part of its weighing.
 
+import random
 import ./bench { Bench, lambs_for_sale }
-import /tuning { Grams }
+import /scale { Scale }
+import /tuning { Grams, Tuning }
 import /verdict { Verdict }
 
 // Shuts the only lamb in and identifies it. The scale then sends these readings until it's
@@ -39,4 +41,77 @@ test "a rising weight is steady once its latest readings are" {
 test "a spell that's one reading short isn't steady" {
   expect release_by(then_restless([44_000, 45_000, 45_000, 45_000, 45_000, 45_000, 45_100]))
     == (unsteady, 90)
+}
+
+data Sample { at: Duration, weight: Grams }
+
+// A slow, plain reading of the rule, for the readings of one weighing.
+fn plain_steady_weight(samples: [Sample], tuning: Tuning) -> Grams? {
+  for first in 0..samples.size - 2 {
+    weights = samples[first..].map(sample => Int(sample.weight))
+    (low, high) = (try weights.min(), try weights.max())
+    span = samples[samples.size - 1].at - samples[first].at
+    if span >= tuning.settle_time and high - low <= tuning.steady_band {
+      return Grams((low + high) / 2)
+    }
+  }
+
+  none
+}
+
+// With so few weights and gaps, stretches are often just at the edge of the band or the time.
+type Few = u8 where it < 5
+type Step = reading(Few, Few) | wild(Grams) | start_weighing
+
+test "the steady weight is that of the longest steady stretch, whatever came before" (
+  steps: List<Step>,
+  band: Few,
+) {
+  tuning = Tuning { steady_band: Grams(band) * 500 }
+  var scale = Scale.new(0s), samples = List<Sample>(), now = 0s
+  for step in steps {
+    weight: Grams? = match step {
+      :reading(weight, gap) => {
+        now += 100ms * gap
+        44_000 + Grams(weight) * 500
+      }
+      :wild(weight) => weight
+      :start_weighing => none
+    }
+
+    if weight is some(grams) {
+      scale.add(now, grams, tuning)
+      samples.push(Sample { at: now, weight: grams })
+    } else {
+      scale.start_weighing()
+      samples.clear()
+    }
+
+    expect scale.steady_weight(tuning) == plain_steady_weight(samples, tuning)
+  }
+}
+
+// Returns what should become of a suitable lamb that gives these readings, 30 to each weighing.
+fn plain_release(weights: [Grams]) -> (Verdict, Size) {
+  samples = List.filled_by(weights.size, at => Sample { at: 100ms * at, weight: weights[at] })
+  for at in 0..samples.size {
+    if plain_steady_weight(samples[at / 30 * 30..at + 1], Tuning {}) is some(weight) {
+      return (sold_at(weight), at + 1)
+    }
+  }
+
+  (unsteady, samples.size)
+}
+
+test "a lamb on a noisy scale is sold as soon as it has stood still in one weighing" {
+  noise = each(300, 500, 700)
+  var rng = random.new(noise)
+  for _ in 0..300 {
+    var weights = List<Grams>()
+    for _ in 0..90 {
+      weights.push(Grams(45_000 + (F64(noise) * rng.normal()).to_int_clamped(-5_000, 5_000)))
+    }
+
+    expect release_by(weights) == plain_release(weights)
+  }
 }
