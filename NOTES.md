@@ -29,6 +29,7 @@
 14. Changing one animal's mark changes no other animal's entry, and no pen's count.
 15. Once a gate is ordered open, the other stays shut until the first has reported open and then
     shut, or the shepherd replies.
+16. A lamb that stands still for long enough in one weighing has a steady weight.
 
 ## Other rules
 The owner has settled these:
@@ -46,6 +47,9 @@ The owner has settled these:
 - **A switch that hasn't said open** `patience` after its gate was ordered open raises
   `gate_not_opening`, even if the gate has since been ordered shut. That ends by itself if the switch
   says open. It shows in place of the other overdue alarms, but never in place of a halt.
+- **A steady weight** is there whenever a weighing's latest readings, three or more, span
+  `settle_time` and lie within `steady_band`, whatever came before them. It's midway between the
+  highest and the lowest of the longest such stretch. Each weighing starts afresh.
 - **A pair** is a scale that has been over `max_single_weight` for `settle_time` in all since the
   entry was ordered shut, steady or not. Only the time between two such readings in a row counts. A
   heavy lamb that keeps jumping may go to the check pen, which is the safer mistake.
@@ -94,6 +98,8 @@ The rest:
   is waiting.
 - A missing or unclear tag, an unsteady weight, or a weight far from the animal's last is tried
   again, up to `max_weighings` times. Two tags, or the weight of two animals, is never tried again.
+- A steady weight isn't kept while the tag is awaited. A lamb that's restless again by the time it's
+  identified has to stand still once more.
 - Doubt comes before a mark, so a ewe that's over `max_single_weight` goes to the check pen.
 - Run 1's cutoff takes any animal that wasn't identified as marked for a lamb that's for sale.
 - While the entry is open, a tag counts only if it's read with something on the scale, and it's

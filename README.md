@@ -210,8 +210,7 @@ source, and not the C that calls it.
 
 **Only tested:**
 - That animals keep moving or else an alarm is raised. An empty race behind an open entry raises none.
-- That a steady weight is found when there is one. That has a known bug, in [REVIEWS.md](REVIEWS.md):
-  a restless lamb's short steady spell can be missed.
+- That a steady weight is found when there is one.
 - Reweighing, that a jolt isn't taken for a pair, and when the other alarms are raised, including the
   one for a sold tag that turns up again.
 - The reason that a verdict or a refusal gives, which tunings and trucks are valid, and the C caller.

@@ -10,6 +10,7 @@ import ./tags { Heard, Tag }
 import ./truck { Truck }
 import ./tuning { Tuning }
 import ./verdict { Verdict }
+import ./weighing { Stretch, Weighing }
 import ./witness { Hearing, Reading, Witness, micros_above }
 
 // The crate never believes more than the events have shown. These are apart because one proof of
@@ -118,14 +119,19 @@ spec fn stopwatch_agrees(
     }
 }
 
-// The scale's run is made of the latest readings.
-pub spec fn run_agrees(scale: Scale, readings: [Reading], tuning: Tuning) -> Bool {
-  run = scale.run else return true
-  Int(run.high) - run.low <= tuning.steady_band and any first in 0..readings.size {
-    readings[first].at == run.since
-      and readings.size - first + run.readings_needed >= 3
+// Each of the weighing's stretches is made of the latest readings.
+pub spec fn weighing_agrees(weighing: Weighing, readings: [Reading], tuning: Tuning) -> Bool {
+  every stretch in weighing.stretches {
+    readings.last()?.at == weighing.last_heard and stretch_agrees(stretch, readings, tuning)
+  }
+}
+
+spec fn stretch_agrees(stretch: Stretch, readings: [Reading], tuning: Tuning) -> Bool {
+  Int(stretch.high) - stretch.low <= tuning.steady_band and any first in 0..readings.size {
+    readings[first].at == stretch.since
+      and readings.size - first + stretch.readings_needed >= 3
       and every at in first..readings.size {
-        readings[at].were_gates_shut and run.low <= readings[at].weight <= run.high
+        readings[at].were_gates_shut and stretch.low <= readings[at].weight <= stretch.high
       }
   }
 }

@@ -16,6 +16,7 @@ import ./tags { Heard, TagRead }
 import ./truck { Truck }
 import ./tuning { Grams, Tuning }
 import ./verdict { Evidence, Pen, Verdict, judge }
+import ./weighing { Weighing }
 
 // Where the gates should be. There's no way to ask for two open gates.
 pub type Gates = shut | entry_open | exit_open(Pen)
@@ -85,6 +86,7 @@ pub data Crate {
   entry: Gate = :maybe_open,
   exit: Gate = :maybe_open,
   scale: Scale,
+  weighing: Weighing = Weighing.new(),
   heard: Heard = :nothing,
   forecast: Forecast,
   counts: Counts = Counts {},
@@ -210,6 +212,7 @@ fn Crate.is_open_and_empty(self) -> Bool { @phase is :admitting and @scale.load 
 
 inline fn Crate.note_weight(edit self, weight: Grams, tuning: Tuning) {
   @scale.add(@now, weight, tuning)
+  if @phase is :weighing(_) { @weighing.add(@now, weight, tuning) }
   if @is_open_and_empty() { @heard = :nothing }
   if not @is_selling() { return }
   if @scale.has_held_two(tuning) { @halt(:second_weight) }
@@ -305,7 +308,7 @@ fn Crate.weigh(edit self, number: u8, plan: Plan) {
   proved require @phase is :weighing(_) and is_orderly(self)
   claim record_agrees(self, plan)
 
-  weight = @scale.steady_weight(plan.tuning)
+  weight = @weighing.steady_weight(plan.tuning)
   is_out_of_time = @now - @phase_began >= plan.tuning.weigh_time
   if weight is none and not is_out_of_time { return }
 
@@ -360,7 +363,7 @@ inline fn Crate.close_entry(edit self) {
 }
 
 inline fn Crate.start_weighing(edit self, number: u8) {
-  @scale.start_weighing()
+  @weighing.start()
   @begin(:weighing(number))
 }
 

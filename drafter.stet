@@ -5,7 +5,7 @@ must only panic explicitly
 
 import ./agreement {
   answer_agrees, could_sell, emptying_agrees, follows_roll, gates_agree, load_agrees,
-  outside_agrees, overload_agrees, passes_agree, record_agrees, run_agrees, tags_agree,
+  outside_agrees, overload_agrees, passes_agree, record_agrees, tags_agree, weighing_agrees,
 }
 import ./alarm { Alarm }
 import ./crate { Counts, Crate, Event, Exit, Gates, Plan }
@@ -53,7 +53,7 @@ pub type Director { plan: Plan, crate: Crate, witness: ProofOnly<Witness> }
     outside_agrees(@crate.heard, @witness.hearings, @plan.tuning)
   }
   claim if @crate.phase is :weighing(_) {
-    run_agrees(@crate.scale, @witness.readings, @plan.tuning)
+    weighing_agrees(@crate.weighing, @witness.readings, @plan.tuning)
   }
 
   // **Plan.** The roll, the truck and the tuning are still the ones that it was made with, but for

@@ -1,4 +1,4 @@
-// Turns the scale's stream of readings into a load and a steady weight.
+// Turns the scale's stream of readings into a load, and notices the weight of two animals.
 
 must only panic explicitly
 
@@ -20,17 +20,6 @@ pub fn load_of(weight: Grams, tuning: Tuning) -> Load {
   }
 }
 
-// Two readings can agree by chance, even while an animal is jumping.
-const min_steady_readings = 3
-
-// The latest readings that all lie within the steady band.
-pub data Run {
-  since: Duration,
-  low: Grams,
-  high: Grams,
-  readings_needed: Size = min_steady_readings - 1,
-}
-
 // Whether something was true of the latest reading, and how long it has been so in all. Only the
 // time between two such readings in a row counts.
 pub data Stopwatch { is_running: Bool = false, total: Duration = 0s }
@@ -45,7 +34,6 @@ pub type Scale {
   pub readonly last_heard: Duration,
   pub readonly load: Load = :unclear,
   pub readonly load_since: Duration,
-  pub readonly run: Run? = none,
   // How long it has been too heavy for one animal, and how long it has held any.
   pub readonly overloaded: Stopwatch = Stopwatch {},
   pub readonly occupied: Stopwatch = Stopwatch {},
@@ -62,16 +50,6 @@ pub fn Scale.add(edit self, now: Duration, weight: Grams, tuning: Tuning) {
   load = load_of(weight, tuning)
   if load != @load { (@load, @load_since) = (load, now) }
   @last_heard = now
-
-  if @run is some(run) {
-    (low, high) = (min(run.low, weight), max(run.high, weight))
-    if Int(high) - low <= tuning.steady_band {
-      @run = Run { since: run.since, low, high, readings_needed: max(run.readings_needed - 1, 0) }
-      return
-    }
-  }
-
-  @run = Run { since: now, low: weight, high: weight }
 }
 
 // Forgets the animals that were on the scale before this one.
@@ -86,17 +64,6 @@ pub fn Scale.start_emptying(edit self) { @occupied = Stopwatch {} }
 // A scale takes a moment to fall after an animal has stepped off.
 pub fn Scale.has_failed_to_empty(self, tuning: Tuning) -> Bool {
   @occupied.total >= tuning.settle_time
-}
-
-// Leaves the readings so far out of the next steady weight.
-pub fn Scale.start_weighing(edit self) { @run = none }
-
-// Returns the middle of the latest readings, if they've been steady for long enough.
-pub fn Scale.steady_weight(self, tuning: Tuning) -> Grams? {
-  run = try @run
-  if run.readings_needed > 0 or @last_heard - run.since < tuning.settle_time { return none }
-
-  i32((Int(run.low) + run.high) / 2)
 }
 
 pub fn Scale.is_empty(self, tuning: Tuning) -> Bool {

@@ -15,28 +15,6 @@ test "a load is empty only near zero" {
   expect load_of(each(10_000, 2_147_483_647), usual) == :animal
 }
 
-test "a weight is steady once it has stayed in the band for the settling time" {
-  expect after(repeated(6, 40_000)).steady_weight(usual) is none
-  expect after(repeated(6, 40_000) + repeated(1, 41_000)).steady_weight(usual) == 40_500
-  expect after(repeated(6, 40_000) + repeated(1, 41_001)).steady_weight(usual) is none
-}
-
-test "a creeping weight is never steady" {
-  expect after(List.filled_by(40, at => i32(30_000 + at * 300))).steady_weight(usual) is none
-}
-
-test "two readings aren't enough, however far apart" {
-  expect after(repeated(2, 40_000), 900ms).steady_weight(usual) is none
-  expect after(repeated(3, 40_000), 900ms).steady_weight(usual) == 40_000
-}
-
-test "a new weighing uses only new readings" {
-  var scale = after(repeated(9, 40_000))
-  scale.start_weighing()
-  scale.add(900ms, 40_000, usual)
-  expect scale.steady_weight(usual) is none
-}
-
 test "a load has to last before it's believed" {
   expect not after(repeated(2, 40_000)).has_animal(usual)
   expect after(repeated(3, 40_000)).has_animal(usual)
@@ -59,9 +37,8 @@ test "spells at the weight of two add up, but single jolts don't" {
     .has_held_two(usual)
 }
 
-test "the weight of two outlasts a weighing, but not the animal" {
+test "the weight of two doesn't outlast the animal" {
   var scale = after(repeated(7, 80_000))
-  scale.start_weighing()
   expect scale.has_held_two(usual)
   scale.start_animal()
   scale.add(1500ms, 80_000, usual)
@@ -77,10 +54,4 @@ test "a clock that goes back doesn't undo the weight of two" {
 test "a scale is silent after a long gap" {
   expect not after([0]).is_silent(1s, usual)
   expect after([0]).is_silent(1001ms, usual)
-}
-
-test "a steady weight is within half the band of the latest readings" (weights: List<Grams>) {
-  if after(weights, 300ms).steady_weight(usual) is some(steady) {
-    expect weights.last_items(3).all(weight => (Int(weight) - steady).abs() <= 500)
-  }
 }

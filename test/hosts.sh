@@ -32,8 +32,8 @@ expect_sold 600 200 200
 # This is more than the whole flock of a large station.
 expect_sold 100000 30000 30000
 
-# A single run prints what it did before there were later ones.
-test "$(dist/yard 600 200 | cksum)" = "2942831884 37728"
+# This notices any change in how a single run goes.
+test "$(dist/yard 600 200 | cksum)" = "3217383936 37408"
 
 # The lists at the end have to agree with the exits above them, and with the roll's tags from 1001.
 expect_drafted() {

@@ -2,9 +2,9 @@
 
 import random
 import ./bench { Bench, lambs_for_sale }
-import /scale { Scale }
 import /tuning { Grams, Tuning }
 import /verdict { Verdict }
+import /weighing { Weighing }
 
 // Shuts the only lamb in and identifies it. The scale then sends these readings until it's
 // released. Returns the verdict, and how many readings that took.
@@ -68,7 +68,7 @@ test "the steady weight is that of the longest steady stretch, whatever came bef
   band: Few,
 ) {
   tuning = Tuning { steady_band: Grams(band) * 500 }
-  var scale = Scale.new(0s), samples = List<Sample>(), now = 0s
+  var weighing = Weighing.new(), samples = List<Sample>(), now = 0s
   for step in steps {
     weight: Grams? = match step {
       :reading(weight, gap) => {
@@ -80,14 +80,14 @@ test "the steady weight is that of the longest steady stretch, whatever came bef
     }
 
     if weight is some(grams) {
-      scale.add(now, grams, tuning)
+      weighing.add(now, grams, tuning)
       samples.push(Sample { at: now, weight: grams })
     } else {
-      scale.start_weighing()
+      weighing.start()
       samples.clear()
     }
 
-    expect scale.steady_weight(tuning) == plain_steady_weight(samples, tuning)
+    expect weighing.steady_weight(tuning) == plain_steady_weight(samples, tuning)
   }
 }
 
