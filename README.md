@@ -155,6 +155,10 @@ proofs.
   shut. A lamb that's sold is within the buyer's limits, and within `max_weight_change` of any last
   weight. A waiting lamb that's further than that from its recorded weight can go only to the check
   pen.
+- **Standing still.** A weighing has a steady weight whenever its latest readings, three or more,
+  span `settle_time` and lie within `steady_band`, whatever came before them. It's midway between the
+  highest and the lowest of the longest such stretch. This takes the readings to be in order of time,
+  and its claims are in [weighing.stet](weighing.stet).
 - **Cutoff.** A lamb is sold only if it's no lighter than what `drafter_Director_cutoff` gave just
   before its release. That goes by a waiting lamb's recorded weight, and any other's new one. An
   animal goes to the paddock only if it's marked, outside the buyer's limits or below that cutoff, or
@@ -210,7 +214,8 @@ source, and not the C that calls it.
 
 **Only tested:**
 - That animals keep moving or else an alarm is raised. An empty race behind an open entry raises none.
-- That a steady weight is found when there is one.
+- When each weighing starts and ends, and that a lamb is released as soon as it has a steady weight
+  and a tag.
 - Reweighing, that a jolt isn't taken for a pair, and when the other alarms are raised, including the
   one for a sold tag that turns up again.
 - The reason that a verdict or a refusal gives, which tunings and trucks are valid, and the C caller.

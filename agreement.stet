@@ -10,7 +10,7 @@ import ./tags { Heard, Tag }
 import ./truck { Truck }
 import ./tuning { Tuning }
 import ./verdict { Verdict }
-import ./weighing { Stretch, Weighing }
+import ./weighing { Weighing }
 import ./witness { Hearing, Reading, Witness, micros_above }
 
 // The crate never believes more than the events have shown. These are apart because one proof of
@@ -119,20 +119,16 @@ spec fn stopwatch_agrees(
     }
 }
 
-// Each of the weighing's stretches is made of the latest readings.
-pub spec fn weighing_agrees(weighing: Weighing, readings: [Reading], tuning: Tuning) -> Bool {
-  every stretch in weighing.stretches {
-    readings.last()?.at == weighing.last_heard and stretch_agrees(stretch, readings, tuning)
-  }
+pub spec fn is_weighing_kept(crate: Crate, tuning: Tuning) -> Bool {
+  crate.phase is not :weighing(_) or crate.weighing.is_kept_for(tuning)
 }
 
-spec fn stretch_agrees(stretch: Stretch, readings: [Reading], tuning: Tuning) -> Bool {
-  Int(stretch.high) - stretch.low <= tuning.steady_band and any first in 0..readings.size {
-    readings[first].at == stretch.since
-      and readings.size - first + stretch.readings_needed >= 3
-      and every at in first..readings.size {
-        readings[at].were_gates_shut and stretch.low <= readings[at].weight <= stretch.high
-      }
+// The weighing's samples are the latest readings, and were taken in the shut crate.
+pub spec fn weighing_agrees(weighing: Weighing, readings: [Reading]) -> Bool {
+  skipped = readings.size - weighing.samples.size
+  skipped >= 0 and every at in skipped..readings.size {
+    sample = weighing.samples[at - skipped]
+    readings[at] == Reading { at: sample.at, weight: sample.weight, were_gates_shut: true }
   }
 }
 

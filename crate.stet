@@ -4,7 +4,8 @@
 must only panic explicitly
 
 import ./agreement {
-  can_be_noted, follows_roll, holds_places, is_one_marked, is_orderly, record_agrees,
+  can_be_noted, follows_roll, holds_places, is_one_marked, is_orderly, is_weighing_kept,
+  record_agrees,
 }
 import ./alarm { Alarm }
 import ./forecast { Forecast }
@@ -159,6 +160,7 @@ pub fn Crate.cutoff(self, truck: Truck) -> Grams? {
 // `count` are left out, since that proof is shorter with their claims.
 pub inline fn Crate.handle(edit self, now: Duration, event: Event, plan: Plan) -> Exit? {
   proved require plan.tuning.is_valid() and record_agrees(self, plan) and is_orderly(self)
+  proved require is_weighing_kept(self, plan.tuning)
   claim record_agrees(self, plan)
   claim @record.run == old @record.run and @record.tags() == (old @record).tags()
   claim if result is some(exit) {
@@ -211,6 +213,8 @@ fn Crate.timing_fault(self, now: Duration, tuning: Tuning) -> Alarm? {
 fn Crate.is_open_and_empty(self) -> Bool { @phase is :admitting and @scale.load is :empty }
 
 inline fn Crate.note_weight(edit self, weight: Grams, tuning: Tuning) {
+  proved require is_weighing_kept(self, tuning)
+
   @scale.add(@now, weight, tuning)
   if @phase is :weighing(_) { @weighing.add(@now, weight, tuning) }
   if @is_open_and_empty() { @heard = :nothing }
@@ -277,6 +281,7 @@ inline fn Crate.report_stray(edit self) {
 // Moves on to the next phase, if this one is over.
 inline fn Crate.advance(edit self, plan: Plan) -> Exit? {
   proved require plan.tuning.is_valid() and record_agrees(self, plan) and is_orderly(self)
+  proved require is_weighing_kept(self, plan.tuning)
 
   is_enclosed = @is_enclosed()
   is_empty = @scale.is_empty(plan.tuning)
@@ -306,6 +311,7 @@ inline fn Crate.advance(edit self, plan: Plan) -> Exit? {
 fn Crate.weigh(edit self, number: u8, plan: Plan) {
   proved require plan.tuning.is_valid() and record_agrees(self, plan)
   proved require @phase is :weighing(_) and is_orderly(self)
+  proved require is_weighing_kept(self, plan.tuning)
   claim record_agrees(self, plan)
 
   weight = @weighing.steady_weight(plan.tuning)

@@ -4,8 +4,9 @@
 must only panic explicitly
 
 import ./agreement {
-  answer_agrees, could_sell, emptying_agrees, follows_roll, gates_agree, load_agrees,
-  outside_agrees, overload_agrees, passes_agree, record_agrees, tags_agree, weighing_agrees,
+  answer_agrees, could_sell, emptying_agrees, follows_roll, gates_agree, is_weighing_kept,
+  load_agrees, outside_agrees, overload_agrees, passes_agree, record_agrees, tags_agree,
+  weighing_agrees,
 }
 import ./alarm { Alarm }
 import ./crate { Counts, Crate, Event, Exit, Gates, Plan }
@@ -52,9 +53,8 @@ pub type Director { plan: Plan, crate: Crate, witness: ProofOnly<Witness> }
   claim if @crate.phase is :admitting | :closing_entry | :weighing(_) {
     outside_agrees(@crate.heard, @witness.hearings, @plan.tuning)
   }
-  claim if @crate.phase is :weighing(_) {
-    weighing_agrees(@crate.weighing, @witness.readings, @plan.tuning)
-  }
+  claim is_weighing_kept(@crate, @plan.tuning)
+  claim if @crate.phase is :weighing(_) { weighing_agrees(@crate.weighing, @witness.readings) }
 
   // **Plan.** The roll, the truck and the tuning are still the ones that it was made with, but for
   // the marks that have been set, and the places that the latest run was given.
