@@ -63,8 +63,9 @@ The owner has settled these:
   about a third under, with places left empty. Weighing first avoids that.
 - **The counts are of exits,** so an animal that's run through again is counted again. Within run 1,
   the cutoff also takes it for a new lamb.
-- **An entry** in the record has the verdict and the run of the latest counted exit that named its
-  tag, and the animal's present mark. A canceled exit, or one with no tag, changes no entry.
+- **An entry** in the record has the verdict, the run and the number of animals of the latest counted
+  exit that named its tag, and the animal's present mark. A canceled exit, or one with no tag, changes
+  no entry.
 - **The next run** is given the truck's places in all. It's refused while an exit is pending, or with
   fewer places than the sale count. The counts, the record, the gates and any alarm carry on.
 - **The waiting lambs** are those that are for sale, and whose entries say `below_cutoff` or

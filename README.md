@@ -53,9 +53,10 @@ it. [NOTES.md](NOTES.md) has the finer rules.
 `drafter_Director_entry` gives one animal's entry, or none if its tag isn't on the roll.
 `drafter_Director_entries` gives them all in the roll's order, in a list that you free with
 `drafter_drop_EntryList`. An entry's `latest` has the verdict and the run of the latest counted exit
-that named that tag. With none, the animal either never came or was never identified, so look for it
-in the check pen. `is_waiting` says whether this run still expects a lamb that an earlier one turned
-away. `mark` is the animal's present mark, which may not be the one that its verdict went by.
+that named that tag, and in `head` the number of animals that it counted. With none, the animal either
+never came or was never identified, so look for it in the check pen. `is_waiting` says whether this
+run still expects a lamb that an earlier one turned away. `mark` is the animal's present mark, which
+may not be the one that its verdict went by.
 
 ## Change a mark
 `drafter_Director_set_mark` marks a roll animal to keep, withhold or for sale. The new mark counts
@@ -165,9 +166,10 @@ proofs.
   the truck is full. An event moves the cutoff only when an exit is counted, and not for one animal
   that was identified as marked.
 - **Record.** It has the roll's tags in order, with their present marks, and each starts with no
-  exit. A counted exit becomes the entry of the roll tag that it names, with the run's number, and
-  nothing else changes a verdict. So it shows as sold exactly the lambs that were counted into the
-  sale pen. They're as many as the sale count, and a sold entry never changes.
+  exit. A counted exit becomes the entry of the roll tag that it names, with the run's number and
+  the number of animals, and nothing else changes a verdict. So it shows as sold exactly the lambs
+  that were counted into the sale pen. They're as many as the sale count, and a sold entry never
+  changes.
 - **Waiting lambs.** As a run begins, they're exactly those for sale whose entries say `below_cutoff`
   or `truck_full`, less any that were given up on since that exit. None starts waiting at any other
   time. A lamb stops waiting just when an exit names it, it's given up on, or it's marked keep or

@@ -164,7 +164,7 @@ pub inline fn Crate.handle(edit self, now: Duration, event: Event, plan: Plan) -
   claim record_agrees(self, plan)
   claim @record.run == old @record.run and @record.tags() == (old @record).tags()
   claim if result is some(exit) {
-    @record.adds_exit(old @record, exit.verdict) and @record.keeps_sales_of(old @record)
+    @record.adds_exit(old @record, exit.verdict, exit.head) and @record.keeps_sales_of(old @record)
   } else {
     identical(@record, old @record)
   }
@@ -401,7 +401,7 @@ fn Crate.count(edit self, release: Release, head: u8, plan: Plan) -> Exit {
   claim if release.verdict is Verdict { pen: :sale, tag: some(tag), .. } { @record.is_sold(tag) }
 
   @counts.add(release.verdict.pen, head)
-  @record.note(release.verdict, @places_left(plan.truck))
+  @record.note(release.verdict, head, @places_left(plan.truck))
   if @record.run == 1 { @forecast.learn(release.verdict, head, plan.roll) }
   @begin(:securing)
   Exit { verdict: release.verdict, weighings: release.weighings, head }

@@ -350,7 +350,7 @@ export fn Director.handle(edit self, now: Duration, event: Event) -> Answer {
   // **Record.** A counted exit replaces the entry of the tag that it names, and changes no other.
   claim @crate.record.run == old @crate.record.run
   claim if result.exit is some(exit) {
-    @crate.record.adds_exit(old @crate.record, exit.verdict)
+    @crate.record.adds_exit(old @crate.record, exit.verdict, exit.head)
       and @crate.record.keeps_sales_of(old @crate.record)
   } else {
     identical(@crate.record, old @crate.record)

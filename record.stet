@@ -8,8 +8,9 @@ import ./tuning { Grams }
 import ./verdict { Verdict }
 import ./waitlist { Lamb, Waitlist }
 
-// The verdict of a counted exit, and the number of the run that it was in, from 1.
-pub data Outcome { verdict: Verdict, run: Size }
+// The verdict of a counted exit, the number of the run that it was in, from 1, and the number of
+// animals that it counted.
+pub data Outcome { verdict: Verdict, run: Size, head: u8 }
 
 pub data Entry {
   tag: Tag,
@@ -107,12 +108,12 @@ pub spec fn Record.is_nth_heaviest(self, weight: Int, n: Int) -> Bool {
 }
 
 // Whether this is `before`, but for the entry of the tag that this verdict names.
-pub spec fn Record.adds_exit(self, before: Record, verdict: Verdict) -> Bool {
+pub spec fn Record.adds_exit(self, before: Record, verdict: Verdict, head: u8) -> Bool {
   opaque
   every tag: Tag {
     if verdict.tag == tag and before.entries.get(tag) is some(entry) {
       @entries.get(tag)
-          == Entry { tag, latest: Outcome { verdict, run: before.run }, mark: entry.mark }
+          == Entry { tag, latest: Outcome { verdict, run: before.run, head }, mark: entry.mark }
         and not @given_up.has(tag)
     } else {
       @entries.get(tag) == before.entries.get(tag)
@@ -218,10 +219,10 @@ pub fn Record.cutoff(self) -> Grams? {
 }
 
 // Takes account of a counted exit, after which the truck has this many places left.
-pub fn Record.note(edit self, verdict: Verdict, places_left: u32) {
+pub fn Record.note(edit self, verdict: Verdict, head: u8, places_left: u32) {
   proved require verdict.is_coherent()
   claim @run == old @run and @waitlist.places == places_left and @tags() == (old self).tags()
-  claim @adds_exit(old self, verdict)
+  claim @adds_exit(old self, verdict, head)
   claim @sales()
     == (old self).sales()
       + if verdict.tag is some(tag) and (old @entries).has(tag) {
@@ -238,7 +239,7 @@ pub fn Record.note(edit self, verdict: Verdict, places_left: u32) {
   tag = verdict.tag else return
   edit entry = @entries.get(tag) else return
   if entry.waiting_weight() is some(weight) { @waitlist.remove((weight, tag)) }
-  entry = Entry { tag, latest: Outcome { verdict, run: @run }, mark: entry.mark }
+  entry = Entry { tag, latest: Outcome { verdict, run: @run, head }, mark: entry.mark }
   @given_up.swap_remove(tag)
 }
 

@@ -10,7 +10,7 @@ import /verdict { Reason, Verdict }
 
 fn in_run_1(tag: Tag, reason: Reason, weight: Grams, mark: Mark) -> Entry {
   verdict = Verdict { pen: reason.pen, reason, tag, weight }
-  Entry { tag, latest: Outcome { verdict, run: 1 }, mark }
+  Entry { tag, latest: Outcome { verdict, run: 1, head: 1 }, mark }
 }
 
 test "animals are sorted by their new marks" {

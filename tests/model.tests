@@ -139,7 +139,7 @@ test "the record, the cutoff and each verdict agree with the model, over many ru
           bench.leave(verdict.pen)
           model.rows[at] = Row {
             animal: model.rows[at].animal,
-            latest: Outcome { verdict, run: model.run },
+            latest: Outcome { verdict, run: model.run, head: 1 },
           }
         }
       }

@@ -9,7 +9,7 @@ import /verdict { Reason, Verdict }
 
 fn in_run_1(tag: Tag, reason: Reason, weight: Grams?, mark: Mark = :for_sale) -> Entry {
   verdict = Verdict { pen: reason.pen, reason, tag, weight }
-  Entry { tag, latest: Outcome { verdict, run: 1 }, mark }
+  Entry { tag, latest: Outcome { verdict, run: 1, head: 1 }, mark }
 }
 
 test "the entries are in the roll's order, whatever order the animals come in" {
@@ -43,6 +43,16 @@ test "an entry has the latest exit that named its tag, into any pen" {
   expect bench.director.entry(1) == in_run_1(1, :weight_of_two, 70_000)
   _ = bench.sort(1, 34_000)
   expect bench.director.entry(1) == in_run_1(1, :selected, 34_000)
+}
+
+test "an entry has the number of animals that its exit counted" {
+  var bench = Bench.ready_for(lambs_for_sale(1), 0)
+  passes = each(0..=4)
+  bench.weigh(1, 52_000)
+  for _ in 0..passes { bench.send(:passed(:paddock)) }
+  bench.send(:stop)
+  bench.send(:confirm_exit)
+  expect bench.director.entry(1)?.latest?.head == u8(max(passes, 1))
 }
 
 test "an exit is recorded only once it's counted" {

@@ -29,7 +29,7 @@ fn drafting() -> Bench {
 
 fn entry_of(tag: Tag, reason: Reason, weight: Grams, run: Size, mark: Mark = :for_sale) -> Entry {
   verdict = Verdict { pen: reason.pen, reason, tag, weight }
-  Entry { tag, latest: Outcome { verdict, run }, mark }
+  Entry { tag, latest: Outcome { verdict, run, head: 1 }, mark }
 }
 
 test "a run with no places only weighs" {

@@ -172,7 +172,7 @@ static void a_lamb_waits_from_the_next_run_until_it_is_given_up_on(void) {
   run = drafter_Director_begin_run(&director, 1);
   assert(run.kind == drafter_IntOrRefusal_ok && run.ok == 2);
   drafter_Entry entry = drafter_Director_entry(&director, 7).value;
-  assert(entry.is_waiting && entry.latest.is_some && entry.latest.value.run == 1);
+  assert(entry.is_waiting && entry.latest.is_some && entry.latest.value.run == 1 && entry.latest.value.head == 1);
   assert(entry.latest.value.verdict.reason == drafter_Reason_truck_full);
   assert(drafter_Director_cutoff(&director).value == 42000);
 
