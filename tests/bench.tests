@@ -122,10 +122,12 @@ pub fn Bench.leave(edit self, pen: Pen) {
   @send(:tick)
 }
 
-// Takes an animal right through the crate, and returns why it went where it did.
-pub fn Bench.sort(edit self, tag: Tag, weight: Grams) -> Reason {
+// Takes an animal right through the crate, and returns why it went where it did. The pen's beam
+// sees `head` animals.
+pub fn Bench.sort(edit self, tag: Tag, weight: Grams, head: u8 = 1) -> Reason {
   @weigh(tag, weight)
   verdict = @director.pending() else panic("the animal wasn't released")
+  for _ in 1..head { @send(:passed(verdict.pen)) }
   @leave(verdict.pen)
   verdict.reason
 }

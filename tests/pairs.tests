@@ -1,0 +1,47 @@
+// Small lambs can be weighed as one, and only be told apart by the beam.
+
+import ./bench { Bench, lambs_for_sale }
+import /record { Outcome }
+import /tags { Tag }
+import /tuning { Grams }
+import /verdict { Reason, Verdict }
+
+fn turned_away(tag: Tag, weight: Grams, head: u8) -> Outcome {
+  verdict = Verdict { pen: :paddock, reason: :truck_full, tag, weight }
+  Outcome { verdict, run: 1, head }
+}
+
+test "a pair that was weighed as one holds no place in the next run" {
+  var bench = Bench.ready_for(lambs_for_sale(4), 0)
+  _ = bench.sort(1, 52_000, head: 2)
+  _ = bench.sort(3, 45_000)
+  _ = bench.sort(4, 36_000)
+  expect bench.director.entries().map(entry => entry.latest)
+    == [turned_away(1, 52_000, 2), none, turned_away(3, 45_000, 1), turned_away(4, 36_000, 1)]
+
+  _ = bench.director.begin_run(1)
+  expect bench.waiting() == [3, 4] and bench.director.cutoff() == 45_000
+  expect bench.sort(3, 45_000) == :selected
+  expect bench.sort(1, 26_000) == :too_light
+  expect bench.sort(2, 26_000) == :too_light
+  expect bench.sort(4, 36_000) == :truck_full
+}
+
+test "a pair's weight doesn't move run 1's cutoff, and its lamb waits once it's turned away alone" {
+  var bench = Bench.ready_for(lambs_for_sale(100), 25)
+  expect bench.sort(1, 40_000, head: 2) == :below_cutoff
+  expect bench.director.cutoff() == 34_000
+
+  _ = bench.director.begin_run(0)
+  expect bench.waiting().is_empty()
+  expect bench.sort(1, 40_000) == :truck_full and bench.waiting().is_empty()
+  _ = bench.director.begin_run(25)
+  expect bench.waiting() == [1]
+}
+
+test "a lamb that was one of a pair can be sold at its own weight" {
+  var bench = Bench.ready_for(lambs_for_sale(2), 0)
+  _ = bench.sort(1, 55_000, head: 2)
+  _ = bench.director.begin_run(1)
+  expect bench.sort(1, 35_000) == :selected
+}
