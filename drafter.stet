@@ -266,6 +266,9 @@ export fn Director.handle(edit self, now: Duration, event: Event) -> Answer {
   claim @cutoff() == old @cutoff()
     or (result.exit is some(exit) and (exit.head > 1 or not @witness.is_marked(exit.verdict.tag)))
 
+  // Run 1 learns a weight only from an exit that counts one animal.
+  claim @crate.forecast.suitable == old @crate.forecast.suitable or result.exit?.head == 1
+
   // **Counts.** They change only by the exit that the answer reports.
   claim every pen: Pen {
     count_in(@counts(), pen)
@@ -510,6 +513,11 @@ export fn Director.entries(self) -> List<Entry> {
   // **Marks.** No animal that's marked to keep or withhold is on the truck, or has a place held.
   claim every entry in result {
     if entry.is_sold() or entry.is_waiting { @witness.is_for_sale(entry.tag) }
+  }
+
+  // **Later runs.** An exit that counted several animals never holds a place.
+  claim every entry in result {
+    if entry.is_waiting { entry.latest?.head == 1 }
   }
 
   // **Record.** It shows as many lambs sold as were counted.

@@ -20,7 +20,7 @@ pub type Forecast {
   // no place is held for a lamb that has already gone by without being recognized.
   pub readonly seen: Size = 0,
   // The weights of those that the buyer would have taken, lightest first.
-  suitable: List<Grams> = [],
+  pub readonly suitable: List<Grams> = [],
 }
 
 // Nobody can know how many lambs the muster missed, so the tuning says what share to allow for.

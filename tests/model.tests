@@ -44,7 +44,8 @@ fn Model.reason(self, row: Row, weight: Grams) -> Reason {
 fn Model.begin_run(edit self, places: Int) {
   (@places, @run) = (places, @run + 1)
   for edit row in @rows {
-    is_turned_away = row.latest?.verdict.reason is some(:below_cutoff | :truck_full)
+    is_turned_away =
+      row.latest?.verdict.reason is some(:below_cutoff | :truck_full) and row.latest?.head == 1
     row.waiting = if is_turned_away and row.animal.mark is :for_sale and not row.is_given_up {
       row.latest?.verdict.weight
     } else {
@@ -96,7 +97,7 @@ test "the record, the cutoff and each verdict agree with the model, over many ru
   (roll[0].mark, roll[1].last_weight) = (:withhold, 40_000)
   var bench = Bench.ready_for(roll, 0, Tuning { missing_percent: rng.below(101) })
   var model = Model { rows: roll.map(animal => Row { animal }) }
-  changes_marks = each(false, true)
+  (changes_marks, has_pairs) = (each(false, true), each(false, true))
 
   for _ in 0..150 {
     if changes_marks and rng.chance(0.3) {
@@ -136,10 +137,18 @@ test "the record, the cutoff and each verdict agree with the model, over many ru
           bench.send(:cancel_exit)
           bench = bench.started()
         } else {
+          head = u8(
+            if has_pairs and reason.pen is not :sale and rng.chance(0.3) {
+              2 + rng.below(3)
+            } else {
+              1
+            }
+          )
+          for _ in 1..head { bench.send(:passed(verdict.pen)) }
           bench.leave(verdict.pen)
           model.rows[at] = Row {
             animal: model.rows[at].animal,
-            latest: Outcome { verdict, run: model.run, head: 1 },
+            latest: Outcome { verdict, run: model.run, head },
           }
         }
       }

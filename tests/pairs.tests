@@ -1,5 +1,6 @@
 // Small lambs can be weighed as one, and only be told apart by the beam.
 
+import random
 import ./bench { Bench, lambs_for_sale }
 import /record { Outcome }
 import /tags { Tag }
@@ -44,4 +45,30 @@ test "a lamb that was one of a pair can be sold at its own weight" {
   _ = bench.sort(1, 55_000, head: 2)
   _ = bench.director.begin_run(1)
   expect bench.sort(1, 35_000) == :selected
+}
+
+test "the cutoffs are the same as if every pair had gone to the check pen" {
+  var rng = random.new(each(0..10))
+  var unnoticed = Bench.ready_for(lambs_for_sale(100), 25)
+  var noticed = Bench.ready_for(lambs_for_sale(100), 25)
+  for places in [u32(40), u32(50)] {
+    for tag in 1..=70 {
+      if noticed.director.entry(Tag(tag))?.is_sold() == true { continue }
+
+      // A pair that was sent to the sale pen would halt the crate.
+      weight = Grams(36_000 + tag * 7_919 % 15_000)
+      if weight < (noticed.director.cutoff() else 99_000) and rng.chance(0.3) {
+        head = u8(2 + rng.below(3))
+        expect unnoticed.sort(Tag(tag), weight, head).pen == :paddock
+        expect noticed.sort(Tag(tag), 80_000, head) == :weight_of_two
+      } else {
+        expect unnoticed.sort(Tag(tag), weight) == noticed.sort(Tag(tag), weight)
+      }
+
+      expect unnoticed.director.cutoff() == noticed.director.cutoff()
+    }
+
+    expect unnoticed.director.begin_run(places) == noticed.director.begin_run(places)
+    expect unnoticed.waiting() == noticed.waiting()
+  }
 }
