@@ -30,6 +30,7 @@
 15. Once a gate is ordered open, the other stays shut until the first has reported open and then
     shut, or the shepherd replies.
 16. A lamb that stands still for long enough in one weighing has a steady weight.
+17. An exit that counted several animals never holds a place.
 
 ## Other rules
 The owner has settled these:
@@ -69,16 +70,18 @@ The owner has settled these:
 - **The next run** is given the truck's places in all. It's refused while an exit is pending, or with
   fewer places than the sale count. The counts, the record, the gates and any alarm carry on.
 - **The waiting lambs** are those that are for sale, and whose entries say `below_cutoff` or
-  `truck_full`, as a run begins. One stops waiting when an exit that names it is counted, into any
-  pen, or it's marked keep or withhold. If it's turned away again, or marked for sale again, it waits
-  from the next run.
+  `truck_full` and one animal, as a run begins. One stops waiting when an exit that names it is
+  counted, into any pen, or it's marked keep or withhold. If it's turned away again alone, or marked
+  for sale again, it waits from the next run.
+- **The weight of an exit that counts several animals** goes toward no cutoff, in any run. Its verdict
+  stays as it was, and the lamb that it names can still be sold when it comes.
 - **The cutoff after run 1,** with n places left, is the nth heaviest recorded weight among the
   waiting lambs, or the buyer's bottom weight if fewer are waiting.
 - **A waiting lamb is held to the cutoff by its recorded weight,** since lambs empty out in the yards.
   Everything else uses its new weight, which is a `weight_mismatch` if it's more than
   `max_weight_change` from the recorded one. Any other animal is held to the cutoff by its new weight.
 - **A lamb that's given up on** keeps its verdict, and doesn't wait in any run until it has been
-  turned away again. Giving up is refused while an exit is pending, or if that tag isn't waiting.
+  turned away again alone. Giving up is refused while an exit is pending, or if that tag isn't waiting.
 - **A new mark** counts from then on, in this run and later ones, even for an animal that's being
   weighed. A tag that isn't on the roll is refused. Setting the mark that an animal already has is
   accepted, and changes nothing.

@@ -54,9 +54,13 @@ it. [NOTES.md](NOTES.md) has the finer rules.
 `drafter_Director_entries` gives them all in the roll's order, in a list that you free with
 `drafter_drop_EntryList`. An entry's `latest` has the verdict and the run of the latest counted exit
 that named that tag, and in `head` the number of animals that it counted. With none, the animal either
-never came or was never identified, so look for it in the check pen. `is_waiting` says whether this
-run still expects a lamb that an earlier one turned away. `mark` is the animal's present mark, which
-may not be the one that its verdict went by.
+never came or was never identified. Look for it in the check pen, but it may also have gone to the
+paddock with another. `is_waiting` says whether this run still expects a lamb that an earlier one
+turned away. `mark` is the animal's present mark, which may not be the one that its verdict went by.
+
+If `head` is more than 1, the verdict's weight may be that of them all. So it goes toward no cutoff,
+and that lamb doesn't wait until it has been turned away alone. It can still be sold when it comes.
+Two that the beam counts as one are still recorded as one, and their weight can hold a place.
 
 ## Change a mark
 `drafter_Director_set_mark` marks a roll animal to keep, withhold or for sale. The new mark counts
@@ -164,18 +168,19 @@ proofs.
   before its release. That goes by a waiting lamb's recorded weight, and any other's new one. An
   animal goes to the paddock only if it's marked, outside the buyer's limits or below that cutoff, or
   the truck is full. An event moves the cutoff only when an exit is counted, and not for one animal
-  that was identified as marked.
+  that was identified as marked. Run 1 learns no weight from an exit that counts several animals.
 - **Record.** It has the roll's tags in order, with their present marks, and each starts with no
   exit. A counted exit becomes the entry of the roll tag that it names, with the run's number and
   the number of animals, and nothing else changes a verdict. So it shows as sold exactly the lambs
   that were counted into the sale pen. They're as many as the sale count, and a sold entry never
   changes.
 - **Waiting lambs.** As a run begins, they're exactly those for sale whose entries say `below_cutoff`
-  or `truck_full`, less any that were given up on since that exit. None starts waiting at any other
-  time. A lamb stops waiting just when an exit names it, it's given up on, or it's marked keep or
-  withhold. A run is refused just when an exit is pending or the places are fewer than the sale
-  count, and giving up just when an exit is pending or that tag isn't waiting. A refusal changes
-  nothing, and neither call touches the counts, the gates or an alarm.
+  or `truck_full` and one animal, less any that were given up on since that exit. None starts waiting
+  at any other time, so an exit that counted several never holds a place. A lamb stops waiting just
+  when an exit names it, it's given up on, or it's marked keep or withhold. A run is refused just
+  when an exit is pending or the places are fewer than the sale count, and giving up just when an
+  exit is pending or that tag isn't waiting. A refusal changes nothing, and neither call touches the
+  counts, the gates or an alarm.
 - **Later runs.** With n places left, the cutoff is the nth heaviest recorded weight of the waiting
   lambs, or the buyer's bottom weight if fewer are waiting. After each sale, a place is left for
   every waiting lamb that's heavier than the one sold, by the weights that the cutoff goes by.

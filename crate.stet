@@ -120,8 +120,6 @@ pub fn Crate.release(self) -> Release? {
 fn Crate.is_selling(self) -> Bool { @release() is some(release) and release.verdict.pen is :sale }
 
 pub fn Crate.alarm(self, tuning: Tuning) -> Alarm? {
-  claim if @phase is :halted(alarm, _) { result == alarm }
-
   match @phase {
     :halted(alarm, _) => alarm
     _ if @entry.is_overdue(@now, tuning) or @exit.is_overdue(@now, tuning) => :gate_not_opening
@@ -313,6 +311,12 @@ fn Crate.weigh(edit self, number: u8, plan: Plan) {
   proved require @phase is :weighing(_) and is_orderly(self)
   proved require is_weighing_kept(self, plan.tuning)
   claim record_agrees(self, plan)
+  claim if @phase is :releasing(Release { verdict, .. })
+      and verdict.pen is not :check
+      and @record.waiting_weight(verdict.tag) is some(recorded) {
+    verdict.weight is some(weight)
+      and (Int(weight) - recorded).abs() <= plan.tuning.max_weight_change
+  }
 
   weight = @weighing.steady_weight(plan.tuning)
   is_out_of_time = @now - @phase_began >= plan.tuning.weigh_time

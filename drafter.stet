@@ -402,13 +402,14 @@ export fn Director.begin_run(edit self, places: u32) -> Size fails Refusal {
       and identical(@crate.record.given_up, old @crate.record.given_up)
   }
 
-  // **Later runs.** Every lamb for sale that was turned away waits, unless it was given up on.
+  // **Later runs.** Every lamb for sale that was turned away alone waits, unless it was given up
+  // on.
   claim if succeeds {
     every tag: Tag {
       @entry(tag) == (old self).entry(tag).map(entry => Entry {
         ..entry,
         is_waiting: entry.mark is :for_sale
-          and entry.was_turned_away()
+          and entry.was_turned_away_alone()
           and not @crate.record.given_up.has(tag),
       })
     }

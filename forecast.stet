@@ -19,7 +19,7 @@ pub type Forecast {
   // How many of those have left. It includes every animal that wasn't known to be marked, so that
   // no place is held for a lamb that has already gone by without being recognized.
   pub readonly seen: Size = 0,
-  // The weights of those that the buyer would have taken, lightest first.
+  // The weights of those that left alone and that the buyer would have taken, lightest first.
   pub readonly suitable: List<Grams> = [],
 }
 
@@ -51,7 +51,9 @@ pub fn Forecast.learn(edit self, verdict: Verdict, head: u32, roll: Roll) {
   is_marked = verdict.tag is some(tag) and roll.find(tag)?.mark is some(:keep | :withhold)
   others = if is_marked { Int(head) - 1 } else { Int(head) }
   @seen = Size.of(@seen + others) else panic("fewer than 2^56 animals pass through a crate")
-  if is_marked { return }
+
+  // Several small lambs can pass as one until the beam counts them.
+  if is_marked or head > 1 { return }
 
   if verdict.reason is :selected | :below_cutoff | :truck_full and verdict.weight is some(weight) {
     @suitable.insert(@suitable.partition_point(other => other <= weight), weight)

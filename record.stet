@@ -28,18 +28,21 @@ pub fn Entry.is_sold(self) -> Bool {
   @latest is some(latest) and latest.verdict.pen is :sale
 }
 
-// Returns the lamb's recorded weight, if all that it lacked was a place on the truck.
+// Returns the lamb's recorded weight, if all that it lacked was a place on the truck. The weight of
+// an exit that counted several isn't its own.
 fn Entry.turned_away_at(self) -> Grams? {
-  verdict = (try @latest).verdict
-  if verdict.reason is :below_cutoff | :truck_full { verdict.weight } else { none }
+  Outcome { verdict, head, .. } = try @latest
+  if head == 1 and verdict.reason is :below_cutoff | :truck_full { verdict.weight } else { none }
 }
 
 fn Entry.waiting_weight(self) -> Grams? {
   if @is_waiting { @turned_away_at() } else { none }
 }
 
-pub spec fn Entry.was_turned_away(self) -> Bool {
-  @latest is some(latest) and latest.verdict.reason is :below_cutoff | :truck_full
+pub spec fn Entry.was_turned_away_alone(self) -> Bool {
+  @latest is some(latest)
+    and latest.head == 1
+    and latest.verdict.reason is :below_cutoff | :truck_full
 }
 
 // Returns how many lambs are waiting with a recorded weight of at least this.
@@ -70,7 +73,7 @@ spec fn are_coherent(entries: Map<Tag, Entry>, given_up: Set<Tag>, run: Int) -> 
       and (entry.latest is not some(latest) or latest.verdict.is_coherent())
       and (not entry.is_waiting
         or (entry.mark is :for_sale
-          and entry.was_turned_away()
+          and entry.was_turned_away_alone()
           and not given_up.has(tag)
           and run > 1))
   }
@@ -294,7 +297,9 @@ pub fn Record.begin_run(edit self, places_left: u32) {
   claim every tag: Tag {
     @entries.get(tag) == (old @entries).get(tag).map(entry => Entry {
       ..entry,
-      is_waiting: entry.mark is :for_sale and entry.was_turned_away() and not @given_up.has(tag),
+      is_waiting: entry.mark is :for_sale
+        and entry.was_turned_away_alone()
+        and not @given_up.has(tag),
     })
   }
 

@@ -1,4 +1,5 @@
-// Turns the scale's stream of readings into a load, and notices the weight of two animals.
+// Turns the scale's stream of readings into a load, and notices the weight of two animals. Some
+// functions are `inline` for the sake of `Director.handle`'s proof, as `Crate.handle` is.
 
 must only panic explicitly
 
@@ -24,7 +25,7 @@ pub fn load_of(weight: Grams, tuning: Tuning) -> Load {
 // time between two such readings in a row counts.
 pub data Stopwatch { is_running: Bool = false, total: Duration = 0s }
 
-fn Stopwatch.add(edit self, is_true: Bool, gap: Duration) {
+inline fn Stopwatch.add(edit self, is_true: Bool, gap: Duration) {
   if is_true and @is_running and gap > 0s { @total += gap }
   @is_running = is_true
 }
@@ -41,7 +42,7 @@ pub type Scale {
 
 pub fn Scale.new(now: Duration) -> Scale { Scale { last_heard: now, load_since: now } }
 
-pub fn Scale.add(edit self, now: Duration, weight: Grams, tuning: Tuning) {
+pub inline fn Scale.add(edit self, now: Duration, weight: Grams, tuning: Tuning) {
   claim @load == load_of(weight, tuning)
 
   @overloaded.add(weight > tuning.max_single_weight, now - @last_heard)
@@ -53,16 +54,18 @@ pub fn Scale.add(edit self, now: Duration, weight: Grams, tuning: Tuning) {
 }
 
 // Forgets the animals that were on the scale before this one.
-pub fn Scale.start_animal(edit self) { @overloaded = Stopwatch {} }
+pub inline fn Scale.start_animal(edit self) { @overloaded = Stopwatch {} }
 
 // One lamb that jumps can read as two for a moment. A pair needn't be steady, or stay on the scale.
-pub fn Scale.has_held_two(self, tuning: Tuning) -> Bool { @overloaded.total >= tuning.settle_time }
+pub inline fn Scale.has_held_two(self, tuning: Tuning) -> Bool {
+  @overloaded.total >= tuning.settle_time
+}
 
 // Notes that an animal has left, so the scale should now empty.
-pub fn Scale.start_emptying(edit self) { @occupied = Stopwatch {} }
+pub inline fn Scale.start_emptying(edit self) { @occupied = Stopwatch {} }
 
 // A scale takes a moment to fall after an animal has stepped off.
-pub fn Scale.has_failed_to_empty(self, tuning: Tuning) -> Bool {
+pub inline fn Scale.has_failed_to_empty(self, tuning: Tuning) -> Bool {
   @occupied.total >= tuning.settle_time
 }
 
