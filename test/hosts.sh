@@ -62,3 +62,8 @@ expect_drafted 50 0 0
 expect_drafted 24 6 6
 expect_drafted 600 200 200
 expect_drafted 100000 30000 30000
+
+# Lamb 1002 is the second heaviest for sale, and twice pushes in with another.
+expect_drafted 19 6 6
+if grep "gave up" dist/yard.log; then exit 1; fi
+grep "^ *1002 .* to sale" dist/yard.log
