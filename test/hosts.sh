@@ -7,6 +7,7 @@ compile() { cc -O2 -Wall -Wextra -Werror -iquote dist/c "$@" dist/c/libdrafter.a
 compile hosts/c/test_api.c -o dist/test_api
 compile hosts/c/yard.c hosts/c/simulated_hardware.c -o dist/yard
 compile hosts/c/yard.c hosts/c/scripted_hardware.c -o dist/scripted_yard
+compile hosts/c/watched_yard.c hosts/c/simulated_hardware.c -o dist/watched_yard
 
 dist/test_api
 
@@ -62,6 +63,18 @@ expect_drafted 50 0 0
 expect_drafted 24 6 6
 expect_drafted 600 200 200
 expect_drafted 100000 30000 30000
+
+# The yard gives up only after three passes of the check pen, and makes none that's of no use. The
+# larger truck is never filled.
+for head in $(seq 1 700); do
+  for places in $((head / 3)) "$head"; do
+    dist/watched_yard --weigh-first "$head" "$places" || printf '\nFAILED: %s %s\n' "$head" "$places"
+  done
+done | grep -e FAILED -e "gave up" > dist/watched_yard.log
+if grep FAILED dist/watched_yard.log; then exit 1; fi
+
+# A few of those lambs are unlucky in every pass, so giving up was watched too.
+test -s dist/watched_yard.log
 
 # Lamb 1002 is the second heaviest for sale, and twice pushes in with another.
 expect_drafted 19 6 6
