@@ -89,11 +89,13 @@ heaviest of the lambs that were turned away, whatever order they come in. To wei
 1. Make the director with 0 places, and run the mob through. Nothing is sold.
 2. Run the check pen through, so that those lambs have recorded weights too.
 3. Call `drafter_Director_begin_run` with the truck's places, and run the paddock through.
-4. If places are left, run the check pen through again.
+4. If places are left, run the check pen through again. Go on doing so while a place is left and a
+   lamb is waiting, up to three passes in all.
 
 To top up a truck that any run left short, begin another with the truck's places in all, including
-those that are filled. If a lamb is still waiting once the paddock and the check pen have been
-through, it's missing, and would go on holding a place. So give up on it first:
+those that are filled. A lamb that's still waiting after the paddock and three passes of the check pen
+would go on holding a place, so only then give up on it. It may be missing, or it may still be in the
+check pen, if its tag was never read there:
 ```c
 drafter_EntryList entries = drafter_Director_entries(&director);
 for (size_t at = 0; at < entries.size; at++) {
@@ -111,7 +113,8 @@ between runs, or the crate halts with `scale_silent`.
 - **Before you begin the run that drafts.** Places are held only for lambs that were weighed and
   turned away before then. If the truck has places left, first begin a run whose places are just the
   sale count, so that the check pen is only weighed.
-- **Before you give up on a lamb.** One whose tag wasn't read is in there, and still waiting.
+- **Three times before you give up on a lamb.** One whose tag wasn't read is in there, and still
+  waiting.
 - **At once, for a heavy lamb that's sent there under its tag while you draft.** It has stopped
   waiting, so its place goes to a lighter lamb unless it comes back before the truck is full.
 

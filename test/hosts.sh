@@ -64,19 +64,24 @@ expect_drafted 24 6 6
 expect_drafted 600 200 200
 expect_drafted 100000 30000 30000
 
-# The yard gives up only after three passes of the check pen, and makes none that's of no use. The
-# larger truck is never filled.
+# The yard makes each pass of the check pen that's of use, and no other. No lamb is missing, and at
+# these sizes none is unlucky in every pass. The larger truck is never filled.
 for head in $(seq 1 700); do
   for places in $((head / 3)) "$head"; do
     dist/watched_yard --weigh-first "$head" "$places" || printf '\nFAILED: %s %s\n' "$head" "$places"
   done
-done | grep -e FAILED -e "gave up" > dist/watched_yard.log
-if grep FAILED dist/watched_yard.log; then exit 1; fi
-
-# A few of those lambs are unlucky in every pass, so giving up was watched too.
-test -s dist/watched_yard.log
+done | if grep -e FAILED -e "gave up"; then exit 1; fi
 
 # Lamb 1002 is the second heaviest for sale, and twice pushes in with another.
 expect_drafted 19 6 6
 if grep "gave up" dist/yard.log; then exit 1; fi
 grep "^ *1002 .* to sale" dist/yard.log
+
+# It's sold if its tag is read by the third pass, and otherwise another lamb gets its place.
+READ_FROM_PASS=3 dist/watched_yard --weigh-first 19 6 > dist/yard.log
+if grep "gave up" dist/yard.log; then exit 1; fi
+grep "^ *1002 .* to sale" dist/yard.log
+
+READ_FROM_PASS=4 dist/watched_yard --weigh-first 19 6 > dist/yard.log
+test "$(grep "gave up" dist/yard.log)" = "gave up on 1002"
+grep "^sale 6," dist/yard.log

@@ -53,6 +53,16 @@ static void sort_pen(drafter_Director *director, drafter_Pen pen) {
 
 static bool has_places_left(const drafter_Director *director) { return drafter_Director_cutoff(director).is_some; }
 
+static bool has_waiting_lambs(const drafter_Director *director) {
+  drafter_EntryList entries = drafter_Director_entries(director);
+  bool is_found = false;
+  for (size_t at = 0; at < entries.size && !is_found; at++) is_found = entries.data[at].is_waiting;
+  drafter_drop_EntryList(&entries);
+  return is_found;
+}
+
+enum { max_check_passes = 3 };
+
 static void draft(drafter_Director *director, uint32_t places) {
   drafter_IntOrRefusal run = drafter_Director_begin_run(director, places);
   if (run.kind != drafter_IntOrRefusal_ok) {
@@ -63,8 +73,12 @@ static void draft(drafter_Director *director, uint32_t places) {
   printf("run %" PRId64 "\n", run.ok);
   sort_pen(director, drafter_Pen_paddock);
 
-  // A lamb whose tag wasn't read is still waiting, and its place is being held.
-  if (has_places_left(director)) sort_pen(director, drafter_Pen_check);
+  // A lamb whose tag wasn't read is still waiting, and its place is being held. That can happen again
+  // as the check pen is run through.
+  for (int pass = 0; pass < max_check_passes && has_places_left(director); pass++) {
+    sort_pen(director, drafter_Pen_check);
+    if (!has_waiting_lambs(director)) break;
+  }
 }
 
 static void give_up_on_waiting_lambs(drafter_Director *director) {
