@@ -1,10 +1,11 @@
 # Notes
 
 ## Open questions
-- **Should there be a way to take a lamb back off the truck?** The ticket on marks lets any roll
-  animal be marked keep or withhold. For a lamb that's sold, or released for sale and not yet
-  counted, that would break rules 1, 10 and 12, so those two changes are refused. A pending sale can
-  be canceled and the lamb then marked, but nothing undoes one that has been counted.
+- **Should a steady weight be kept until the tag reads?** Rule 16 is taken to be about a weighing's
+  latest readings. So a lamb that stands still while its tag is unread, and is restless again by the
+  time it's identified, has to stand still once more, and may go to the check pen as
+  `no_steady_weight`. Keeping the earlier weight would mean selling on one that the scale no longer
+  shows.
 
 ## Rules that always hold
 1. An animal marked to keep or withhold never goes to the sale pen.
@@ -85,6 +86,8 @@ The owner has settled these:
 - **A new mark** counts from then on, in this run and later ones, even for an animal that's being
   weighed. A tag that isn't on the roll is refused. Setting the mark that an animal already has is
   accepted, and changes nothing.
+- **Nothing takes a counted lamb back off the truck.** Keeping or withholding a lamb is refused if
+  it's sold, or released for sale and not yet counted.
 - **The number of lambs for sale,** which run 1's cutoff depends on, follows a new mark only if no
   exit has named that animal yet. `missing_percent` is then taken off the new number.
 
@@ -102,8 +105,6 @@ The rest:
   is waiting.
 - A missing or unclear tag, an unsteady weight, or a weight far from the animal's last is tried
   again, up to `max_weighings` times. Two tags, or the weight of two animals, is never tried again.
-- A steady weight isn't kept while the tag is awaited. A lamb that's restless again by the time it's
-  identified has to stand still once more.
 - Doubt comes before a mark, so a ewe that's over `max_single_weight` goes to the check pen.
 - Run 1's cutoff takes any animal that wasn't identified as marked for a lamb that's for sale.
 - While the entry is open, a tag counts only if it's read with something on the scale, and it's
