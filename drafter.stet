@@ -568,19 +568,15 @@ fn marking_first_is_like_a_marked_roll(
 
   proof maps_go_by_entries()
   var changed = Director.new(roll, truck, tuning, now)
-  prove changed.plan.roll.lists(roll) and changed.crate.record.is_fresh(roll)
   changed.set_mark(roll[at].tag, mark)
   var marked_roll = copy roll
   marked_roll[at].mark = mark
   prove identical(with_mark(roll, roll[at].tag, mark), marked_roll)
-  prove changed.crate.record.is_fresh(marked_roll) by { cases roll[at].mark == mark }
+  prove changed.crate.record.is_fresh(marked_roll)
   marked = Director.new(marked_roll, truck, tuning, now)
   prove identical(changed.witness, marked.witness)
   prove identical(changed.crate.forecast, marked.crate.forecast)
-  prove changed.plan.roll.lists(marked_roll) and marked.plan.roll.lists(marked_roll)
-  prove marked.crate.record.is_fresh(marked_roll)
   proof rolls_go_by_animals(changed.plan.roll, marked.plan.roll, marked_roll)
   proof fresh_records_go_by_roll(changed.crate.record, marked.crate.record, marked_roll)
-  prove identical(changed.crate, marked.crate)
   proof_only(identical(changed, marked))
 }
