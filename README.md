@@ -36,8 +36,9 @@ grams, and times in microseconds.
    `missing_percent` for your muster (see below).
 2. Pass each event to `drafter_Director_handle`, and set the gates as its answer says. Send every
    scale reading and tag read, both limit switches at every poll, and one `passed` for each animal
-   that has gone through a pen's beam. Debounce the switches and the beams. If the sensors go quiet,
-   send `tick`, since the library has no clock of its own.
+   that has gone through a pen's beam. Debounce the switches and the beams. A gate's switch has to
+   say open each time that the gate is ordered open, or the work stops with `gate_not_opening`. If
+   the sensors go quiet, send `tick`, since the library has no clock of its own.
 3. When an answer has an alarm, show `drafter_Alarm_message`. Once the shepherd has dealt with it,
    send `resume`. But if `drafter_Director_pending` has an animal, ask whether it's in its pen, and
    send `confirm_exit` or `cancel_exit`. Canceling a sale that the beam saw makes that lamb a stray,
@@ -195,7 +196,8 @@ proofs.
 - **Interlock.** A gate is newly ordered open only when both are known to be shut, and that order
   lasts only while the other still is. A gate is known to be shut when its latest switch report says
   so, with no order to open it then or since. If it has been ordered open, that report has to follow
-  one that said open, or the shepherd's reply to an alarm. "Shut" means this in the other rules too.
+  one that said open, or the shepherd's reply to an alarm. The other rules mean the same by a gate
+  that's shut.
 - **Empty crate.** A shut entry is ordered open only once the scale has read empty for `clear_time`.
   No animal is released while its latest reading is empty.
 - **Counts.** A count changes only when a pending exit is confirmed. That takes a beam at the right
@@ -224,8 +226,8 @@ source, and not the C that calls it.
 
 **Only tested:**
 - That animals keep moving or else an alarm is raised. An empty race behind an open entry raises none.
-- When each weighing starts and ends, and that a lamb is released as soon as it has a steady weight
-  and a tag.
+- When each weighing starts and ends, that it's given every reading in between, and that a lamb is
+  released as soon as it has a steady weight and a tag.
 - Reweighing, that a jolt isn't taken for a pair, and when the other alarms are raised, including the
   one for a sold tag that turns up again.
 - The reason that a verdict or a refusal gives, which tunings and trucks are valid, and the C caller.
