@@ -33,8 +33,22 @@ expect_sold 600 200 200
 # This is more than the whole flock of a large station.
 expect_sold 100000 30000 30000
 
-# This notices any change in how a single run goes.
+# These notice any change in how a single run goes, or a day that weighs first.
 test "$(dist/yard 600 200 | cksum)" = "3217383936 37408"
+test "$(dist/yard --weigh-first 600 200 | cksum)" = "599555905 82572"
+
+expect_usage() {
+  status=0
+  dist/yard "$@" > dist/yard.log 2> dist/errors.log || status=$?
+  test "$status" = 2
+  test ! -s dist/yard.log
+  test "$(cat dist/errors.log)" = "usage: yard [--weigh-first] HEAD PLACES"
+}
+
+expect_usage
+expect_usage 5 -1
+expect_usage 5 x
+expect_usage --weigh-first 5
 
 # The lists at the end have to agree with the exits above them, and with the roll's tags from 1001.
 expect_drafted() {

@@ -2,7 +2,7 @@ import ./bench { Bench, lambs_for_sale }
 import /alarm { Alarm }
 import /crate { Counts, Event }
 import /tags { TagRead }
-import /verdict { Pen }
+import /verdict { Pen, Verdict }
 
 // Returns a bench whose exit is open to the sale pen, for lamb 1.
 fn selling(places: u32 = 3) -> Bench {
@@ -310,6 +310,25 @@ test "a sold tag shows over an earlier alarm" {
   bench.read_twice(1)
   bench.hold(42_000, 300ms)
   expect bench.gates() == :exit_open(:check)
+}
+
+test "a sold tag that's outranked by a stray is never shown" {
+  var bench = Bench.ready_for(lambs_for_sale(2), 2)
+  expect bench.sort(1, 45_000) == :selected
+  sold = bench.director.entry(1)
+  bench.shut_in(45_000)
+  bench.send(:passed(:sale))
+  bench.read_twice(1)
+  expect bench.is_halted_by(:stray_in_sale_pen) and bench.strays() == 1
+
+  bench.send(:resume)
+  expect bench.alarm() is none
+  bench.hold(45_000, 300ms)
+  expect bench.alarm() is none
+  expect bench.director.pending()
+    == Verdict { pen: :check, reason: :found_in_crate, tag: none, weight: none }
+  bench.leave(:check)
+  expect bench.director.entry(1) == sold
 }
 
 test "a lamb's own tag raises no alarm just after it's sold" {

@@ -40,6 +40,18 @@ test "a pair's weight doesn't move run 1's cutoff, and its lamb waits once it's 
   expect bench.waiting() == [1]
 }
 
+test "a waiting lamb that's turned away in a pair doesn't wait in the next run" {
+  var bench = Bench.ready_for(lambs_for_sale(3), 0)
+  _ = bench.sort_all([50_000, 45_000, 40_000])
+  _ = bench.director.begin_run(1)
+  expect bench.sort(2, 45_000, head: 2) == :below_cutoff
+  expect bench.director.entry(2)?.latest is some(Outcome { run: 2, head: 2, .. })
+  expect bench.director.cutoff() == 50_000
+
+  _ = bench.director.begin_run(2)
+  expect bench.waiting() == [1, 3] and bench.director.cutoff() == 40_000
+}
+
 test "a lamb that was one of a pair can be sold at its own weight" {
   var bench = Bench.ready_for(lambs_for_sale(2), 0)
   _ = bench.sort(1, 55_000, head: 2)

@@ -190,6 +190,14 @@ test "an animal that's in the crate as a run begins is sorted in that run" {
   expect bench.director.entry(7) == entry_of(7, :selected, 47_000, 2)
 }
 
+test "a run that's begun early drops the cutoff that run 1 had learned" {
+  var bench = Bench.ready_for(lambs_for_sale(100), 25)
+  expect bench.sort(1, 40_000) == :below_cutoff and bench.director.cutoff() == 40_000
+  _ = bench.director.begin_run(26)
+  expect bench.waiting() == [1] and bench.director.cutoff() == 34_000
+  expect bench.sort(2, 35_000) == :selected
+}
+
 test "a tag that an earlier run sold still halts the crate" {
   var bench = drafting()
   _ = bench.sort(2, 48_000)

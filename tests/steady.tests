@@ -43,6 +43,28 @@ test "a spell that's one reading short isn't steady" {
     == (unsteady, 90)
 }
 
+test "a steady weight isn't kept until the tag reads" {
+  var bench = Bench.ready_for(lambs_for_sale(1), 1)
+  bench.shut_in(45_000)
+  entry_shut_at = bench.now
+  bench.hold(45_000, 1s)
+  bench.hold(42_000, 100ms)
+  bench.read_twice(1)
+  expect bench.director.pending() is none
+
+  if each(true, false) {
+    bench.jump(48_000, 42_000, 7800ms)
+    expect bench.director.pending() is none
+    bench.hold(48_000, 100ms)
+    expect bench.director.pending() == unsteady and bench.now - entry_shut_at == 9s
+  } else {
+    bench.hold(45_000, 600ms)
+    expect bench.director.pending() is none
+    bench.hold(45_000, 100ms)
+    expect bench.director.pending() == sold_at(45_000)
+  }
+}
+
 data Sample { at: Duration, weight: Grams }
 
 // A slow, plain reading of the rule, for the readings of one weighing.

@@ -33,8 +33,8 @@ fn Bench.poll_until_open(edit self, stuck: Stuck, weight: Grams, tag: Tag? = non
 }
 
 // Returns a bench whose entry has just been ordered open, and hasn't been seen to move.
-fn just_opened(places: u32 = 2) -> Bench {
-  var bench = Bench.new_for(lambs_for_sale(2), places)
+fn just_opened(head: Size = 2, places: u32 = 2) -> Bench {
+  var bench = Bench.new_for(lambs_for_sale(head), places)
   bench.reports_opening = false
   bench.poll_until_open(:neither, 0)
   bench
@@ -117,6 +117,28 @@ test "canceling an exit has a stuck switch believed, from its next report" {
   bench.hold(0, 2s)
   expect bench.gates() == :shut
   bench.report(true, true)
+  expect bench.gates() == :entry_open
+}
+
+test "canceling a sale that the beam saw has a stuck switch believed too" {
+  var bench = just_opened(head: 1, places: 1)
+  bench.admit(1)
+  expect bench.gates() == :exit_open(:sale)
+  bench.send(:passed(:sale))
+  bench.poll(:exit, 0, 9900ms)
+  expect bench.alarm() is none
+  bench.poll(:exit, 0, 100ms)
+  expect bench.alarm() == :gate_not_opening
+
+  bench.send(:cancel_exit)
+  expect bench.strays() == 1 and bench.director.pending() is none
+  expect bench.director.counts() == Counts {}
+
+  bench.report(true, true)
+  bench.send(:resume)
+  bench.hold(0, 800ms)
+  expect bench.gates() == :shut
+  bench.hold(0, 100ms)
   expect bench.gates() == :entry_open
 }
 
