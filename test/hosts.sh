@@ -1,13 +1,14 @@
 #!/bin/sh
-# Builds the library for C, and runs its callers. It runs in the package's folder.
+# Builds the library for C, and runs the example in hosts/c and the tests in test/c. It runs in the
+# package's folder.
 set -eu
 
 stet build --lib c drafter.stet -o dist/c
-compile() { cc -O2 -Wall -Wextra -Werror -iquote dist/c "$@" dist/c/libdrafter.a -pthread; }
-compile hosts/c/test_api.c -o dist/test_api
+compile() { cc -O2 -Wall -Wextra -Werror -iquote dist/c -iquote hosts/c "$@" dist/c/libdrafter.a -pthread; }
+compile test/c/test_api.c -o dist/test_api
 compile hosts/c/yard.c hosts/c/simulated_hardware.c -o dist/yard
-compile hosts/c/yard.c hosts/c/scripted_hardware.c -o dist/scripted_yard
-compile hosts/c/watched_yard.c hosts/c/simulated_hardware.c -o dist/watched_yard
+compile hosts/c/yard.c test/c/scripted_hardware.c -o dist/scripted_yard
+compile test/c/watched_yard.c hosts/c/simulated_hardware.c -o dist/watched_yard
 
 dist/test_api
 

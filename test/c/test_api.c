@@ -46,7 +46,7 @@ static drafter_Pen weigh(uint64_t tag, int32_t weight) {
 }
 
 // Makes a director for one animal, and takes that as far as an open exit.
-static drafter_Pen draft_for(drafter_Animal animal, uint32_t places) {
+static drafter_Pen start_and_weigh(drafter_Animal animal, uint32_t places) {
   drafter_Truck lorry = truck;
   lorry.places = places;
   drafter_DirectorOrBadPlan made = make(&animal, 1, lorry);
@@ -57,8 +57,6 @@ static drafter_Pen draft_for(drafter_Animal animal, uint32_t places) {
   assert(hold(0, 10).gates.kind == drafter_Gates_entry_open);
   return weigh(animal.tag, 42000);
 }
-
-static drafter_Pen draft(drafter_Animal animal) { return draft_for(animal, truck.places); }
 
 static void bad_plans_are_refused(void) {
   drafter_Animal twins[] = {{.tag = 7}, {.tag = 7}};
@@ -77,12 +75,12 @@ static void bad_plans_are_refused(void) {
 }
 
 static void an_animal_whose_mark_was_left_out_is_kept(void) {
-  assert(draft((drafter_Animal){.tag = 7}) == drafter_Pen_paddock);
+  assert(start_and_weigh((drafter_Animal){.tag = 7}, 1) == drafter_Pen_paddock);
   drafter_drop_Director(&director);
 }
 
 static void the_shepherd_confirms_an_exit_that_the_beam_missed(void) {
-  assert(draft((drafter_Animal){.tag = UINT64_MAX, .mark = drafter_Mark_for_sale}) == drafter_Pen_sale);
+  assert(start_and_weigh((drafter_Animal){.tag = UINT64_MAX, .mark = drafter_Mark_for_sale}, 1) == drafter_Pen_sale);
   drafter_Answer answer = hold(0, 100);
   assert(answer.alarm.is_some && answer.alarm.value == drafter_Alarm_exit_not_seen);
   assert(memcmp(drafter_Alarm_message(answer.alarm.value).data, "the crate is empty", 18) == 0);
@@ -112,13 +110,13 @@ static void doubt_about_a_sale_shows_over_the_stop_button(void) {
   drafter_Animal lamb = {.tag = 1, .mark = drafter_Mark_for_sale};
   drafter_Event stop = {.kind = drafter_Event_stop};
 
-  assert(draft(lamb) == drafter_Pen_sale);
+  assert(start_and_weigh(lamb, 1) == drafter_Pen_sale);
   assert(send(stop).alarm.value == drafter_Alarm_stopped);
   drafter_Answer answer = send((drafter_Event){.kind = drafter_Event_tag_read, .tag_read = {.tag = 4, .strength = 90}});
   assert(answer.alarm.is_some && answer.alarm.value == drafter_Alarm_second_tag);
   drafter_drop_Director(&director);
 
-  assert(draft(lamb) == drafter_Pen_sale);
+  assert(start_and_weigh(lamb, 1) == drafter_Pen_sale);
   send(stop);
   answer = hold(88000, 7);
   assert(answer.alarm.is_some && answer.alarm.value == drafter_Alarm_second_weight);
@@ -127,7 +125,7 @@ static void doubt_about_a_sale_shows_over_the_stop_button(void) {
 }
 
 static void the_sale_gate_shuts_on_a_lamb_that_is_left_behind(void) {
-  assert(draft((drafter_Animal){.tag = 1, .mark = drafter_Mark_for_sale}) == drafter_Pen_sale);
+  assert(start_and_weigh((drafter_Animal){.tag = 1, .mark = drafter_Mark_for_sale}, 1) == drafter_Pen_sale);
   send((drafter_Event){.kind = drafter_Event_passed, .passed = drafter_Pen_sale});
   drafter_Answer answer = hold(21000, 7);
   assert(answer.gates.kind == drafter_Gates_shut);
@@ -136,7 +134,7 @@ static void the_sale_gate_shuts_on_a_lamb_that_is_left_behind(void) {
 }
 
 static void a_sale_that_is_canceled_after_the_beam_leaves_a_stray(void) {
-  assert(draft((drafter_Animal){.tag = 1, .mark = drafter_Mark_for_sale}) == drafter_Pen_sale);
+  assert(start_and_weigh((drafter_Animal){.tag = 1, .mark = drafter_Mark_for_sale}, 1) == drafter_Pen_sale);
   send((drafter_Event){.kind = drafter_Event_passed, .passed = drafter_Pen_sale});
   assert(send((drafter_Event){.kind = drafter_Event_stop}).strays == 0);
 
@@ -150,7 +148,7 @@ static void a_sale_that_is_canceled_after_the_beam_leaves_a_stray(void) {
 }
 
 static void a_wild_reading_does_not_stop_the_program(void) {
-  draft((drafter_Animal){.tag = 7});
+  start_and_weigh((drafter_Animal){.tag = 7}, 1);
   hold(INT32_MIN, 10);
   hold(INT32_MAX, 10);
   now = -now;
@@ -159,7 +157,7 @@ static void a_wild_reading_does_not_stop_the_program(void) {
 }
 
 static void a_lamb_waits_from_the_next_run_until_it_is_given_up_on(void) {
-  assert(draft_for((drafter_Animal){.tag = 7, .mark = drafter_Mark_for_sale}, 0) == drafter_Pen_paddock);
+  assert(start_and_weigh((drafter_Animal){.tag = 7, .mark = drafter_Mark_for_sale}, 0) == drafter_Pen_paddock);
   assert(!drafter_Director_entry(&director, 8).is_some && !drafter_Director_entry(&director, 7).value.latest.is_some);
   drafter_IntOrRefusal run = drafter_Director_begin_run(&director, 1);
   assert(run.kind == drafter_IntOrRefusal_failed && run.failed == drafter_Refusal_exit_pending);
@@ -182,7 +180,7 @@ static void a_lamb_waits_from_the_next_run_until_it_is_given_up_on(void) {
 }
 
 static void a_lamb_can_be_withheld_until_it_is_released_for_sale(void) {
-  assert(draft((drafter_Animal){.tag = 7, .mark = drafter_Mark_for_sale}) == drafter_Pen_sale);
+  assert(start_and_weigh((drafter_Animal){.tag = 7, .mark = drafter_Mark_for_sale}, 1) == drafter_Pen_sale);
   drafter_NothingOrRefusal marked = drafter_Director_set_mark(&director, 8, drafter_Mark_withhold);
   assert(marked.kind == drafter_NothingOrRefusal_failed && marked.failed == drafter_Refusal_not_on_roll);
   marked = drafter_Director_set_mark(&director, 7, drafter_Mark_withhold);
