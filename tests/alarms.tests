@@ -1,4 +1,4 @@
-import ./bench { Bench, lambs_for_sale }
+import ./bench { Bench, lambs_for_sale, mob }
 import /alarm { Alarm }
 import /crate { Counts, Event }
 import /tags { TagRead }
@@ -6,7 +6,7 @@ import /verdict { Pen, Verdict }
 
 // Returns a bench whose exit is open to the sale pen, for lamb 1.
 fn selling(places: u32 = 3) -> Bench {
-  var bench = Bench.ready(places)
+  var bench = Bench.ready(mob, places)
   bench.weigh(1, 55_000)
   expect bench.gates() == :exit_open(:sale)
   bench
@@ -14,7 +14,7 @@ fn selling(places: u32 = 3) -> Bench {
 
 // The same with one place, and just lambs 1 and 2 on the roll.
 fn selling_last_place() -> Bench {
-  var bench = Bench.ready_for(lambs_for_sale(2), places: 1)
+  var bench = Bench.ready(lambs_for_sale(2), places: 1)
   bench.weigh(1, 55_000)
   expect bench.gates() == :exit_open(:sale)
   bench
@@ -313,7 +313,7 @@ test "a sold tag shows over an earlier alarm" {
 }
 
 test "a sold tag that's outranked by a stray is never shown" {
-  var bench = Bench.ready_for(lambs_for_sale(2), 2)
+  var bench = Bench.ready(lambs_for_sale(2), 2)
   expect bench.sort(1, 45_000) == :selected
   sold = bench.director.entry(1)
   bench.shut_in(45_000)

@@ -27,23 +27,20 @@ pub data Bench {
   reports_opening: Bool = true,
 }
 
-// Returns a director that has had no events.
-pub fn Bench.new(places: u32 = 3) -> Bench {
-  truck = Truck { places, min_weight: 35_000, max_weight: 55_000 }
-  Bench { director: Director.new(mob, truck, Tuning {}, 0s) }
-}
-
-// The same for any roll, with a buyer who takes 34 to 55 kg.
-pub fn Bench.new_for(roll: [Animal], places: u32, tuning: Tuning = Tuning {}) -> Bench {
-  truck = Truck { places, min_weight: 34_000, max_weight: 55_000 }
+// Returns a director that has had no events. Its buyer takes lambs from 34 kg up to `max_weight`.
+pub fn Bench.new(
+  roll: [Animal] = mob,
+  places: u32 = 3,
+  tuning: Tuning = Tuning {},
+  max_weight: Grams = 55_000,
+) -> Bench {
+  truck = Truck { places, min_weight: 34_000, max_weight }
   Bench { director: Director.new(roll, truck, tuning, 0s) }
 }
 
-// These return a director whose entry is open.
-pub fn Bench.ready(places: u32 = 3) -> Bench { Bench.new(places).started() }
-
-pub fn Bench.ready_for(roll: [Animal], places: u32, tuning: Tuning = Tuning {}) -> Bench {
-  Bench.new_for(roll, places, tuning).started()
+// Returns a director whose entry is open.
+pub fn Bench.ready(roll: [Animal] = mob, places: u32 = 3, tuning: Tuning = Tuning {}) -> Bench {
+  Bench.new(roll, places, tuning).started()
 }
 
 // Shows a new director a shut and empty crate, so that it opens the entry.

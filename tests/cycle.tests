@@ -1,16 +1,13 @@
 import ./bench { Bench, mob }
 import /crate { Counts, Exit }
-import /drafter { Director }
 import /tags { Tag }
-import /truck { Truck }
 import /tuning { Grams, Tuning }
 import /verdict { Pen, Reason, Verdict }
 
 test "a bad plan is refused" {
-  truck = Truck { places: 1, min_weight: 35_000, max_weight: 55_000 }
-  expect Director.new(mob, Truck { ..truck, max_weight: 34_999 }, Tuning {}, 0s) fails :bad_truck
-  expect Director.new(mob, truck, Tuning { max_weighings: 0 }, 0s) fails :bad_tuning
-  expect Director.new(mob + mob, truck, Tuning {}, 0s) fails :duplicate_tag(1)
+  expect Bench.new(max_weight: 33_999) fails :bad_truck
+  expect Bench.new(tuning: Tuning { max_weighings: 0 }) fails :bad_tuning
+  expect Bench.new(mob + mob) fails :duplicate_tag(1)
 }
 
 test "the entry opens only once both gates are seen shut" {
@@ -68,8 +65,7 @@ test "the entry opens again if the lamb backs out" {
 }
 
 test "a shut crate is believed to be empty only after the clearing time" {
-  truck = Truck { places: 3, min_weight: 35_000, max_weight: 55_000 }
-  var bench = Bench { director: Director.new(mob, truck, Tuning { clear_time: 9500ms }, 0s) }
+  var bench = Bench.new(tuning: Tuning { clear_time: 9500ms })
   bench.report(true, true)
   bench.hold(0, 9600ms)
   bench.shut_in(42_000)
@@ -150,7 +146,7 @@ test "only a doubt that could clear is weighed again" {
     (9, 80, 42_000, :not_on_roll, 1),
     (3, 80, 42_000, :marked_keep, 1),
     (4, 80, 42_000, :marked_withhold, 1),
-    (1, 80, 34_000, :too_light, 1),
+    (1, 80, 33_000, :too_light, 1),
     (1, 80, 56_000, :too_heavy, 1),
   ]
   (tag, strength, weight, reason, weighings) = each(cases)

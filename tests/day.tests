@@ -4,10 +4,8 @@
 import random
 import ./bench { Bench }
 import /crate { Counts, Event, Switches }
-import /drafter { Director }
 import /roll { Animal, Mark }
 import /tags { Tag, TagRead }
-import /truck { Truck }
 import /tuning { Grams, Tuning }
 import /verdict { Pen }
 
@@ -16,7 +14,8 @@ type Mishap = nothing | lost_tag | tag_from_behind | brings_a_friend | missed_be
 
 data Lamb { tag: Tag, mark: Mark, weight: Grams, mishap: Mishap }
 
-const buyer = Truck { places: 100, min_weight: 34_000, max_weight: 48_000 }
+// This is low enough that some of a random mob are too heavy for the buyer.
+const max_weight: Grams = 48_000
 
 fn random_mob(seed: Int) -> List<Lamb> {
   var rng = random.new(seed), lambs = List<Lamb>()
@@ -45,7 +44,7 @@ fn with_ewes(lambs: [Lamb], seed: Int) -> List<Lamb> {
 
 fn Lamb.could_be_sold(self) -> Bool {
   @mark is :for_sale
-    and 34_000 <= @weight <= 48_000
+    and 34_000 <= @weight <= max_weight
     and @mishap is :nothing | :missed_beam | :stopped
 }
 
@@ -87,7 +86,7 @@ fn Bench.draft(edit self, lamb: Lamb, behind: Tag) -> Pen {
 fn ready_to_draft(lambs: [Lamb], tuning: Tuning) -> Bench {
   roll =
     lambs.map(lamb => Animal { tag: lamb.tag, mark: lamb.mark, last_weight: lamb.weight - 2_000 })
-  Bench { director: Director.new(roll, buyer, tuning, 0s) }.started()
+  Bench.new(roll, 100, tuning, max_weight).started()
 }
 
 test "a day of mishaps fills the truck within 1.5% of the best, or 2% allowing for missing lambs" {

@@ -16,7 +16,7 @@ fn in_run_1(tag: Tag, reason: Reason, weight: Grams, mark: Mark) -> Entry {
 test "animals are sorted by their new marks" {
   var roll = lambs_for_sale(3)
   (roll[1].mark, roll[2].mark) = (:withhold, :keep)
-  var bench = Bench.ready_for(roll, 3)
+  var bench = Bench.ready(roll, 3)
   bench.director.set_mark(1, :withhold)
   bench.director.set_mark(2, :for_sale)
   bench.director.set_mark(3, :keep)
@@ -30,7 +30,7 @@ test "animals are sorted by their new marks" {
 }
 
 test "a mark can change while its lamb is being weighed, or during a halt" {
-  var bench = Bench.ready_for(lambs_for_sale(1), 1)
+  var bench = Bench.ready(lambs_for_sale(1), 1)
   bench.shut_in(45_000)
   bench.read_twice(1)
   bench.hold(45_000, 300ms)
@@ -51,7 +51,7 @@ test "a mark can change while its lamb is being weighed, or during a halt" {
 }
 
 test "a lamb that's released for sale can be marked only once its exit is canceled" {
-  var bench = Bench.ready_for(lambs_for_sale(2), 2)
+  var bench = Bench.ready(lambs_for_sale(2), 2)
   mark = each(Mark.keep, Mark.withhold)
   bench.weigh(1, 45_000)
   if each(false, true) { bench.send(:passed(:sale)) }
@@ -68,7 +68,7 @@ test "a lamb that's released for sale can be marked only once its exit is cancel
 }
 
 test "another animal can be marked while a sale is pending" {
-  var bench = Bench.ready_for(lambs_for_sale(2), 2)
+  var bench = Bench.ready(lambs_for_sale(2), 2)
   bench.weigh(1, 45_000)
   bench.director.set_mark(2, :keep)
   bench.leave(:sale)
@@ -82,7 +82,7 @@ test "an animal that's released to another pen can be marked, and keeps its verd
     (Mark.for_sale, Grams(70_000), Reason.weight_of_two),
     (Mark.withhold, Grams(45_000), Reason.marked_withhold),
   )
-  var bench = Bench.ready_for([Animal { tag: 1, mark: was }], 0)
+  var bench = Bench.ready([Animal { tag: 1, mark: was }], 0)
   mark = each(Mark.all)
   bench.weigh(1, weight)
   bench.director.set_mark(1, mark)
@@ -91,7 +91,7 @@ test "an animal that's released to another pen can be marked, and keeps its verd
 }
 
 test "a lamb that's sold stays for sale" {
-  var bench = Bench.ready_for(lambs_for_sale(1), 1)
+  var bench = Bench.ready(lambs_for_sale(1), 1)
   _ = bench.sort(1, 45_000)
   if each(false, true) { _ = bench.director.begin_run(2) }
   expect bench.director.set_mark(1, each(Mark.keep, Mark.withhold)) fails :already_sold
@@ -103,7 +103,7 @@ test "a lamb that's sold stays for sale" {
 fn drafting(mark: Mark = :for_sale) -> Bench {
   var roll = lambs_for_sale(4)
   roll[1].mark = mark
-  var bench = Bench.ready_for(roll, 0)
+  var bench = Bench.ready(roll, 0)
   _ = bench.sort_all([40_000, 48_000, 44_000, 46_000])
   _ = bench.director.begin_run(2)
   bench
@@ -160,7 +160,7 @@ test "a lamb that's marked as it's turned away doesn't wait in the next run" {
 }
 
 test "run 1 holds no places for lambs that are marked before they come" {
-  var bench = Bench.ready_for(lambs_for_sale(100), 2)
+  var bench = Bench.ready(lambs_for_sale(100), 2)
   expect bench.sort(1, 40_000) == :below_cutoff
   cutoff = bench.director.cutoff()
   bench.director.set_mark(1, :keep)
@@ -177,9 +177,9 @@ test "run 1's cutoff follows a new mark only until an exit that names the animal
   (was, mark, stage) = (each(Mark.all), each(Mark.all), each(Stage.all))
   var roll = lambs_for_sale(30)
   roll[0].mark = was
-  var changed = Bench.ready_for(roll, 8, Tuning { missing_percent: 10 })
+  var changed = Bench.ready(roll, 8, Tuning { missing_percent: 10 })
   roll[0].mark = if stage is :counted { was } else { mark }
-  var unchanged = Bench.ready_for(roll, 8, Tuning { missing_percent: 10 })
+  var unchanged = Bench.ready(roll, 8, Tuning { missing_percent: 10 })
 
   // At this weight, it goes to the check pen whatever its mark.
   _ = unchanged.sort(1, 70_000)

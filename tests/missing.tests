@@ -1,9 +1,7 @@
 // A muster seldom brings in every lamb on the roll.
 
 import ./bench { Bench, lambs_for_sale }
-import /drafter { Director }
 import /roll { Animal }
-import /truck { Truck }
 import /tuning { Tuning }
 import /verdict { Reason }
 
@@ -14,7 +12,7 @@ test "the last lamb that's expected takes the last place" {
     (100, Tuning { missing_percent: 0 }, Reason.below_cutoff),
   )
   ewes = List.filled_by(200, at => Animal { tag: u64(1000 + at), mark: :keep })
-  var bench = Bench.ready_for(lambs_for_sale(for_sale) + ewes, 1, tuning)
+  var bench = Bench.ready(lambs_for_sale(for_sale) + ewes, 1, tuning)
   for at in 0..97 {
     expect bench.sort(u64(at + 1), i32(54_000 - at * 100)) == :below_cutoff
   }
@@ -23,14 +21,13 @@ test "the last lamb that's expected takes the last place" {
 }
 
 test "a percentage outside 0 to 100 is refused" {
-  truck = Truck { places: 1, min_weight: 34_000, max_weight: 55_000 }
   tuning = Tuning { missing_percent: each(-1, 101, 256) }
-  expect Director.new(lambs_for_sale(3), truck, tuning, 0s) fails :bad_tuning
+  expect Bench.new(lambs_for_sale(3), 1, tuning) fails :bad_tuning
 }
 
 test "with no lamb expected, the first suitable ones are sold until the truck is full" {
   roll = lambs_for_sale(3) + [Animal { tag: 4, mark: :withhold }]
-  var bench = Bench.ready_for(roll, 1, Tuning { missing_percent: 100 })
+  var bench = Bench.ready(roll, 1, Tuning { missing_percent: 100 })
   expect bench.director.cutoff() == 34_000
   expect bench.sort(4, 45_000) == :marked_withhold
   expect bench.sort(1, 33_000) == :too_light

@@ -95,7 +95,7 @@ fn mark_both(edit bench: Bench, edit model: Model, at: Size, edit rng: random.Rn
 test "the record, the cutoff and each verdict agree with the model, over many runs" {
   var rng = random.new(each(0..40)), roll = lambs_for_sale(20)
   (roll[0].mark, roll[1].last_weight) = (:withhold, 40_000)
-  var bench = Bench.ready_for(roll, 0, Tuning { missing_percent: rng.below(101) })
+  var bench = Bench.ready(roll, 0, Tuning { missing_percent: rng.below(101) })
   var model = Model { rows: roll.map(animal => Row { animal }) }
   (changes_marks, has_pairs) = (each(false, true), each(false, true))
 

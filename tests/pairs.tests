@@ -13,7 +13,7 @@ fn turned_away(tag: Tag, weight: Grams, head: u8) -> Outcome {
 }
 
 test "a pair that was weighed as one holds no place in the next run" {
-  var bench = Bench.ready_for(lambs_for_sale(4), 0)
+  var bench = Bench.ready(lambs_for_sale(4), 0)
   _ = bench.sort(1, 52_000, head: 2)
   _ = bench.sort(3, 45_000)
   _ = bench.sort(4, 36_000)
@@ -29,7 +29,7 @@ test "a pair that was weighed as one holds no place in the next run" {
 }
 
 test "a pair's weight doesn't move run 1's cutoff, and its lamb waits once it's turned away alone" {
-  var bench = Bench.ready_for(lambs_for_sale(100), 25)
+  var bench = Bench.ready(lambs_for_sale(100), 25)
   expect bench.sort(1, 40_000, head: 2) == :below_cutoff
   expect bench.director.cutoff() == 34_000
 
@@ -41,7 +41,7 @@ test "a pair's weight doesn't move run 1's cutoff, and its lamb waits once it's 
 }
 
 test "a waiting lamb that's turned away in a pair doesn't wait in the next run" {
-  var bench = Bench.ready_for(lambs_for_sale(3), 0)
+  var bench = Bench.ready(lambs_for_sale(3), 0)
   _ = bench.sort_all([50_000, 45_000, 40_000])
   _ = bench.director.begin_run(1)
   expect bench.sort(2, 45_000, head: 2) == :below_cutoff
@@ -53,7 +53,7 @@ test "a waiting lamb that's turned away in a pair doesn't wait in the next run" 
 }
 
 test "a lamb that was one of a pair can be sold at its own weight" {
-  var bench = Bench.ready_for(lambs_for_sale(2), 0)
+  var bench = Bench.ready(lambs_for_sale(2), 0)
   _ = bench.sort(1, 55_000, head: 2)
   _ = bench.director.begin_run(1)
   expect bench.sort(1, 35_000) == :selected
@@ -61,8 +61,8 @@ test "a lamb that was one of a pair can be sold at its own weight" {
 
 test "the cutoffs are the same as if every pair had gone to the check pen" {
   var rng = random.new(each(0..10))
-  var unnoticed = Bench.ready_for(lambs_for_sale(100), 25)
-  var noticed = Bench.ready_for(lambs_for_sale(100), 25)
+  var unnoticed = Bench.ready(lambs_for_sale(100), 25)
+  var noticed = Bench.ready(lambs_for_sale(100), 25)
   for places in [u32(40), u32(50)] {
     for tag in 1..=70 {
       if noticed.director.entry(Tag(tag))?.is_sold() == true { continue }

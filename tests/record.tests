@@ -18,7 +18,7 @@ test "the entries are in the roll's order, whatever order the animals come in" {
     Animal { tag: 10, mark: :keep },
     Animal { tag: 20, mark: :for_sale },
   ]
-  var bench = Bench.ready_for(roll, 2)
+  var bench = Bench.ready(roll, 2)
   expect bench.sort(20, 42_000) == :selected
   expect bench.sort(10, 50_000) == :marked_keep
   expect bench.director.entries() == [
@@ -29,14 +29,14 @@ test "the entries are in the roll's order, whatever order the animals come in" {
 }
 
 test "a tag that isn't on the roll has no entry, even after it has been through" {
-  var bench = Bench.ready_for(lambs_for_sale(1), 1)
+  var bench = Bench.ready(lambs_for_sale(1), 1)
   expect bench.sort(99, 42_000) == :not_on_roll
   expect bench.director.entry(99) is none
     and bench.director.entries() == [Entry { tag: 1, mark: :for_sale }]
 }
 
 test "an entry has the latest exit that named its tag, into any pen" {
-  var bench = Bench.ready_for(lambs_for_sale(1), 1)
+  var bench = Bench.ready(lambs_for_sale(1), 1)
   _ = bench.sort(1, 33_000)
   expect bench.director.entry(1) == in_run_1(1, :too_light, 33_000)
   _ = bench.sort(1, 70_000)
@@ -46,7 +46,7 @@ test "an entry has the latest exit that named its tag, into any pen" {
 }
 
 test "an entry has the number of animals that its exit counted" {
-  var bench = Bench.ready_for(lambs_for_sale(1), 0)
+  var bench = Bench.ready(lambs_for_sale(1), 0)
   passes = each(0..=4)
   bench.weigh(1, 52_000)
   for _ in 0..passes { bench.send(:passed(:paddock)) }
@@ -56,7 +56,7 @@ test "an entry has the number of animals that its exit counted" {
 }
 
 test "an exit is recorded only once it's counted" {
-  var bench = Bench.ready_for(lambs_for_sale(1), 1)
+  var bench = Bench.ready(lambs_for_sale(1), 1)
   bench.weigh(1, 42_000)
   if each(false, true) { bench.send(:passed(:sale)) }
   bench.send(:stop)
@@ -69,7 +69,7 @@ test "an exit is recorded only once it's counted" {
 }
 
 test "a sold entry stays as it is when its tag turns up again" {
-  var bench = Bench.ready_for(lambs_for_sale(1), 2)
+  var bench = Bench.ready(lambs_for_sale(1), 2)
   _ = bench.sort(1, 42_000)
   bench.weigh(1, 45_000)
   bench.send(:resume)

@@ -15,7 +15,7 @@ const six_lambs: List<Grams> = [40_000, 48_000, 44_000, 33_000, 46_000, 52_000]
 fn weighed() -> Bench {
   var roll = lambs_for_sale(7)
   roll[5].mark = :withhold
-  var bench = Bench.ready_for(roll, 0)
+  var bench = Bench.ready(roll, 0)
   _ = bench.sort_all(six_lambs)
   bench
 }
@@ -93,7 +93,7 @@ test "a waiting lamb can be as far from its recorded weight as the tuning allows
 }
 
 test "a waiting lamb's new weight has to be near any last weight too" {
-  var bench = Bench.ready_for([Animal { tag: 1, mark: :for_sale, last_weight: 40_000 }], 0)
+  var bench = Bench.ready([Animal { tag: 1, mark: :for_sale, last_weight: 40_000 }], 0)
   expect bench.sort(1, 47_000) == :truck_full
   _ = bench.director.begin_run(1)
   bench.weigh(1, 48_100)
@@ -191,7 +191,7 @@ test "an animal that's in the crate as a run begins is sorted in that run" {
 }
 
 test "a run that's begun early drops the cutoff that run 1 had learned" {
-  var bench = Bench.ready_for(lambs_for_sale(100), 25)
+  var bench = Bench.ready(lambs_for_sale(100), 25)
   expect bench.sort(1, 40_000) == :below_cutoff and bench.director.cutoff() == 40_000
   _ = bench.director.begin_run(26)
   expect bench.waiting() == [1] and bench.director.cutoff() == 34_000
@@ -207,7 +207,7 @@ test "a tag that an earlier run sold still halts the crate" {
 }
 
 test "a tie doesn't cost a heavier lamb its place" {
-  var bench = Bench.ready_for(lambs_for_sale(3), 0)
+  var bench = Bench.ready(lambs_for_sale(3), 0)
   _ = bench.sort_all([45_000, 45_000, 50_000])
   _ = bench.director.begin_run(2)
   expect bench.sort_all([45_000, 45_000, 50_000]) == [:selected, :below_cutoff, :selected]
@@ -233,7 +233,7 @@ test "weighing first gives exactly the best load, in any order" {
     mob.push((Grams(30_000 + rng.below(28_000) / step * step), Tag(tag)))
   }
 
-  var bench = Bench.ready_for(lambs_for_sale(600), 0), load = 0
+  var bench = Bench.ready(lambs_for_sale(600), 0), load = 0
   for (weight, tag) in in_order(mob, each(Order.all), edit rng) { _ = bench.sort(tag, weight) }
   _ = bench.director.begin_run(200)
   for (weight, tag) in in_order(mob, each(Order.all), edit rng) {
@@ -246,7 +246,7 @@ test "weighing first gives exactly the best load, in any order" {
 
 test "a truck that missing lambs left short is topped up with the heaviest" {
   weights = List.filled_by(90, at => Grams(54_000 - at * 100))
-  var bench = Bench.ready_for(lambs_for_sale(100), 1)
+  var bench = Bench.ready(lambs_for_sale(100), 1)
   expect not bench.sort_all(weights).has(:selected)
   expect bench.director.entries().count(entry => entry.latest is none) == 10
 

@@ -9,7 +9,7 @@ import /weighing { Weighing }
 // Shuts the only lamb in and identifies it. The scale then sends these readings until it's
 // released. Returns the verdict, and how many readings that took.
 fn release_by(weights: [Grams]) -> (Verdict, Size)? {
-  var bench = Bench.ready_for(lambs_for_sale(1), 1)
+  var bench = Bench.ready(lambs_for_sale(1), 1)
   bench.shut_in(45_000)
   bench.read_twice(1)
   for at, weight in weights {
@@ -44,7 +44,7 @@ test "a spell that's one reading short isn't steady" {
 }
 
 test "a steady weight isn't kept until the tag reads" {
-  var bench = Bench.ready_for(lambs_for_sale(1), 1)
+  var bench = Bench.ready(lambs_for_sale(1), 1)
   bench.shut_in(45_000)
   entry_shut_at = bench.now
   bench.hold(45_000, 1s)

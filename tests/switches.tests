@@ -34,7 +34,7 @@ fn Bench.poll_until_open(edit self, stuck: Stuck, weight: Grams, tag: Tag? = non
 
 // Returns a bench whose entry has just been ordered open, and hasn't been seen to move.
 fn just_opened(head: Size = 2, places: u32 = 2) -> Bench {
-  var bench = Bench.new_for(lambs_for_sale(head), places)
+  var bench = Bench.new(lambs_for_sale(head), places)
   bench.reports_opening = false
   bench.poll_until_open(:neither, 0)
   bench
