@@ -4,11 +4,12 @@
 import /alarm { Alarm }
 import /crate { Event, Exit, Gates, Switches }
 import /drafter { Answer, Director }
-import /roll { Animal }
+import /record { Entry, Outcome }
+import /roll { Animal, Mark }
 import /tags { Tag, TagRead }
 import /truck { Truck }
 import /tuning { Grams, Tuning }
-import /verdict { Pen, Reason }
+import /verdict { Pen, Reason, Verdict }
 
 pub const mob: List<Animal> = [
   Animal { tag: 1, mark: :for_sale },
@@ -53,6 +54,19 @@ pub fn Bench.started(take self) -> Bench {
 // Returns a roll of lambs that are all for sale, with tags from 1.
 pub fn lambs_for_sale(head: Size) -> List<Animal> {
   List.filled_by(head, at => Animal { tag: u64(at + 1), mark: :for_sale })
+}
+
+// Returns the entry of an animal whose latest exit was for this reason, and that isn't waiting.
+pub fn entry_of(
+  tag: Tag,
+  reason: Reason,
+  weight: Grams,
+  mark: Mark = :for_sale,
+  run: Size = 1,
+  head: u8 = 1,
+) -> Entry {
+  verdict = Verdict { pen: reason.pen, reason, tag, weight }
+  Entry { tag, latest: Outcome { verdict, run, head }, mark }
 }
 
 pub fn Bench.gates(self) -> Gates { @answer?.gates else :shut }

@@ -1,17 +1,12 @@
 // An animal's mark can change during the day.
 
-import ./bench { Bench, lambs_for_sale }
+import ./bench { Bench, entry_of, lambs_for_sale }
 import /crate { Counts }
-import /record { Entry, Outcome }
+import /record { Entry }
 import /roll { Animal, Mark }
 import /tags { Tag }
 import /tuning { Grams, Tuning }
-import /verdict { Reason, Verdict }
-
-fn in_run_1(tag: Tag, reason: Reason, weight: Grams, mark: Mark) -> Entry {
-  verdict = Verdict { pen: reason.pen, reason, tag, weight }
-  Entry { tag, latest: Outcome { verdict, run: 1, head: 1 }, mark }
-}
+import /verdict { Reason }
 
 test "animals are sorted by their new marks" {
   var roll = lambs_for_sale(3)
@@ -41,7 +36,7 @@ test "a mark can change while its lamb is being weighed, or during a halt" {
 
   bench.send(:stop)
   bench.director.set_mark(1, :for_sale)
-  expect bench.director.entry(1) == in_run_1(1, :marked_keep, 45_000, :for_sale)
+  expect bench.director.entry(1) == entry_of(1, :marked_keep, 45_000)
   bench.send(:tick)
   expect bench.alarm() == :stopped
 
@@ -72,8 +67,7 @@ test "another animal can be marked while a sale is pending" {
   bench.weigh(1, 45_000)
   bench.director.set_mark(2, :keep)
   bench.leave(:sale)
-  expect bench.director.entries()
-    == [in_run_1(1, :selected, 45_000, :for_sale), Entry { tag: 2, mark: :keep }]
+  expect bench.director.entries() == [entry_of(1, :selected, 45_000), Entry { tag: 2, mark: :keep }]
 }
 
 test "an animal that's released to another pen can be marked, and keeps its verdict" {
@@ -87,7 +81,7 @@ test "an animal that's released to another pen can be marked, and keeps its verd
   bench.weigh(1, weight)
   bench.director.set_mark(1, mark)
   bench.leave(reason.pen)
-  expect bench.director.entry(1) == in_run_1(1, reason, weight, mark)
+  expect bench.director.entry(1) == entry_of(1, reason, weight, mark)
 }
 
 test "a lamb that's sold stays for sale" {
@@ -96,7 +90,7 @@ test "a lamb that's sold stays for sale" {
   if each(false, true) { _ = bench.director.begin_run(2) }
   expect bench.director.set_mark(1, each(Mark.keep, Mark.withhold)) fails :already_sold
   bench.director.set_mark(1, :for_sale)
-  expect bench.director.entry(1) == in_run_1(1, :selected, 45_000, :for_sale)
+  expect bench.director.entry(1) == entry_of(1, :selected, 45_000)
 }
 
 // Weighs four lambs, of which lamb 2 has this mark, and begins run 2 with two places.
@@ -114,7 +108,7 @@ test "a marked lamb stops waiting at once, and waits again from the run after it
   mark = each(Mark.keep, Mark.withhold)
   expect bench.director.cutoff() == 46_000
   bench.director.set_mark(2, mark)
-  expect bench.director.entry(2) == in_run_1(2, :truck_full, 48_000, mark)
+  expect bench.director.entry(2) == entry_of(2, :truck_full, 48_000, mark)
   expect bench.waiting() == [1, 3, 4] and bench.director.cutoff() == 44_000
 
   expect bench.director.begin_run(2) == 3 and bench.director.cutoff() == 44_000

@@ -1,24 +1,22 @@
 // Small lambs can be weighed as one, and only be told apart by the beam.
 
 import random
-import ./bench { Bench, lambs_for_sale }
-import /record { Outcome }
+import ./bench { Bench, entry_of, lambs_for_sale }
+import /record { Entry }
 import /tags { Tag }
 import /tuning { Grams }
-import /verdict { Reason, Verdict }
-
-fn turned_away(tag: Tag, weight: Grams, head: u8) -> Outcome {
-  verdict = Verdict { pen: :paddock, reason: :truck_full, tag, weight }
-  Outcome { verdict, run: 1, head }
-}
 
 test "a pair that was weighed as one holds no place in the next run" {
   var bench = Bench.ready(lambs_for_sale(4), 0)
   _ = bench.sort(1, 52_000, head: 2)
   _ = bench.sort(3, 45_000)
   _ = bench.sort(4, 36_000)
-  expect bench.director.entries().map(entry => entry.latest)
-    == [turned_away(1, 52_000, 2), none, turned_away(3, 45_000, 1), turned_away(4, 36_000, 1)]
+  expect bench.director.entries() == [
+    entry_of(1, :truck_full, 52_000, head: 2),
+    Entry { tag: 2, mark: :for_sale },
+    entry_of(3, :truck_full, 45_000),
+    entry_of(4, :truck_full, 36_000),
+  ]
 
   _ = bench.director.begin_run(1)
   expect bench.waiting() == [3, 4] and bench.director.cutoff() == 45_000
@@ -45,7 +43,7 @@ test "a waiting lamb that's turned away in a pair doesn't wait in the next run" 
   _ = bench.sort_all([50_000, 45_000, 40_000])
   _ = bench.director.begin_run(1)
   expect bench.sort(2, 45_000, head: 2) == :below_cutoff
-  expect bench.director.entry(2)?.latest is some(Outcome { run: 2, head: 2, .. })
+  expect bench.director.entry(2) == entry_of(2, :below_cutoff, 45_000, run: 2, head: 2)
   expect bench.director.cutoff() == 50_000
 
   _ = bench.director.begin_run(2)

@@ -1,16 +1,8 @@
 // The record says what became of each animal on the roll.
 
-import ./bench { Bench, lambs_for_sale }
-import /record { Entry, Outcome }
-import /roll { Animal, Mark }
-import /tags { Tag }
-import /tuning { Grams }
-import /verdict { Reason, Verdict }
-
-fn in_run_1(tag: Tag, reason: Reason, weight: Grams?, mark: Mark = :for_sale) -> Entry {
-  verdict = Verdict { pen: reason.pen, reason, tag, weight }
-  Entry { tag, latest: Outcome { verdict, run: 1, head: 1 }, mark }
-}
+import ./bench { Bench, entry_of, lambs_for_sale }
+import /record { Entry }
+import /roll { Animal }
 
 test "the entries are in the roll's order, whatever order the animals come in" {
   roll = [
@@ -23,8 +15,8 @@ test "the entries are in the roll's order, whatever order the animals come in" {
   expect bench.sort(10, 50_000) == :marked_keep
   expect bench.director.entries() == [
     Entry { tag: 30, mark: :for_sale },
-    in_run_1(10, :marked_keep, 50_000, :keep),
-    in_run_1(20, :selected, 42_000),
+    entry_of(10, :marked_keep, 50_000, :keep),
+    entry_of(20, :selected, 42_000),
   ]
 }
 
@@ -38,11 +30,11 @@ test "a tag that isn't on the roll has no entry, even after it has been through"
 test "an entry has the latest exit that named its tag, into any pen" {
   var bench = Bench.ready(lambs_for_sale(1), 1)
   _ = bench.sort(1, 33_000)
-  expect bench.director.entry(1) == in_run_1(1, :too_light, 33_000)
+  expect bench.director.entry(1) == entry_of(1, :too_light, 33_000)
   _ = bench.sort(1, 70_000)
-  expect bench.director.entry(1) == in_run_1(1, :weight_of_two, 70_000)
+  expect bench.director.entry(1) == entry_of(1, :weight_of_two, 70_000)
   _ = bench.sort(1, 34_000)
-  expect bench.director.entry(1) == in_run_1(1, :selected, 34_000)
+  expect bench.director.entry(1) == entry_of(1, :selected, 34_000)
 }
 
 test "an entry has the number of animals that its exit counted" {
@@ -65,7 +57,7 @@ test "an exit is recorded only once it's counted" {
   is_confirmed = each(false, true)
   bench.send(if is_confirmed { :confirm_exit } else { :cancel_exit })
   expect bench.director.entry(1)
-    == if is_confirmed { in_run_1(1, :selected, 42_000) } else { Entry { tag: 1, mark: :for_sale } }
+    == if is_confirmed { entry_of(1, :selected, 42_000) } else { Entry { tag: 1, mark: :for_sale } }
 }
 
 test "a sold entry stays as it is when its tag turns up again" {
@@ -77,5 +69,5 @@ test "a sold entry stays as it is when its tag turns up again" {
   bench.hold(45_000, 300ms)
   bench.leave(:check)
   expect bench.director.counts().check == 1
-  expect bench.director.entry(1) == in_run_1(1, :selected, 42_000)
+  expect bench.director.entry(1) == entry_of(1, :selected, 42_000)
 }

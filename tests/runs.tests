@@ -1,13 +1,12 @@
 // A later run picks the heaviest of the lambs that earlier ones turned away.
 
 import random
-import ./bench { Bench, lambs_for_sale }
+import ./bench { Bench, entry_of, lambs_for_sale }
 import /crate { Counts }
-import /record { Entry, Outcome }
-import /roll { Animal, Mark }
+import /record { Entry }
+import /roll { Animal }
 import /tags { Tag }
 import /tuning { Grams }
-import /verdict { Reason, Verdict }
 
 const six_lambs: List<Grams> = [40_000, 48_000, 44_000, 33_000, 46_000, 52_000]
 
@@ -27,20 +26,15 @@ fn drafting() -> Bench {
   bench
 }
 
-fn entry_of(tag: Tag, reason: Reason, weight: Grams, run: Size, mark: Mark = :for_sale) -> Entry {
-  verdict = Verdict { pen: reason.pen, reason, tag, weight }
-  Entry { tag, latest: Outcome { verdict, run, head: 1 }, mark }
-}
-
 test "a run with no places only weighs" {
   bench = weighed()
   expect bench.director.entries() == [
-    entry_of(1, :truck_full, 40_000, 1),
-    entry_of(2, :truck_full, 48_000, 1),
-    entry_of(3, :truck_full, 44_000, 1),
-    entry_of(4, :too_light, 33_000, 1),
-    entry_of(5, :truck_full, 46_000, 1),
-    entry_of(6, :marked_withhold, 52_000, 1, :withhold),
+    entry_of(1, :truck_full, 40_000),
+    entry_of(2, :truck_full, 48_000),
+    entry_of(3, :truck_full, 44_000),
+    entry_of(4, :too_light, 33_000),
+    entry_of(5, :truck_full, 46_000),
+    entry_of(6, :marked_withhold, 52_000, :withhold),
     Entry { tag: 7, mark: :for_sale },
   ]
   expect bench.director.entry(7) == Entry { tag: 7, mark: :for_sale }
@@ -52,12 +46,12 @@ test "the next run sells the heaviest" {
   expect bench.waiting() == [1, 2, 3, 5] and bench.director.cutoff() == 46_000
   _ = bench.sort_all(six_lambs)
   expect bench.director.entries() == [
-    entry_of(1, :below_cutoff, 40_000, 2),
-    entry_of(2, :selected, 48_000, 2),
-    entry_of(3, :below_cutoff, 44_000, 2),
-    entry_of(4, :too_light, 33_000, 2),
-    entry_of(5, :selected, 46_000, 2),
-    entry_of(6, :marked_withhold, 52_000, 2, :withhold),
+    entry_of(1, :below_cutoff, 40_000, run: 2),
+    entry_of(2, :selected, 48_000, run: 2),
+    entry_of(3, :below_cutoff, 44_000, run: 2),
+    entry_of(4, :too_light, 33_000, run: 2),
+    entry_of(5, :selected, 46_000, run: 2),
+    entry_of(6, :marked_withhold, 52_000, :withhold, run: 2),
     Entry { tag: 7, mark: :for_sale },
   ]
   expect bench.director.counts() == Counts { sale: 2, paddock: 10, check: 0 }
@@ -67,7 +61,7 @@ test "a waiting lamb is held to the cutoff by its recorded weight, and to the bu
   var bench = drafting()
   expect bench.sort(3, 47_000) == :below_cutoff
   expect bench.sort(5, 44_500) == :selected
-  expect bench.director.entry(5) == entry_of(5, :selected, 44_500, 2)
+  expect bench.director.entry(5) == entry_of(5, :selected, 44_500, run: 2)
   expect bench.director.cutoff() == 48_000
   expect bench.sort(1, 33_000) == :too_light
   expect bench.sort(2, 55_001) == :too_heavy
@@ -80,7 +74,7 @@ test "a waiting lamb that's far from its recorded weight is reweighed, and then 
   bench.hold(weight, 1400ms)
   bench.leave(:check)
   expect bench.exits.last()?.weighings == 3
-  expect bench.director.entry(2) == entry_of(2, :weight_mismatch, weight, 2)
+  expect bench.director.entry(2) == entry_of(2, :weight_mismatch, weight, run: 2)
   expect bench.director.cutoff() == 44_000
 
   // It's no longer waiting, so only its new weight counts.
@@ -118,7 +112,7 @@ test "a straggler that's below the cutoff waits only from the next run" {
 
 test "a place is held for a lamb that lost its tag, until it's given up on" {
   var bench = drafting()
-  recorded = entry_of(2, :truck_full, 48_000, 1)
+  recorded = entry_of(2, :truck_full, 48_000)
   bench.shut_in(48_000)
   bench.hold(48_000, 9s)
   bench.leave(:check)
@@ -162,8 +156,7 @@ test "a pending exit stops a new run or giving up, and a run needs the places th
   }
 
   bench.send(:cancel_exit)
-  expect bench.director.entry(2)
-    == Entry { ..entry_of(2, :truck_full, 48_000, 1), is_waiting: true }
+  expect bench.director.entry(2) == Entry { ..entry_of(2, :truck_full, 48_000), is_waiting: true }
   bench = bench.started()
   expect bench.sort(2, 48_000) == :selected
 
@@ -187,7 +180,7 @@ test "an animal that's in the crate as a run begins is sorted in that run" {
   _ = bench.director.begin_run(2)
   bench.hold(47_000, 700ms)
   bench.leave(:sale)
-  expect bench.director.entry(7) == entry_of(7, :selected, 47_000, 2)
+  expect bench.director.entry(7) == entry_of(7, :selected, 47_000, run: 2)
 }
 
 test "a run that's begun early drops the cutoff that run 1 had learned" {
