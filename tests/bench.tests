@@ -118,11 +118,21 @@ pub fn Bench.shut_in(edit self, weight: Grams) {
   @report(true, true)
 }
 
-// Takes an animal as far as an open exit.
+// A weighing ends after seven steady readings, since those span the default settling time.
+const steady_time = 700ms
+
+// Shuts an animal in, and weighs it once. That's as far as an open exit, unless it's in doubt.
 pub fn Bench.weigh(edit self, tag: Tag, weight: Grams) {
   @shut_in(weight)
   @read_twice(tag)
-  @hold(weight, 700ms)
+  @hold(weight, steady_time)
+}
+
+// Takes an animal as far as an open exit, by standing still for every weighing that it may need.
+pub fn Bench.release(edit self, tag: Tag, weight: Grams) -> Verdict {
+  @weigh(tag, weight)
+  for _ in 1..Tuning {}.max_weighings { @hold(weight, steady_time) }
+  @director.pending() else panic("the animal wasn't released")
 }
 
 // Walks the animal out to a pen, and goes on until the entry is open again.

@@ -94,7 +94,7 @@ test "a lamb that's sold stays for sale" {
 }
 
 // Weighs four lambs, of which lamb 2 has this mark, and begins run 2 with two places.
-fn drafting(mark: Mark = :for_sale) -> Bench {
+fn four_in_run_2(mark: Mark = :for_sale) -> Bench {
   var roll = lambs_for_sale(4)
   roll[1].mark = mark
   var bench = Bench.ready(roll, 0)
@@ -104,7 +104,7 @@ fn drafting(mark: Mark = :for_sale) -> Bench {
 }
 
 test "a marked lamb stops waiting at once, and waits again from the run after it's for sale" {
-  var bench = drafting()
+  var bench = four_in_run_2()
   mark = each(Mark.keep, Mark.withhold)
   expect bench.director.cutoff() == 46_000
   bench.director.set_mark(2, mark)
@@ -120,7 +120,7 @@ test "a marked lamb stops waiting at once, and waits again from the run after it
 }
 
 test "no place is held for a lamb that was weighed as withheld, but it can take one" {
-  var bench = drafting(:withhold)
+  var bench = four_in_run_2(:withhold)
   expect bench.director.cutoff() == 44_000
   bench.director.set_mark(2, :for_sale)
   if each(false, true) { _ = bench.director.begin_run(2) }
@@ -129,13 +129,13 @@ test "no place is held for a lamb that was weighed as withheld, but it can take 
 }
 
 test "a waiting lamb that's marked for sale goes on waiting" {
-  var bench = drafting()
+  var bench = four_in_run_2()
   bench.director.set_mark(2, :for_sale)
   expect bench.waiting() == [1, 2, 3, 4] and bench.director.cutoff() == 46_000
 }
 
 test "a lamb that was given up on stays so, however it's marked" {
-  var bench = drafting()
+  var bench = four_in_run_2()
   bench.director.give_up(2)
   bench.director.set_mark(2, :keep)
   bench.director.set_mark(2, :for_sale)
@@ -144,7 +144,7 @@ test "a lamb that was given up on stays so, however it's marked" {
 }
 
 test "a lamb that's marked as it's turned away doesn't wait in the next run" {
-  var bench = drafting()
+  var bench = four_in_run_2()
   bench.weigh(1, 40_000)
   bench.director.set_mark(1, :keep)
   bench.leave(:paddock)

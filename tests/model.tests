@@ -76,13 +76,6 @@ fn Model.entries(self) -> List<Entry> {
   })
 }
 
-// Takes an animal as far as an open exit, however many weighings that needs.
-fn Bench.release(edit self, tag: Tag, weight: Grams) -> Verdict {
-  @weigh(tag, weight)
-  @hold(weight, 1400ms)
-  @director.pending() else panic("the animal wasn't released")
-}
-
 // Gives one animal a random mark, which is most often for sale.
 fn mark_both(edit bench: Bench, edit model: Model, at: Size, edit rng: random.Rng) {
   mark = if rng.chance(0.5) { Mark.for_sale } else { Mark.all[rng.below(3)] }

@@ -11,7 +11,7 @@ import /tuning { Grams }
 const six_lambs: List<Grams> = [40_000, 48_000, 44_000, 33_000, 46_000, 52_000]
 
 // Weighs six of a roll of seven, of which lamb 6 is withheld.
-fn weighed() -> Bench {
+fn six_weighed() -> Bench {
   var roll = lambs_for_sale(7)
   roll[5].mark = :withhold
   var bench = Bench.ready(roll, 0)
@@ -20,14 +20,14 @@ fn weighed() -> Bench {
 }
 
 // The same, at the start of run 2, which has two places.
-fn drafting() -> Bench {
-  var bench = weighed()
+fn six_in_run_2() -> Bench {
+  var bench = six_weighed()
   expect bench.director.begin_run(2) == 2
   bench
 }
 
 test "a run with no places only weighs" {
-  bench = weighed()
+  bench = six_weighed()
   expect bench.director.entries() == [
     entry_of(1, :truck_full, 40_000),
     entry_of(2, :truck_full, 48_000),
@@ -42,7 +42,7 @@ test "a run with no places only weighs" {
 }
 
 test "the next run sells the heaviest" {
-  var bench = drafting()
+  var bench = six_in_run_2()
   expect bench.waiting() == [1, 2, 3, 5] and bench.director.cutoff() == 46_000
   _ = bench.sort_all(six_lambs)
   expect bench.director.entries() == [
@@ -58,7 +58,7 @@ test "the next run sells the heaviest" {
 }
 
 test "a waiting lamb is held to the cutoff by its recorded weight, and to the buyer by its new one" {
-  var bench = drafting()
+  var bench = six_in_run_2()
   expect bench.sort(3, 47_000) == :below_cutoff
   expect bench.sort(5, 44_500) == :selected
   expect bench.director.entry(5) == entry_of(5, :selected, 44_500, run: 2)
@@ -68,10 +68,9 @@ test "a waiting lamb is held to the cutoff by its recorded weight, and to the bu
 }
 
 test "a waiting lamb that's far from its recorded weight is reweighed, and then checked" {
-  var bench = drafting()
+  var bench = six_in_run_2()
   weight: Grams = each(39_900, 56_100)
-  bench.weigh(2, weight)
-  bench.hold(weight, 1400ms)
+  _ = bench.release(2, weight)
   bench.leave(:check)
   expect bench.exits.last()?.weighings == 3
   expect bench.director.entry(2) == entry_of(2, :weight_mismatch, weight, run: 2)
@@ -82,7 +81,7 @@ test "a waiting lamb that's far from its recorded weight is reweighed, and then 
 }
 
 test "a waiting lamb can be as far from its recorded weight as the tuning allows" {
-  var bench = drafting()
+  var bench = six_in_run_2()
   expect bench.sort(2, 40_000) == :selected
 }
 
@@ -90,20 +89,18 @@ test "a waiting lamb's new weight has to be near any last weight too" {
   var bench = Bench.ready([Animal { tag: 1, mark: :for_sale, last_weight: 40_000 }], 0)
   expect bench.sort(1, 47_000) == :truck_full
   _ = bench.director.begin_run(1)
-  bench.weigh(1, 48_100)
-  bench.hold(48_100, 1400ms)
-  expect bench.director.pending()?.reason == :weight_mismatch
+  expect bench.release(1, 48_100).reason == :weight_mismatch
 }
 
 test "a straggler that's up to the cutoff takes the lightest lamb's place" {
-  var bench = drafting()
+  var bench = six_in_run_2()
   expect bench.sort(7, each(46_000, 47_000)) == :selected and bench.director.cutoff() == 48_000
   expect bench.sort(5, 46_000) == :below_cutoff
   expect bench.sort(2, 48_000) == :selected
 }
 
 test "a straggler that's below the cutoff waits only from the next run" {
-  var bench = drafting()
+  var bench = six_in_run_2()
   expect bench.sort(7, 45_900) == :below_cutoff and bench.director.cutoff() == 46_000
   expect bench.waiting() == [1, 2, 3, 5]
   _ = bench.director.begin_run(3)
@@ -111,7 +108,7 @@ test "a straggler that's below the cutoff waits only from the next run" {
 }
 
 test "a place is held for a lamb that lost its tag, until it's given up on" {
-  var bench = drafting()
+  var bench = six_in_run_2()
   recorded = entry_of(2, :truck_full, 48_000)
   bench.shut_in(48_000)
   bench.hold(48_000, 9s)
@@ -136,7 +133,7 @@ test "a place is held for a lamb that lost its tag, until it's given up on" {
 }
 
 test "a lamb that was given up on is judged afresh, and waits again once it's turned away" {
-  var bench = drafting()
+  var bench = six_in_run_2()
   bench.director.give_up(2)
   expect bench.sort(2, 39_000) == :below_cutoff and bench.waiting() == [1, 3, 5]
   _ = bench.director.begin_run(4)
@@ -144,7 +141,7 @@ test "a lamb that was given up on is judged afresh, and waits again once it's tu
 }
 
 test "a pending exit stops a new run or giving up, and a run needs the places that are filled" {
-  var bench = drafting()
+  var bench = six_in_run_2()
   bench.weigh(2, 48_000)
   expect bench.gates() == :exit_open(:sale)
   entries = bench.director.entries()
@@ -174,7 +171,7 @@ test "a pending exit stops a new run or giving up, and a run needs the places th
 }
 
 test "an animal that's in the crate as a run begins is sorted in that run" {
-  var bench = weighed()
+  var bench = six_weighed()
   bench.shut_in(47_000)
   bench.read_twice(7)
   _ = bench.director.begin_run(2)
@@ -192,7 +189,7 @@ test "a run that's begun early drops the cutoff that run 1 had learned" {
 }
 
 test "a tag that an earlier run sold still halts the crate" {
-  var bench = drafting()
+  var bench = six_in_run_2()
   _ = bench.sort(2, 48_000)
   _ = bench.director.begin_run(5)
   bench.weigh(2, 48_000)
