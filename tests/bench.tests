@@ -2,7 +2,7 @@
 // has opened is sent for it.
 
 import /alarm { Alarm }
-import /crate { Event, Exit, Gates, Switches }
+import /crate { Counts, Event, Exit, Gates, Switches }
 import /drafter { Answer, Director }
 import /record { Entry, Outcome }
 import /roll { Animal, Mark }
@@ -51,6 +51,14 @@ pub fn Bench.started(take self) -> Bench {
   self
 }
 
+// Returns a director whose exit is open to the sale pen, for lamb 1.
+pub fn selling(roll: [Animal] = mob, places: u32 = 3) -> Bench {
+  var bench = Bench.ready(roll, places)
+  bench.weigh(1, 55_000)
+  expect bench.gates() == :exit_open(:sale)
+  bench
+}
+
 // Returns a roll of lambs that are all for sale, with tags from 1.
 pub fn lambs_for_sale(head: Size) -> List<Animal> {
   List.filled_by(head, at => Animal { tag: u64(at + 1), mark: :for_sale })
@@ -74,6 +82,16 @@ pub fn Bench.gates(self) -> Gates { @answer?.gates else :shut }
 pub fn Bench.alarm(self) -> Alarm? { @answer?.alarm }
 
 pub fn Bench.strays(self) -> Size { @answer?.strays else 0 }
+
+pub fn Bench.is_halted_by(self, alarm: Alarm) -> Bool { @gates() == :shut and @alarm() == alarm }
+
+// Whether the sale is canceled, and the crate is halted for this many strays.
+pub fn Bench.has_only_strays(self, strays: Size) -> Bool {
+  @is_halted_by(:stray_in_sale_pen)
+    and @strays() == strays
+    and @director.pending() is none
+    and @director.counts() == Counts {}
+}
 
 pub fn Bench.waiting(self) -> List<Tag> {
   @director.entries().filter(entry => entry.is_waiting).map(entry => entry.tag)

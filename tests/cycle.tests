@@ -1,3 +1,5 @@
+// One animal at a time is let in, weighed, released and counted.
+
 import ./bench { Bench, mob }
 import /crate { Counts, Exit }
 import /tags { Tag }
