@@ -1,3 +1,5 @@
+import ./tests/steady_model { Reading, plain_steady_weight }
+
 const usual = Tuning {}
 
 // Returns a weighing that was given these readings, `gap` apart.
@@ -40,4 +42,36 @@ test "a steady weight is within half the band of the latest readings" (weights: 
 test "a flood of readings doesn't pile up" {
   expect after(repeated(5_000, 40_000), 0s).stretches.size == 1
   expect after(List.filled_by(1_500, at => i32(40_000 + at)), 0s).stretches.size == 1_001
+}
+
+// With so few weights and gaps, stretches are often just at the edge of the band or the time.
+type Few = u8 where it < 5
+type Step = reading(Few, Few) | wild(Grams) | start_weighing
+
+test "the steady weight is that of the longest steady stretch, whatever came before" (
+  steps: List<Step>,
+  band: Few,
+) {
+  tuning = Tuning { steady_band: Grams(band) * 500 }
+  var weighing = Weighing.new(), readings = List<Reading>(), now = 0s
+  for step in steps {
+    weight: Grams? = match step {
+      :reading(weight, gap) => {
+        now += 100ms * gap
+        44_000 + Grams(weight) * 500
+      }
+      :wild(weight) => weight
+      :start_weighing => none
+    }
+
+    if weight is some(grams) {
+      weighing.add(now, grams, tuning)
+      readings.push(Reading { at: now, weight: grams })
+    } else {
+      weighing.start()
+      readings.clear()
+    }
+
+    expect weighing.steady_weight(tuning) == plain_steady_weight(readings, tuning)
+  }
 }

@@ -2,9 +2,9 @@
 
 import random
 import ./bench { Bench, lambs_for_sale }
+import ./steady_model { Reading, plain_steady_weight }
 import /tuning { Grams, Tuning }
 import /verdict { Verdict }
-import /weighing { Weighing }
 
 // Shuts the only lamb in and identifies it. The scale then sends these readings until it's
 // released. Returns the verdict, and how many readings that took.
@@ -65,64 +65,16 @@ test "a steady weight isn't kept until the tag reads" {
   }
 }
 
-data Sample { at: Duration, weight: Grams }
-
-// A slow, plain reading of the rule, for the readings of one weighing.
-fn plain_steady_weight(samples: [Sample], tuning: Tuning) -> Grams? {
-  for first in 0..samples.size - 2 {
-    weights = samples[first..].map(sample => Int(sample.weight))
-    (low, high) = (try weights.min(), try weights.max())
-    span = samples[samples.size - 1].at - samples[first].at
-    if span >= tuning.settle_time and high - low <= tuning.steady_band {
-      return Grams((low + high) / 2)
-    }
-  }
-
-  none
-}
-
-// With so few weights and gaps, stretches are often just at the edge of the band or the time.
-type Few = u8 where it < 5
-type Step = reading(Few, Few) | wild(Grams) | start_weighing
-
-test "the steady weight is that of the longest steady stretch, whatever came before" (
-  steps: List<Step>,
-  band: Few,
-) {
-  tuning = Tuning { steady_band: Grams(band) * 500 }
-  var weighing = Weighing.new(), samples = List<Sample>(), now = 0s
-  for step in steps {
-    weight: Grams? = match step {
-      :reading(weight, gap) => {
-        now += 100ms * gap
-        44_000 + Grams(weight) * 500
-      }
-      :wild(weight) => weight
-      :start_weighing => none
-    }
-
-    if weight is some(grams) {
-      weighing.add(now, grams, tuning)
-      samples.push(Sample { at: now, weight: grams })
-    } else {
-      weighing.start()
-      samples.clear()
-    }
-
-    expect weighing.steady_weight(tuning) == plain_steady_weight(samples, tuning)
-  }
-}
-
 // Returns what should become of a suitable lamb that gives these readings, 30 to each weighing.
 fn plain_release(weights: [Grams]) -> (Verdict, Size) {
-  samples = List.filled_by(weights.size, at => Sample { at: 100ms * at, weight: weights[at] })
-  for at in 0..samples.size {
-    if plain_steady_weight(samples[at / 30 * 30..at + 1], Tuning {}) is some(weight) {
+  readings = List.filled_by(weights.size, at => Reading { at: 100ms * at, weight: weights[at] })
+  for at in 0..readings.size {
+    if plain_steady_weight(readings[at / 30 * 30..at + 1], Tuning {}) is some(weight) {
       return (sold_at(weight), at + 1)
     }
   }
 
-  (unsteady, samples.size)
+  (unsteady, readings.size)
 }
 
 test "a lamb on a noisy scale is sold as soon as it has stood still in one weighing" {
