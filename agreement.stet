@@ -23,10 +23,10 @@ pub spec fn answer_agrees(crate: Crate, witness: Witness, tuning: Tuning) -> Boo
 }
 
 pub spec fn gates_agree(crate: Crate, witness: Witness) -> Bool {
-  (crate.entry is :shut) == witness.is_entry_shut
-    and (crate.exit is :shut) == witness.is_exit_shut
-    and due_since(crate.entry) == witness.entry_due_since
-    and due_since(crate.exit) == witness.exit_due_since
+  (crate.entry_gate is :shut) == witness.is_entry_shut
+    and (crate.exit_gate is :shut) == witness.is_exit_shut
+    and due_since(crate.entry_gate) == witness.entry_due_since
+    and due_since(crate.exit_gate) == witness.exit_due_since
 }
 
 spec fn due_since(gate: Gate) -> Duration? {

@@ -84,8 +84,8 @@ pub data Crate {
   phase: Phase = :securing,
   phase_began: Duration,
   now: Duration,
-  entry: Gate = :maybe_open,
-  exit: Gate = :maybe_open,
+  entry_gate: Gate = :maybe_open,
+  exit_gate: Gate = :maybe_open,
   scale: Scale,
   weighing: Weighing = Weighing.new(),
   heard: Heard = :nothing,
@@ -122,7 +122,8 @@ fn Crate.is_selling(self) -> Bool { @release() is some(release) and release.verd
 pub fn Crate.alarm(self, tuning: Tuning) -> Alarm? {
   match @phase {
     :halted(alarm, _) => alarm
-    _ if @entry.is_overdue(@now, tuning) or @exit.is_overdue(@now, tuning) => :gate_not_opening
+    _ if @entry_gate.is_overdue(@now, tuning) or @exit_gate.is_overdue(@now, tuning) =>
+      :gate_not_opening
     :admitting if @scale.is_stuck(tuning) => :scale_not_clear
     _ if @now - @phase_began < tuning.patience => none
     // The race may be empty for any length of time, and weighings have their own limit.
@@ -140,7 +141,7 @@ pub fn Crate.alarm(self, tuning: Tuning) -> Alarm? {
   }
 }
 
-fn Crate.is_enclosed(self) -> Bool { @entry is :shut and @exit is :shut }
+fn Crate.is_enclosed(self) -> Bool { @entry_gate is :shut and @exit_gate is :shut }
 
 pub fn Crate.places_left(self, truck: Truck) -> u32 {
   u32.of(truck.places - @counts.sale) else panic("the truck isn't oversold")
@@ -231,7 +232,7 @@ inline fn Crate.hear(edit self, read: TagRead, tuning: Tuning) {
   // A released animal's own tag fades as it walks away.
   if @release() is not none and read.strength < tuning.faint_below { return }
   was_identified = @heard.identity() is not none
-  @heard = @heard.after(read, @entry is :shut, tuning)
+  @heard = @heard.after(read, @entry_gate is :shut, tuning)
   if @is_selling() and @heard is :several { @halt(:second_tag) }
 
   // If this animal is the tag's owner, then another was sold under its name.
@@ -241,15 +242,15 @@ inline fn Crate.hear(edit self, read: TagRead, tuning: Tuning) {
 }
 
 inline fn Crate.note_switches(edit self, switches: Switches) {
-  is_entry_forced = @entry is :shut and not switches.is_entry_shut
-  is_exit_forced = @exit is :shut and not switches.is_exit_shut
-  @entry = @entry.after_report(switches.is_entry_shut, @gates() is :entry_open)
-  @exit = @exit.after_report(switches.is_exit_shut, @gates() is :exit_open(_))
+  is_entry_forced = @entry_gate is :shut and not switches.is_entry_shut
+  is_exit_forced = @exit_gate is :shut and not switches.is_exit_shut
+  @entry_gate = @entry_gate.after_report(switches.is_entry_shut, @gates() is :entry_open)
+  @exit_gate = @exit_gate.after_report(switches.is_exit_shut, @gates() is :exit_open(_))
   if is_entry_forced or is_exit_forced { @halt(:gate_forced) }
 }
 
 inline fn Crate.believe_switches(edit self) {
-  (@entry, @exit) = (@entry.after_reply(), @exit.after_reply())
+  (@entry_gate, @exit_gate) = (@entry_gate.after_reply(), @exit_gate.after_reply())
 }
 
 // No crate holds more than this, so a beam that reports more is faulty or is seeing other animals.
@@ -362,7 +363,7 @@ inline fn Crate.restart(edit self, confirmed: Release?, plan: Plan) -> Exit? {
 }
 
 inline fn Crate.open_entry(edit self) {
-  @entry = :due_to_open(@now)
+  @entry_gate = :due_to_open(@now)
   @heard = :nothing
   @begin(:admitting)
 }
@@ -378,7 +379,7 @@ inline fn Crate.start_weighing(edit self, number: u8) {
 }
 
 inline fn Crate.open_exit(edit self, verdict: Verdict, weighings: u8) {
-  @exit = :due_to_open(@now)
+  @exit_gate = :due_to_open(@now)
   @begin(:releasing(Release { verdict, weighings }))
 }
 
