@@ -171,8 +171,7 @@ pub inline fn Crate.handle(edit self, now: Duration, event: Event, plan: Plan) -
   claim @cutoff(plan.truck) == old @cutoff(plan.truck)
     or (result is some(exit) and not is_one_marked(exit.verdict, exit.head, plan.roll))
 
-  // A reply counts only if an alarm has been shown, so a bumped button can't lose track of a lamb.
-  was_alarmed = @alarm(plan.tuning) is not none
+  is_reply = @is_reply(event, plan.tuning)
   fault = @timing_fault(now, plan.tuning)
   @now = now
 
@@ -183,23 +182,18 @@ pub inline fn Crate.handle(edit self, now: Duration, event: Event, plan: Plan) -
     :switches(switches) => @note_switches(switches)
     :passed(pen) => @note_pass(pen)
     :stop => @halt(:stopped)
-    :resume => if was_alarmed and @release() is none { return @restart(none, plan) }
-    :cancel_exit => if was_alarmed and @release() is some(release) {
-      if release.verdict.pen is not :sale or release.passes == 0 { return @restart(none, plan) }
-
-      // The sale beam saw this lamb go in, and now it has no place on the truck.
-      @begin(:halted(:stray_in_sale_pen, none))
-      @report_stray()
-      @believe_switches()
-    }
-    :confirm_exit => if was_alarmed and @release() is some(release) {
-      return @restart(release, plan)
-    }
+    :resume | :confirm_exit | :cancel_exit => if is_reply { return @take_reply(event, plan) }
   }
 
   // This comes after the event, which happened while the gates still had their earlier order.
   if fault is some(alarm) { @halt(alarm) }
   @advance(plan)
+}
+
+// A reply counts only if an alarm has been shown, so a bumped button can't lose track of a lamb.
+inline fn Crate.is_reply(self, event: Event, tuning: Tuning) -> Bool {
+  fits = if @release() is none { event is :resume } else { event is :confirm_exit | :cancel_exit }
+  fits and @alarm(tuning) is not none
 }
 
 fn Crate.timing_fault(self, now: Duration, tuning: Tuning) -> Alarm? {
@@ -247,10 +241,6 @@ inline fn Crate.note_switches(edit self, switches: Switches) {
   @entry_gate = @entry_gate.after_report(switches.is_entry_shut, @gates() is :entry_open)
   @exit_gate = @exit_gate.after_report(switches.is_exit_shut, @gates() is :exit_open(_))
   if is_entry_forced or is_exit_forced { @halt(:gate_forced) }
-}
-
-inline fn Crate.believe_switches(edit self) {
-  (@entry_gate, @exit_gate) = (@entry_gate.after_reply(), @exit_gate.after_reply())
 }
 
 // No crate holds more than this, so a beam that reports more is faulty or is seeing other animals.
@@ -347,19 +337,32 @@ inline fn Crate.halt(edit self, alarm: Alarm) {
   @begin(:halted(shown, @release()))
 }
 
-// Starts again on the shepherd's word, and counts the release that they confirmed, if any.
-inline fn Crate.restart(edit self, confirmed: Release?, plan: Plan) -> Exit? {
-  proved require follows_roll(@record, plan.roll) and holds_places(self, plan.truck)
-  proved require confirmed is not some(release) or can_be_noted(release.verdict, @record, plan.roll)
+// Starts again on the shepherd's word, and returns the exit that they confirmed, if they did.
+inline fn Crate.take_reply(edit self, reply: Event, plan: Plan) -> Exit? {
+  proved require record_agrees(self, plan)
+
+  pending = @release()
+  (@entry_gate, @exit_gate) = (@entry_gate.after_reply(), @exit_gate.after_reply())
+  @begin(:securing)
+
+  // The sale beam saw this lamb go in, and now it has no place on the truck.
+  if reply is :cancel_exit
+      and pending is some(release)
+      and release.verdict.pen is :sale
+      and release.passes > 0 {
+    @report_stray()
+    return none
+  }
 
   // The shepherd may have moved animals about, so the scale has to show its load afresh.
   @scale = Scale.new(@now)
   @strays = 0
-  @believe_switches()
-  @begin(:securing)
 
-  release = try confirmed
-  @count(release, max(release.passes, 1), plan)
+  if reply is :confirm_exit and pending is some(release) {
+    @count(release, max(release.passes, 1), plan)
+  } else {
+    none
+  }
 }
 
 inline fn Crate.open_entry(edit self) {
