@@ -11,7 +11,7 @@ import ./truck { Truck }
 import ./tuning { Tuning }
 import ./verdict { Verdict }
 import ./weighing { Weighing }
-import ./witness { Hearing, Reading, Witness, micros_above }
+import ./witness { Hearing, Reading, SeenGate, Witness, micros_above }
 
 // The crate never believes more than the events have shown. These are apart because one proof of
 // them all is too long.
@@ -23,14 +23,13 @@ pub spec fn answer_agrees(crate: Crate, witness: Witness, tuning: Tuning) -> Boo
 }
 
 pub spec fn gates_agree(crate: Crate, witness: Witness) -> Bool {
-  (crate.entry_gate is :shut) == witness.is_entry_shut
-    and (crate.exit_gate is :shut) == witness.is_exit_shut
-    and due_since(crate.entry_gate) == witness.entry_due_since
-    and due_since(crate.exit_gate) == witness.exit_due_since
+  gate_agrees(crate.entry_gate, witness.entry_gate)
+    and gate_agrees(crate.exit_gate, witness.exit_gate)
 }
 
-spec fn due_since(gate: Gate) -> Duration? {
-  if gate is :due_to_open(ordered) { ordered } else { none }
+spec fn gate_agrees(gate: Gate, seen: SeenGate) -> Bool {
+  (gate is :shut) == seen.is_shut
+    and seen.due_since == if gate is :due_to_open(ordered) { ordered } else { none }
 }
 
 // A scale that was started afresh has no load until its next reading.

@@ -49,7 +49,7 @@ pub type Director { plan: Plan, crate: Crate, witness: ProofOnly<Witness> }
   claim if could_sell(@crate) {
     overload_agrees(@crate.scale, @witness.readings, @plan.tuning)
   }
-  claim emptying_agrees(@crate, @witness.readings_after_sale, @plan.tuning)
+  claim emptying_agrees(@crate, @witness.readings_since_sale, @plan.tuning)
   claim if @crate.phase is :admitting | :closing_entry | :weighing(_) {
     outside_agrees(@crate.heard, @witness.hearings, @plan.tuning)
   }
@@ -118,15 +118,19 @@ pub type Director { plan: Plan, crate: Crate, witness: ProofOnly<Witness> }
   }
 
   // **Interlock.** A gate is ordered open only while the other is known to be shut.
-  claim if @witness.gates is :entry_open { @witness.is_exit_shut and not @witness.is_entry_shut }
-  claim if @witness.gates is :exit_open(_) { @witness.is_entry_shut and not @witness.is_exit_shut }
-  claim if @crate.phase is :weighing(_) { @witness.is_entry_shut and @witness.is_exit_shut }
+  claim if @witness.gates is :entry_open {
+    @witness.exit_gate.is_shut and not @witness.entry_gate.is_shut
+  }
+  claim if @witness.gates is :exit_open(_) {
+    @witness.entry_gate.is_shut and not @witness.exit_gate.is_shut
+  }
+  claim if @crate.phase is :weighing(_) { @witness.are_gates_shut() }
 
   // **Halts.** A halt never shows an alarm that says it will end by itself.
   claim if @crate.phase is :halted(_, _) { @witness.is_halted() }
 
   // **Alarms.** What the shepherd is told about an overdue gate or animal is what the sensors say.
-  claim if @witness.alarm == :gate_jammed { not (@witness.is_entry_shut and @witness.is_exit_shut) }
+  claim if @witness.alarm == :gate_jammed { not @witness.are_gates_shut() }
   claim if @witness.alarm == :animal_not_leaving {
     @witness.last_reading is some(last) and last.weight >= @plan.tuning.close_weight
   }
@@ -218,7 +222,7 @@ export fn Director.handle(edit self, now: Duration, event: Event) -> Answer {
   // **Interlock.** No gate is newly ordered open until each that was has said open and then shut,
   // or the shepherd has replied and it has then said shut.
   claim if result.gates is not :shut and result.gates != old @witness.gates {
-    (old @witness).is_entry_shut_after(event) and (old @witness).is_exit_shut_after(event)
+    (old @witness).is_shut_after(:entry, event) and (old @witness).is_shut_after(:exit, event)
   }
 
   // **Alarms.** A gate that isn't seen to open always calls the shepherd, unless a halt already
@@ -286,8 +290,7 @@ export fn Director.handle(edit self, now: Duration, event: Event) -> Answer {
       and ((event is :confirm_exit and was_alarmed)
         or (exit.head == @witness.passes_into(exit.verdict.pen)
           and exit.head == @witness.passes.size
-          and @witness.is_entry_shut
-          and @witness.is_exit_shut
+          and @witness.are_gates_shut()
           and @witness.saw_empty_scale(@plan.tuning)))
   }
 
