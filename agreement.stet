@@ -1,15 +1,11 @@
 // How the crate's own bookkeeping matches the witness. The proofs carry these facts from one event
 // to the next, and no rule is stated in their terms. None of this is built.
 
-import ./crate { Crate, Plan }
+import ./crate { Crate }
 import ./gate { Gate }
-import ./record { Record }
-import ./roll { Roll }
 import ./scale { Scale, Stopwatch, load_of }
 import ./tags { Heard, Tag }
-import ./truck { Truck }
 import ./tuning { Tuning }
-import ./verdict { Verdict }
 import ./weighing { Weighing }
 import ./witness { Hearing, Reading, SeenGate, Witness, micros_above }
 
@@ -118,64 +114,11 @@ spec fn stopwatch_agrees(
     }
 }
 
-pub spec fn is_weighing_kept(crate: Crate, tuning: Tuning) -> Bool {
-  crate.phase is not :weighing(_) or crate.weighing.is_kept_for(tuning)
-}
-
 // The weighing's samples are the latest readings, and were taken in the shut crate.
 pub spec fn weighing_agrees(weighing: Weighing, readings: [Reading]) -> Bool {
   skipped = readings.size - weighing.samples.size
   skipped >= 0 and every at in skipped..readings.size {
     sample = weighing.samples[at - skipped]
     readings[at] == Reading { at: sample.at, weight: sample.weight, were_gates_shut: true }
-  }
-}
-
-// The record matches the roll and the counts, and will still do so once a pending exit is counted.
-pub spec fn record_agrees(crate: Crate, plan: Plan) -> Bool {
-  record = crate.record
-  follows_roll(record, plan.roll)
-    and record.sales() == crate.counts.sale
-    and holds_places(crate, plan.truck)
-    and (crate.release() is not some(release) or can_be_noted(release.verdict, record, plan.roll))
-}
-
-pub spec fn holds_places(crate: Crate, truck: Truck) -> Bool {
-  crate.record.run == 1 or crate.record.waitlist.places == truck.places - crate.counts.sale
-}
-
-pub spec fn is_one_marked(verdict: Verdict, head: Int, roll: Roll) -> Bool {
-  head == 1 and verdict.tag is some(tag) and roll.find(tag)?.mark is some(:keep | :withhold)
-}
-
-// Just the roll's tags have entries, with the roll's marks, and a lamb that's sold is for sale.
-pub spec fn follows_roll(record: Record, roll: Roll) -> Bool {
-  opaque
-  every tag: Tag {
-    record.entries.get(tag)?.mark == roll.find(tag)?.mark
-      and (not record.is_sold(tag) or roll.find(tag)?.mark == :for_sale)
-  }
-}
-
-// Whether counting an exit with this verdict would keep the record's rules.
-pub spec fn can_be_noted(verdict: Verdict, record: Record, roll: Roll) -> Bool {
-  is_for_sale = verdict.tag is some(tag) and roll.find(tag)?.mark == :for_sale
-  verdict.is_coherent()
-    and (verdict.tag is not some(named) or not record.is_sold(named))
-    and (is_for_sale or verdict.reason is not :selected)
-    and (record.run == 1
-      or verdict.pen is not :sale
-      or record.heavier_than(verdict) < record.waitlist.places)
-}
-
-// A sale counts just one animal, and no sold tag gets as far as a verdict.
-pub spec fn is_orderly(crate: Crate) -> Bool {
-  match crate.phase {
-    :closing_entry | :weighing(_) =>
-      crate.heard.identity() is not some(tag) or not crate.record.is_sold(tag)
-    :closing_exit(release) if release.passes == 0 => false
-    else => crate.release() is not some(release)
-      or release.verdict.pen is not :sale
-      or release.passes <= 1
   }
 }

@@ -3,11 +3,11 @@
 
 must only panic explicitly
 
-import ./agreement {
-  can_be_noted, follows_roll, holds_places, is_one_marked, is_orderly, is_weighing_kept,
-  record_agrees,
-}
 import ./alarm { Alarm }
+import ./consistency {
+  can_be_noted, follows_roll, holds_places, is_one_marked, passes_fit_release, record_is_consistent,
+  weighing_matches_samples, weighs_no_sold_tag,
+}
 import ./forecast { Forecast }
 import ./gate { Gate }
 import ./record { Record }
@@ -158,9 +158,11 @@ pub fn Crate.cutoff(self, truck: Truck) -> Grams? {
 // sake of `Director.handle`'s proof, whose search runs out before it opens them all. `weigh` and
 // `count` are left out, since that proof is shorter with their claims.
 pub inline fn Crate.handle(edit self, now: Duration, event: Event, plan: Plan) -> Exit? {
-  proved require plan.tuning.is_valid() and record_agrees(self, plan) and is_orderly(self)
-  proved require is_weighing_kept(self, plan.tuning)
-  claim record_agrees(self, plan)
+  proved require plan.tuning.is_valid()
+    and record_is_consistent(self, plan)
+    and passes_fit_release(self)
+  proved require weighs_no_sold_tag(self) and weighing_matches_samples(self, plan.tuning)
+  claim record_is_consistent(self, plan)
   claim @record.run == old @record.run and @record.tags() == (old @record).tags()
   claim if result is some(exit) {
     @record.adds_exit(old @record, exit.verdict, exit.head) and @record.keeps_sales_of(old @record)
@@ -206,7 +208,7 @@ fn Crate.timing_fault(self, now: Duration, tuning: Tuning) -> Alarm? {
 fn Crate.is_open_and_empty(self) -> Bool { @phase is :admitting and @scale.load is :empty }
 
 inline fn Crate.note_weight(edit self, weight: Grams, tuning: Tuning) {
-  proved require is_weighing_kept(self, tuning)
+  proved require weighing_matches_samples(self, tuning)
 
   @scale.add(@now, weight, tuning)
   if @phase is :weighing(_) { @weighing.add(@now, weight, tuning) }
@@ -269,8 +271,10 @@ inline fn Crate.report_stray(edit self) {
 
 // Moves on to the next phase, if this one is over.
 inline fn Crate.advance(edit self, plan: Plan) -> Exit? {
-  proved require plan.tuning.is_valid() and record_agrees(self, plan) and is_orderly(self)
-  proved require is_weighing_kept(self, plan.tuning)
+  proved require plan.tuning.is_valid()
+    and record_is_consistent(self, plan)
+    and passes_fit_release(self)
+  proved require weighs_no_sold_tag(self) and weighing_matches_samples(self, plan.tuning)
 
   is_enclosed = @is_enclosed()
   is_empty = @scale.is_empty(plan.tuning)
@@ -298,10 +302,10 @@ inline fn Crate.advance(edit self, plan: Plan) -> Exit? {
 }
 
 fn Crate.weigh(edit self, number: u8, plan: Plan) {
-  proved require plan.tuning.is_valid() and record_agrees(self, plan)
-  proved require @phase is :weighing(_) and is_orderly(self)
-  proved require is_weighing_kept(self, plan.tuning)
-  claim record_agrees(self, plan)
+  proved require plan.tuning.is_valid() and record_is_consistent(self, plan)
+  proved require @phase is :weighing(_)
+  proved require weighs_no_sold_tag(self) and weighing_matches_samples(self, plan.tuning)
+  claim record_is_consistent(self, plan)
   claim if @phase is :releasing(Release { verdict, .. })
       and verdict.pen is not :check
       and @record.waiting_weight(verdict.tag) is some(recorded) {
@@ -339,7 +343,7 @@ inline fn Crate.halt(edit self, alarm: Alarm) {
 
 // Starts again on the shepherd's word, and returns the exit that they confirmed, if they did.
 inline fn Crate.take_reply(edit self, reply: Event, plan: Plan) -> Exit? {
-  proved require record_agrees(self, plan)
+  proved require record_is_consistent(self, plan)
 
   pending = @release()
   (@entry_gate, @exit_gate) = (@entry_gate.after_reply(), @exit_gate.after_reply())

@@ -4,11 +4,14 @@
 must only panic explicitly
 
 import ./agreement {
-  answer_agrees, could_sell, emptying_agrees, follows_roll, gates_agree, is_weighing_kept,
-  load_agrees, outside_agrees, overload_agrees, passes_agree, record_agrees, tags_agree,
-  weighing_agrees,
+  answer_agrees, could_sell, emptying_agrees, gates_agree, load_agrees, outside_agrees,
+  overload_agrees, passes_agree, tags_agree, weighing_agrees,
 }
 import ./alarm { Alarm }
+import ./consistency {
+  follows_roll, passes_fit_release, record_is_consistent, weighing_matches_samples,
+  weighs_no_sold_tag,
+}
 import ./crate { Counts, Crate, Event, Exit, Gates, Plan }
 import ./forecast { Forecast }
 import ./record { Entry, Record, fresh_records_go_by_roll }
@@ -45,7 +48,7 @@ pub type Director { plan: Plan, crate: Crate, witness: ProofOnly<Witness> }
   claim load_agrees(@crate, @witness, @plan.tuning)
   claim passes_agree(@crate, @witness)
   claim tags_agree(@crate, @witness, @plan.tuning)
-  claim record_agrees(@crate, @plan)
+  claim record_is_consistent(@crate, @plan)
   claim if could_sell(@crate) {
     overload_agrees(@crate.scale, @witness.readings, @plan.tuning)
   }
@@ -53,7 +56,7 @@ pub type Director { plan: Plan, crate: Crate, witness: ProofOnly<Witness> }
   claim if @crate.phase is :admitting | :closing_entry | :weighing(_) {
     outside_agrees(@crate.heard, @witness.hearings, @plan.tuning)
   }
-  claim is_weighing_kept(@crate, @plan.tuning)
+  claim weighing_matches_samples(@crate, @plan.tuning)
   claim if @crate.phase is :weighing(_) { weighing_agrees(@crate.weighing, @witness.readings) }
 
   // **Plan.** The roll, the truck and the tuning are still the ones that it was made with, but for
@@ -83,9 +86,7 @@ pub type Director { plan: Plan, crate: Crate, witness: ProofOnly<Witness> }
   }
 
   // An animal whose tag has been sold already doesn't get as far as a verdict.
-  claim if @crate.phase is :closing_entry | :weighing(_) and @crate.heard.identity() is some(tag) {
-    not @crate.record.is_sold(tag)
-  }
+  claim weighs_no_sold_tag(@crate)
 
   // **Weights.** It was weighed, is within the buyer's limits, and is near any last weight.
   claim if @crate.release() is some(release) and release.verdict.pen is :sale {
@@ -149,13 +150,13 @@ pub type Director { plan: Plan, crate: Crate, witness: ProofOnly<Witness> }
       0
     }
 
-  // **Counts.** The exit is only shut in the usual way once a beam has been broken.
-  claim if @crate.phase is :closing_exit(release) { release.passes >= 1 }
+  // **Counts.** An exit waits for its beam, and a sale counts one animal at most.
+  claim passes_fit_release(@crate)
 
   // **Places.** A lamb that's on its way to the sale pen has a place of its own.
   claim @crate.counts.sale <= @plan.truck.places
   claim if @crate.release() is some(release) and release.verdict.pen is :sale {
-    @crate.counts.sale < @plan.truck.places and release.passes <= 1
+    @crate.counts.sale < @plan.truck.places
   }
 
 spec fn count_in(counts: Counts, pen: Pen) -> Int {

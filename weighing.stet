@@ -35,15 +35,15 @@ pub fn Weighing.new() -> Weighing { Weighing {} }
 
 // Leaves the readings so far out of the next steady weight.
 pub fn Weighing.start(edit self) {
-  claim @samples.is_empty() and every tuning: Tuning { @is_kept_for(tuning) }
+  claim @samples.is_empty() and every tuning: Tuning { @matches_samples(tuning) }
 
   @stretches.clear()
   @samples = proof_only([])
 }
 
 pub fn Weighing.add(edit self, now: Duration, weight: Grams, tuning: Tuning) {
-  proved require @is_kept_for(tuning)
-  claim @is_kept_for(tuning) and @samples == old @samples + [Sample { at: now, weight }]
+  proved require @matches_samples(tuning)
+  claim @matches_samples(tuning) and @samples == old @samples + [Sample { at: now, weight }]
 
   spec start = Start { index: @samples.size }
   @samples = proof_only(@samples + [Sample { at: now, weight }])
@@ -63,7 +63,7 @@ pub fn Weighing.add(edit self, now: Duration, weight: Grams, tuning: Tuning) {
 
 // Returns the middle of the longest stretch within the band, if that has lasted for long enough.
 pub fn Weighing.steady_weight(self, tuning: Tuning) -> Grams? {
-  proved require @is_kept_for(tuning)
+  proved require @matches_samples(tuning)
 
   // An animal that has stood still for long enough has a weight, whatever it did before.
   claim if has_stood_still(@samples, tuning) { result is not none }
@@ -135,7 +135,7 @@ spec fn is_longest(samples: [Sample], first: Int, low: Int, high: Int, tuning: T
 }
 
 // Whether the stretches are true to the samples, and leave out none that could matter.
-pub spec fn Weighing.is_kept_for(self, tuning: Tuning) -> Bool {
+pub spec fn Weighing.matches_samples(self, tuning: Tuning) -> Bool {
   opaque
   (@samples.last() is not some(last) or last.at == @last_heard)
     and are_longest_first(@stretches)
