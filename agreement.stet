@@ -80,8 +80,7 @@ spec fn rules_out(heard: Heard, tag: Tag) -> Bool {
 
 // Whether the animal that was last shut in may yet be counted as sold.
 pub spec fn could_sell(crate: Crate) -> Bool {
-  crate.phase is :closing_entry | :weighing(_)
-    or (crate.release() is some(release) and release.verdict.pen is :sale)
+  crate.phase is :closing_entry | :weighing(_) or crate.pending_sale() is not none
 }
 
 // The scale has missed none of the time that it was too heavy for one animal.
@@ -91,9 +90,8 @@ pub spec fn overload_agrees(scale: Scale, readings: [Reading], tuning: Tuning) -
 
 // Nor any of the time that it held an animal after the sale pen's beam.
 pub spec fn emptying_agrees(crate: Crate, readings: [Reading], tuning: Tuning) -> Bool {
-  release = crate.release() else return true
-  if release.verdict.pen is not :sale { return true }
-  if release.passes == 0 { return readings.is_empty() }
+  sale = crate.pending_sale() else return true
+  if sale.passes == 0 { return readings.is_empty() }
   scale = crate.scale
   stopwatch_agrees(scale.occupied, scale.last_heard, readings, tuning.close_weight - 1, tuning)
 }

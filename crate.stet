@@ -119,6 +119,11 @@ pub fn Crate.release(self) -> Release? {
 // The wrong animal can get out until the exit has really shut, so a sale lasts until it's counted.
 fn Crate.is_selling(self) -> Bool { @release() is some(release) and release.verdict.pen is :sale }
 
+// The claims have their own term for that, so that a slip in `is_selling` can't change them too.
+pub spec fn Crate.pending_sale(self) -> Release? {
+  if @release() is some(release) and release.verdict.pen is :sale { release } else { none }
+}
+
 pub fn Crate.alarm(self, tuning: Tuning) -> Alarm? {
   match @phase {
     :halted(alarm, _) => alarm

@@ -1,5 +1,8 @@
 // Directs the gates of a weighing crate that sorts sheep into three pens. The program that owns the
 // hardware passes each sensor event to `Director.handle`, and sets the gates as the answer says.
+//
+// The claims on `Director` say what's true between calls, and those on `Director.handle` say what
+// one event may do. In each list a rule has one heading, and the headings are in the same order.
 
 must only panic explicitly
 
@@ -42,6 +45,10 @@ pub data Answer {
 
 // Sorts one mob for one truck, in one or more runs.
 pub type Director { plan: Plan, crate: Crate, witness: ProofOnly<Witness> }
+  // The proofs carry these facts from one call to the next, and the rules below rest on them.
+  // `Director.handle`'s proof is near the prover's limit, so each is a claim of its own, and one
+  // about a part of the crate is given just that part. If an edit loses that proof, try making the
+  // crate's small helpers `inline`.
   claim @plan.tuning.is_valid()
   claim answer_agrees(@crate, @witness, @plan.tuning)
   claim gates_agree(@crate, @witness)
@@ -67,36 +74,13 @@ pub type Director { plan: Plan, crate: Crate, witness: ProofOnly<Witness> }
     if @plan.roll.find(tag) is some(found) { found.tag == tag and @witness.roll.has(found) }
   }
 
-  // **Missing lambs.** Run 1's forecast counts down from the lambs that the tuning says to expect.
-  claim @crate.forecast.for_sale == @witness.lambs_for_sale
-  claim if @crate.record.run == 1 {
-    @crate.forecast.expected == @witness.lambs_expected()
-      and @crate.forecast.seen == @witness.lambs_counted
-  }
-
-  // **Record.** It has the roll's tags, in order, and their present marks.
-  claim @crate.record.tags() == @witness.roll.map(animal => animal.tag)
-  claim every animal in @witness.roll { @crate.record.entries.get(animal.tag)?.mark == animal.mark }
-
   // **Marks.** Only an animal that the roll has for sale is sent to the sale pen, and only once.
-  claim if @crate.release() is some(release) and release.verdict.pen is :sale {
-    release.verdict.tag is some(tag)
-      and not @crate.record.is_sold(tag)
-      and @witness.is_for_sale(tag)
+  claim if @crate.pending_sale() is some(sale) {
+    sale.verdict.tag is some(tag) and not @crate.record.is_sold(tag) and @witness.is_for_sale(tag)
   }
 
   // An animal whose tag has been sold already doesn't get as far as a verdict.
   claim weighs_no_sold_tag(@crate)
-
-  // **Weights.** It was weighed, is within the buyer's limits, and is near any last weight.
-  claim if @crate.release() is some(release) and release.verdict.pen is :sale {
-    release.verdict.weight is some(weight)
-      and @plan.truck.min_weight <= weight <= @plan.truck.max_weight
-      and @plan.tuning.close_weight <= weight <= @plan.tuning.max_single_weight
-      and release.verdict.tag is some(tag)
-      and @plan.roll.find(tag) is some(animal)
-      and (Int(weight) - (animal.last_weight else weight)).abs() <= @plan.tuning.max_weight_change
-  }
 
   // **Identity.** For as long as the sale gate is open, that animal's tag has been read clearly
   // twice in the shut crate, and no other tag has been read that could be in there.
@@ -110,9 +94,9 @@ pub type Director { plan: Plan, crate: Crate, witness: ProofOnly<Witness> }
 
   // That goes on until the lamb is counted, and so does this: the scale has never shown two
   // animals. Or else the gates are shut, and the shepherd is being warned.
-  claim if @crate.release() is some(release) and release.verdict.pen is :sale {
+  claim if @crate.pending_sale() is some(sale) {
     @witness.warns_of_sale_pen()
-      or (release.verdict.tag is some(tag)
+      or (sale.verdict.tag is some(tag)
         and @crate.heard.identity() == tag
         and @witness.heard_only(tag, @plan.tuning)
         and not @witness.saw_two(@plan.tuning))
@@ -127,10 +111,45 @@ pub type Director { plan: Plan, crate: Crate, witness: ProofOnly<Witness> }
   }
   claim if @crate.phase is :weighing(_) { @witness.are_gates_shut() }
 
+  // **Counts.** An exit waits for its beam, and a sale counts one animal at most.
+  claim passes_fit_release(@crate)
+
+  // **Places.** A lamb that's on its way to the sale pen has a place of its own.
+  claim @crate.counts.sale <= @plan.truck.places
+  claim if @crate.pending_sale() is not none { @crate.counts.sale < @plan.truck.places }
+
+  // **Weights.** A lamb that's being sold was weighed, is within the buyer's limits, and is near
+  // any last weight.
+  claim if @crate.pending_sale() is some(sale) {
+    sale.verdict.weight is some(weight)
+      and @plan.truck.min_weight <= weight <= @plan.truck.max_weight
+      and @plan.tuning.close_weight <= weight <= @plan.tuning.max_single_weight
+      and sale.verdict.tag is some(tag)
+      and @plan.roll.find(tag) is some(animal)
+      and (Int(weight) - (animal.last_weight else weight)).abs() <= @plan.tuning.max_weight_change
+  }
+
+  // **Missing lambs.** Run 1's forecast counts down from the lambs that the tuning says to expect.
+  claim @crate.forecast.for_sale == @witness.lambs_for_sale
+  claim if @crate.record.run == 1 {
+    @crate.forecast.expected == @witness.lambs_expected()
+      and @crate.forecast.seen == @witness.lambs_counted
+  }
+
+  // **Record.** It has the roll's tags, in order, and their present marks.
+  claim @crate.record.tags() == @witness.roll.map(animal => animal.tag)
+  claim every animal in @witness.roll { @crate.record.entries.get(animal.tag)?.mark == animal.mark }
+
+  // **Strays.** Their alarm shows exactly while there are any.
+  claim (@witness.alarm == :stray_in_sale_pen) == (@witness.strays > 0)
+
+  // The only animal in the sale pen that may be neither counted nor reported is a pending sale's.
+  claim @witness.unaccounted == (@crate.pending_sale()?.passes else 0)
+
   // **Halts.** A halt never shows an alarm that says it will end by itself.
   claim if @crate.phase is :halted(_, _) { @witness.is_halted() }
 
-  // **Alarms.** What the shepherd is told about an overdue gate or animal is what the sensors say.
+  // **Overdue alarms.** What the shepherd is told is what the sensors say.
   claim if @witness.alarm == :gate_jammed { not @witness.are_gates_shut() }
   claim if @witness.alarm == :animal_not_leaving {
     @witness.last_reading is some(last) and last.weight >= @plan.tuning.close_weight
@@ -139,25 +158,10 @@ pub type Director { plan: Plan, crate: Crate, witness: ProofOnly<Witness> }
     @witness.passes.is_empty() and reads_empty(@witness.last_reading, @plan.tuning)
   }
 
-  // **Strays.** Their alarm shows exactly while there are any.
-  claim (@witness.alarm == :stray_in_sale_pen) == (@witness.strays > 0)
-
-  // The only animal in the sale pen that may be neither counted nor reported is a pending sale's.
-  claim @witness.unaccounted
-    == if @crate.release() is some(release) and release.verdict.pen is :sale {
-      release.passes
-    } else {
-      0
-    }
-
-  // **Counts.** An exit waits for its beam, and a sale counts one animal at most.
-  claim passes_fit_release(@crate)
-
-  // **Places.** A lamb that's on its way to the sale pen has a place of its own.
-  claim @crate.counts.sale <= @plan.truck.places
-  claim if @crate.release() is some(release) and release.verdict.pen is :sale {
-    @crate.counts.sale < @plan.truck.places
-  }
+// Returns the verdict of the animal that has just been released, if none was pending before.
+spec fn Director.released_since(self, before: Director) -> Verdict? {
+  if before.pending() is none { @pending() } else { none }
+}
 
 spec fn count_in(counts: Counts, pen: Pen) -> Int {
   match pen {
@@ -216,63 +220,32 @@ export fn Director.new(roll: [Animal], truck: Truck, tuning: Tuning, now: Durati
 
 // Call this with each event, in the order that they happened.
 export fn Director.handle(edit self, now: Duration, event: Event) -> Answer {
+  // The event is the shepherd's reply, and not one that's ignored.
+  spec is_reply = (old @witness).is_reply(event)
+
   claim identical(@witness, (old @witness).after(now, event, result))
+
+  // **Plan.** No event changes it.
   claim identical(@plan, old @plan)
-  claim if result.gates is :exit_open(pen) { @pending()?.pen == pen }
+
+  // **Identity.** An animal is released under a tag only if all the reads agree that it's that one.
+  claim if @released_since(old self) is some(verdict) and verdict.tag is some(tag) {
+    @witness.clear_reads(tag, @plan.tuning) >= 2
+      and @witness.heard_only(tag, @plan.tuning)
+      and not @witness.heard_outside(tag, @plan.tuning)
+  }
+
+  // A lamb that's in doubt is counted as sold only by a shepherd who was warned.
+  claim if result.exit is some(exit) and exit.verdict.pen is :sale {
+    (@witness.heard_only(exit.verdict.tag, @plan.tuning) and not @witness.saw_two(@plan.tuning))
+      or (event is :confirm_exit and (old @witness).warns_of_sale_pen())
+  }
 
   // **Interlock.** No gate is newly ordered open until each that was has said open and then shut,
   // or the shepherd has replied and it has then said shut.
   claim if result.gates is not :shut and result.gates != old @witness.gates {
     (old @witness).is_shut_after(:entry, event) and (old @witness).is_shut_after(:exit, event)
   }
-
-  // **Alarms.** A gate that isn't seen to open always calls the shepherd, unless a halt already
-  // has.
-  claim (result.alarm == :gate_not_opening)
-    == (@witness.is_opening_overdue(now) and not @witness.is_halted())
-
-  // **Empty crate.** The entry opens only on an empty crate, and the exit never does.
-  spec was_pending = old @pending() is not none
-  claim if result.gates is :entry_open and old @witness.gates is not :entry_open {
-    @witness.saw_empty_scale(@plan.tuning)
-  }
-
-  claim if not was_pending and @pending() is not none {
-    not reads_empty(@witness.last_reading, @plan.tuning)
-  }
-
-  // **Weights.** An animal is released with a weight that the scale has just shown, or with none.
-  claim if not was_pending and @pending() is some(verdict) and verdict.weight is some(weight) {
-    @witness.saw_steady(weight, @plan.tuning)
-  }
-
-  // **Identity.** An animal is released under a tag only if all the reads agree that it's that one.
-  claim if not was_pending and @pending() is some(verdict) and verdict.tag is some(tag) {
-    @witness.clear_reads(tag, @plan.tuning) >= 2
-      and @witness.heard_only(tag, @plan.tuning)
-      and not @witness.heard_outside(tag, @plan.tuning)
-  }
-
-  // **Cutoff.** A lamb is sold only at the cutoff that the caller could see, or above it. And only
-  // an animal that's marked, or that the truck doesn't want, goes back to the paddock. A waiting
-  // lamb is held to the cutoff by its recorded weight.
-  claim if not was_pending and @pending() is some(verdict) and verdict.pen is not :check {
-    verdict.tag is some(tag)
-      and @plan.roll.find(tag) is some(animal)
-      and verdict.weight is some(weight)
-      and (verdict.pen is :sale)
-        == (animal.mark is :for_sale
-          and @plan.truck.min_weight <= weight <= @plan.truck.max_weight
-          and old @cutoff() is some(lightest)
-          and (@crate.record.waiting_weight(tag) else weight) >= lightest)
-  }
-
-  // **Cutoff.** It moves only when an animal that could have been for sale is counted.
-  claim @cutoff() == old @cutoff()
-    or (result.exit is some(exit) and (exit.head > 1 or not @witness.is_marked(exit.verdict.tag)))
-
-  // Run 1 learns a weight only from an exit that counts one animal.
-  claim @crate.forecast.suitable == old @crate.forecast.suitable or result.exit?.head == 1
 
   // **Counts.** They change only by the exit that the answer reports.
   claim every pen: Pen {
@@ -283,54 +256,100 @@ export fn Director.handle(edit self, now: Duration, event: Event) -> Answer {
 
   // That exit is the pending one, and counts the animals that the beam saw, or else one. Either the
   // shepherd confirmed it, or the sensors did and no other beam was broken.
-  spec was_alarmed = old @witness.alarm is not none
   claim if result.exit is some(exit) {
     old @pending() == exit.verdict
       and @pending() is none
       and exit.head == max(@witness.head_into(exit.verdict.pen), 1)
-      and ((event is :confirm_exit and was_alarmed)
+      and ((is_reply and event is :confirm_exit)
         or (exit.head == @witness.passes_into(exit.verdict.pen)
           and exit.head == @witness.passes.size
           and @witness.are_gates_shut()
           and @witness.saw_empty_scale(@plan.tuning)))
   }
 
-  // **Places.** A released animal is pending until it's counted, or the shepherd cancels its exit.
-  // Until then no gate opens again.
+  // **Places.** The exit is open only to the pending animal's pen. That animal is pending until
+  // it's counted, or the shepherd cancels its exit, and until then no gate opens again.
+  claim if result.gates is :exit_open(pen) { @pending()?.pen == pen }
   claim if old @pending() is some(verdict) {
     (result.gates is :shut or result.gates == old @witness.gates)
-      and (@pending() == verdict
-        or result.exit is not none
-        or (event is :cancel_exit and was_alarmed))
+      and (@pending() == verdict or result.exit is not none or (is_reply and event is :cancel_exit))
   }
 
-  // **Places.** Any animal that enters the sale pen without a place of its own is reported at once.
-  spec had_place = old @pending()?.pen == :sale and (old @witness).passes_into(:sale) == 0
-  claim if event is :passed(:sale) and not had_place { result.alarm == :stray_in_sale_pen }
-
-  // **Halts.** The stop button halts the crate. Only the shepherd ends a halt, by the reply that
-  // fits it, and until then no alarm about the sale pen gives way to a lesser one.
-  spec is_reply = if was_pending { event is :confirm_exit | :cancel_exit } else { event is :resume }
-  claim if event is :stop { @witness.is_halted() }
-  claim if not is_reply and (old @witness).is_halted() {
-    @witness.is_halted()
-      and result.exit is none
-      and (@witness.warns_of_sale_pen() or not (old @witness).warns_of_sale_pen())
-      and (result.alarm == :stray_in_sale_pen or old @witness.alarm != :stray_in_sale_pen)
+  // **Empty crate.** The entry opens only on an empty crate, and the exit never does.
+  claim if result.gates is :entry_open and old @witness.gates is not :entry_open {
+    @witness.saw_empty_scale(@plan.tuning)
   }
 
-  // **Strays.** A sale can be canceled after the beam has seen its lamb, which is then a stray.
-  spec cancels_seen_sale = event is :cancel_exit
-    and was_alarmed
-    and old @pending()?.pen == :sale
-    and (old @witness).passes_into(:sale) > 0
+  claim if @released_since(old self) is not none {
+    not reads_empty(@witness.last_reading, @plan.tuning)
+  }
+
+  // **Weights.** An animal is released with a weight that the scale has just shown, or with none.
+  claim if @released_since(old self) is some(verdict) and verdict.weight is some(weight) {
+    @witness.saw_steady(weight, @plan.tuning)
+  }
+
+  // A waiting lamb goes to the sale pen or the paddock only near its recorded weight.
+  claim if @released_since(old self) is some(verdict)
+      and verdict.pen is not :check
+      and @crate.record.waiting_weight(verdict.tag) is some(recorded) {
+    verdict.weight is some(weight)
+      and (Int(weight) - recorded).abs() <= @plan.tuning.max_weight_change
+  }
+
+  // **Cutoff.** A lamb is sold only at the cutoff that the caller could see, or above it. And only
+  // an animal that's marked, or that the truck doesn't want, goes back to the paddock. A waiting
+  // lamb is held to the cutoff by its recorded weight.
+  claim if @released_since(old self) is some(verdict) and verdict.pen is not :check {
+    verdict.tag is some(tag)
+      and @plan.roll.find(tag) is some(animal)
+      and verdict.weight is some(weight)
+      and (verdict.pen is :sale)
+        == (animal.mark is :for_sale
+          and @plan.truck.min_weight <= weight <= @plan.truck.max_weight
+          and old @cutoff() is some(lightest)
+          and (@crate.record.waiting_weight(tag) else weight) >= lightest)
+  }
+
+  // The cutoff moves only when an animal that could have been for sale is counted.
+  claim @cutoff() == old @cutoff()
+    or (result.exit is some(exit) and (exit.head > 1 or not @witness.is_marked(exit.verdict.tag)))
+
+  // Run 1 learns a weight only from an exit that counts one animal.
+  claim @crate.forecast.suitable == old @crate.forecast.suitable or result.exit?.head == 1
+
+  // **Later runs.** After each sale, there's still a place for every waiting lamb that's heavier.
+  claim if @crate.record.run > 1 and result.exit is some(exit) and exit.verdict.pen is :sale {
+    (old @crate.record).heavier_than(exit.verdict) <= @plan.truck.places - @counts().sale
+  }
+
+  // **Record.** A counted exit replaces the entry of the tag that it names, and changes no other.
+  claim @crate.record.run == old @crate.record.run
+  claim if result.exit is some(exit) {
+    @crate.record.adds_exit(old @crate.record, exit.verdict, exit.head)
+      and @crate.record.keeps_sales_of(old @crate.record)
+  } else {
+    identical(@crate.record, old @crate.record)
+  }
+
+  // Each sale is of one animal, whose tag is remembered.
+  claim if result.exit is some(exit) and exit.verdict.pen is :sale {
+    exit.head == 1 and exit.verdict.tag is some(tag) and @crate.record.is_sold(tag)
+  }
+
+  // **Strays.** Only the first animal that the sale beam sees during a sale has a place, and that
+  // one loses it if the sale is then canceled.
+  spec was_selling = (old @crate).pending_sale() is not none
+  spec was_seen = (old @witness).passes_into(:sale) > 0
+  spec has_place = was_selling and not was_seen
+  spec cancels_seen_sale = is_reply and event is :cancel_exit and was_selling and was_seen
   claim if cancels_seen_sale {
     @pending() is none and result.exit is none and @witness.is_halted()
   }
 
   // Each stray adds one to the number at once, and only the reply that ends the halt clears it.
   claim result.strays
-    == if (event is :passed(:sale) and not had_place) or cancels_seen_sale {
+    == if (event is :passed(:sale) and not has_place) or cancels_seen_sale {
       old @witness.strays + 1
     } else if is_reply {
       0
@@ -343,40 +362,20 @@ export fn Director.handle(edit self, now: Duration, event: Event) -> Answer {
     @witness.unaccounted == 0
   }
 
-  // **Marks.** Each sale is of one animal, whose tag is remembered.
-  claim if result.exit is some(exit) and exit.verdict.pen is :sale {
-    exit.head == 1 and exit.verdict.tag is some(tag) and @crate.record.is_sold(tag)
+  // **Halts.** The stop button halts the crate. Only the shepherd ends a halt, by the reply that
+  // fits it, and until then no alarm about the sale pen gives way to a lesser one.
+  claim if event is :stop { @witness.is_halted() }
+  claim if not is_reply and (old @witness).is_halted() {
+    @witness.is_halted()
+      and result.exit is none
+      and (@witness.warns_of_sale_pen() or not (old @witness).warns_of_sale_pen())
+      and (result.alarm == :stray_in_sale_pen or old @witness.alarm != :stray_in_sale_pen)
   }
 
-  // **Identity.** A lamb that's in doubt is counted as sold only by a shepherd who was warned.
-  claim if result.exit is some(exit) and exit.verdict.pen is :sale {
-    (@witness.heard_only(exit.verdict.tag, @plan.tuning) and not @witness.saw_two(@plan.tuning))
-      or (event is :confirm_exit and (old @witness).warns_of_sale_pen())
-  }
-
-  // **Record.** A counted exit replaces the entry of the tag that it names, and changes no other.
-  claim @crate.record.run == old @crate.record.run
-  claim if result.exit is some(exit) {
-    @crate.record.adds_exit(old @crate.record, exit.verdict, exit.head)
-      and @crate.record.keeps_sales_of(old @crate.record)
-  } else {
-    identical(@crate.record, old @crate.record)
-  }
-
-  // **Later runs.** A waiting lamb goes to the sale pen or the paddock only near its recorded
-  // weight.
-  claim if not was_pending
-      and @pending() is some(verdict)
-      and verdict.pen is not :check
-      and @crate.record.waiting_weight(verdict.tag) is some(recorded) {
-    verdict.weight is some(weight)
-      and (Int(weight) - recorded).abs() <= @plan.tuning.max_weight_change
-  }
-
-  // After each sale, there's still a place for every waiting lamb that's heavier.
-  claim if @crate.record.run > 1 and result.exit is some(exit) and exit.verdict.pen is :sale {
-    (old @crate.record).heavier_than(exit.verdict) <= @plan.truck.places - @counts().sale
-  }
+  // **Overdue alarms.** A gate that isn't seen to open always calls the shepherd, unless a halt
+  // already has.
+  claim (result.alarm == :gate_not_opening)
+    == (@witness.is_opening_overdue(now) and not @witness.is_halted())
 
   exit = @crate.handle(now, event, @plan)
   answer = Answer {
@@ -458,7 +457,7 @@ export fn Director.give_up(edit self, tag: Tag) fails Refusal {
 // withhold a lamb that's sold, or whose exit to the sale pen is pending.
 export fn Director.set_mark(edit self, tag: Tag, mark: Mark) fails Refusal {
   spec before = (old self).entry(tag)
-  spec is_going = old @pending() is some(verdict) and verdict.pen is :sale and verdict.tag == tag
+  spec is_going = (old @crate).pending_sale()?.verdict.tag == tag
   claim fails
     == (before is none
       or (mark is not :for_sale and (is_going or (old self).crate.record.is_sold(tag))))
