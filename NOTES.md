@@ -88,9 +88,6 @@ These hold however many runs are begun, and at any `missing_percent`, which affe
 - An animal that has been released to the paddock or the check pen can be given any mark, and keeps
   its verdict. The cutoff goes by the mark that it has when its exit is counted.
 - When a new mark changes the number of lambs for sale, `missing_percent` is taken off the new number.
-- It takes it that lambs don't come in order of weight. With 400 lambs of around 40 kg and 100
-  places, the load is about 20% under the best if the lightest come first. If the heaviest do, it's
-  about a third under, with places left empty. Weighing first avoids that.
 
 ### Later runs
 - The counts, the record, the gates and any alarm carry on into a new run. An animal that's in the
@@ -105,7 +102,3 @@ These hold however many runs are begun, and at any `missing_percent`, which affe
   is waiting.
 - A lamb that's given up on keeps its verdict. However its mark changes, it doesn't wait in any run
   until it has been turned away again alone.
-
-### Restarts
-- Nothing is saved. After a restart, make a director with the places that are left, and a roll of the
-  animals that haven't been sorted.

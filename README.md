@@ -136,6 +136,41 @@ lambs are sold. With 600 lambs on the roll and 200 places, 100 simulated days ga
 | 5 | 0.5% | 0 | 0 | 0 |
 | 10 | 0.9% | 0 | 0 | 0 |
 
+## Know its limits
+**Nothing is saved.** After a restart, make a director with the places that are left, and a roll of the
+animals that haven't been sorted. So before a restart, save each new mark and settle any pending sale.
+Otherwise a withheld lamb can be sold, or the truck overfilled.
+
+**Run 1 has to guess.** Weighing first avoids each of these costs.
+- A light mob with only just enough suitable lambs often leaves run 1 short.
+- It takes it that lambs don't come in order of weight. With 400 lambs of around 40 kg and 100
+  places, the load is about 20% under the best if the lightest come first. If the heaviest do, it's
+  about a third under, with places left empty.
+- Beginning a run early, as you might to change the truck's places, ends run 1's learning and costs
+  load.
+
+**Some faults aren't reported.**
+- An alarm that's outranked during a halt is never shown, even `sold_tag_in_crate`.
+- A weight that didn't match the recorded one is believed the second time that the lamb comes through.
+- Mud within `empty_weight` is weighed with the lamb.
+- A dead tag reader raises no alarm, and every animal goes to the check pen. A scale that's stuck at 0
+  raises none either, and the entry stays open.
+
+**The sensors can hide what the sheep and the gates are doing.**
+- A gate takes time to shut, so an animal can still get out after an alarm.
+- A faulty limit switch can still leave both gates open with no alarm. One that has said open is
+  believed as soon as it says shut, even if its gate is still moving or is held ajar. One that's
+  stuck at "shut" is believed at the start and after each reply, until its gate is next ordered open,
+  and it hides a gate that opens by itself. So see that both gates are shut before you reply.
+- A second lamb gets past if its tag is read faintly or not at all, their steady weight suits the
+  first, and it leaves either ahead of the first or close behind. It then raises an alarm, unless the
+  two go through the beam as one.
+- An untagged lamb can be sold as the one behind, if that one's tag reads clearly and their weights
+  are alike. A faint read of that tag prevents this only between the entry shutting and the release.
+  An alarm is raised when the tag's owner is identified in the crate.
+
+Giving each animal's `last_weight` makes the last two less likely.
+
 ## What's proved
 These hold for every sequence of events, new runs, giving up and new marks, and any tuning that's
 accepted. The claims are in [drafter.stet](drafter.stet). [witness.stet](witness.stet) defines their
@@ -242,18 +277,3 @@ source, and not the C that calls it.
 
 **Checked at run time:** that the enums and times from C are in range, that fewer than 2^56
 animals are counted, or runs begun, and that new marks leave the number for sale from 0 to 2^56.
-
-**What the sensors can hide:** the proofs are about orders and events, and not about sheep or gates.
-- A gate takes time to shut, so an animal can still get out after an alarm.
-- A faulty limit switch can still leave both gates open with no alarm. One that has said open is
-  believed as soon as it says shut, even if its gate is still moving or is held ajar. One that's
-  stuck at "shut" is believed at the start and after each reply, until its gate is next ordered open,
-  and it hides a gate that opens by itself. So see that both gates are shut before you reply.
-- A second lamb gets past if its tag is read faintly or not at all, their steady weight suits the
-  first, and it leaves either ahead of the first or close behind. It then raises an alarm, unless the
-  two go through the beam as one.
-- An untagged lamb can be sold as the one behind, if that one's tag reads clearly and their weights
-  are alike. A faint read of that tag prevents this only between the entry shutting and the release.
-  An alarm is raised when the tag's owner is identified in the crate.
-
-Giving each animal's `last_weight` makes the last two less likely.
