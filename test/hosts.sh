@@ -34,6 +34,10 @@ expect_sold 600 200 200
 # This is more than the whole flock of a large station.
 expect_sold 100000 30000 30000
 
+# README.md's example prints just what it shows.
+dist/yard 6 2 > dist/yard.log
+sed -n '/^```text$/,/^```$/p' README.md | grep -v '^```' | diff - dist/yard.log
+
 # These notice any change in how a single run goes, or a day that weighs first.
 test "$(dist/yard 600 200 | cksum)" = "3217383936 37408"
 test "$(dist/yard --weigh-first 600 200 | cksum)" = "599555905 82572"
