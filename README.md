@@ -210,10 +210,10 @@ These are proved too:
   event moves the cutoff only by a counted exit, and not that of one marked animal. In run 1, it's
   the buyer's bottom weight while a place is left and there's room for all the lambs that are still
   expected.
-- **Later runs.** The lambs that wait are those for sale that were turned away alone for want of a
-  place, and not given up on. With n places left, the cutoff is the nth heaviest of their recorded
-  weights, or the buyer's bottom weight if fewer are waiting. No sale takes the place of a heavier
-  waiting lamb.
+- **Later runs.** As one begins, the lambs that wait are those for sale that were turned away alone
+  for want of a place, and not given up on. With n places left, the cutoff is the nth heaviest of
+  their recorded weights, or the buyer's bottom weight if fewer are waiting. No sale takes the place
+  of a heavier waiting lamb.
 - **Record.** Each entry has the latest counted exit that named its tag. The record shows as sold
   just the lambs that were counted as sold, and their entries never change.
 - **New marks, new runs and giving up.** Each is refused just when this page says so, and a refusal
@@ -253,5 +253,4 @@ fewer than 2^56 animals are counted or runs begun, and that new marks leave the 
   default `missing_percent`, and within 1.5% at 0. The default also fills them with up to 2% of 600
   missing. A truck with only a few places can be further off.
 
-To check all of this yourself, run `stet prove --thorough` and then `stet test --thorough
---scripts`.
+To check it all, run `stet prove --thorough` and then `stet test --thorough --scripts`.
